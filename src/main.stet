@@ -4,13 +4,15 @@ import io
 import system
 import ./input
 import ./register
+import ./sheets
 
 // Projects first-preference totals from partial ballot box tallies.
 data Options {
-  boxes: cli.File,  // CSV of every box, with the columns box, district and ballots
+  boxes: cli.File,   // CSV of every box, with the columns box, district and ballots
+  sheets: cli.File,  // CSV of the tally sheets, with a box column and a column for each candidate
 }
 
-Options is cli.Cli { boxes as "BOXES" }
+Options is cli.Cli { boxes as "BOXES", sheets as "SHEETS" }
 
 type Failure { exit_code: u8, message: Text }
 
@@ -24,9 +26,8 @@ fn load<T: Owned>(file: cli.File, parse: fn(Str) -> T fails input.Mistake) -> T 
 
 fn run(options: Options) {
   listed = load(options.boxes, text => register.parse(text))
-  Console.print(
-    "{listed.boxes.size.with_noun("box", "boxes")} in {listed.districts.size.with_noun("district")}"
-  )
+  handed_in = load(options.sheets, text => sheets.parse(text, listed))
+  Console.print("{handed_in.rows.size} sheets for {listed.boxes.size} boxes")
 }
 
 fn main() -> u8 {

@@ -1,34 +1,40 @@
 // These tests run the real main on a simulated machine.
 import server/scenarios { CommandResult, run_command, start_command, write_file }
 
-const boxes = "box,district,ballots\n1,Quay,100\n2,Quay,100\n3,Hill,300\n"
+const boxes_csv = "box,district,ballots\n1,Quay,100\n2,Quay,100\n3,Hill,300\n"
+const sheets_csv = "box,Ahern,Byrne\n1,60,30\n1,62,33\n2,70,30\n"
 
 fn with_tool(scene: fn()) {
-  scenarios.run(main, autostart: false, files: [("boxes.csv", boxes)], scene)
+  scenarios.run(
+    main,
+    autostart: false,
+    files: [("boxes.csv", boxes_csv), ("sheets.csv", sheets_csv)],
+    scene,
+  )
 }
 
-test "the boxes are counted" with scenarios {
+test "both files are read" with scenarios {
   with_tool(() => {
-    expect run_command("boxes.csv") == CommandResult { stdout: "3 boxes in 2 districts\n" }
+    expect run_command("boxes.csv sheets.csv") == CommandResult { stdout: "3 sheets for 3 boxes\n" }
   })
 }
 
 test "a mistake in a file exits with 1, and a file that can't be read with 2" with scenarios {
   with_tool(() => {
     write_file("bad.csv", "box,district,ballots\n1,Quay,lots\n")
-    expect run_command("bad.csv") == CommandResult {
+    expect run_command("bad.csv sheets.csv") == CommandResult {
       exit_code: 1,
       stderr: "tally: bad.csv, line 2: \"ballots\" is \"lots\", which isn't a number of ballots\n",
     }
 
-    expect run_command("x")
+    expect run_command("boxes.csv x")
       == CommandResult { exit_code: 2, stderr: "tally: x: no such file or folder\n" }
   })
 }
 
 test "a reader that goes away ends the tool with 141" with scenarios {
   with_tool(() => {
-    process = start_command("boxes.csv")
+    process = start_command("boxes.csv sheets.csv")
     process.close_output()
     expect process.wait_for_exit(1m) == 141
   })

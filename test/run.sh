@@ -19,10 +19,11 @@ expect_text() {
 }
 
 printf 'box,district,ballots\n1,Quay,100\n2,Hill,300\n' > boxes.csv
-expect_exit 0 "$PROGRAM" boxes.csv
-expect_text out '2 boxes in 2 districts'
+printf 'box,Ahern,Byrne\n1,60,30\n1,62,33\n' > sheets.csv
+expect_exit 0 "$PROGRAM" boxes.csv sheets.csv
+expect_text out '2 sheets for 2 boxes'
 
-expect_exit 2 "$PROGRAM" missing
+expect_exit 2 "$PROGRAM" boxes.csv missing
 expect_text err 'no such file or folder'
 
 expect_exit 0 "$PROGRAM" --help
