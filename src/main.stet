@@ -4,7 +4,9 @@ import io
 import system
 import ./input
 import ./register
+import ./report
 import ./sheets
+import ./tally
 
 // Projects first-preference totals from partial ballot box tallies.
 data Options {
@@ -27,7 +29,10 @@ fn load<T: Owned>(file: cli.File, parse: fn(Str) -> T fails input.Mistake) -> T 
 fn run(options: Options) {
   listed = load(options.boxes, text => register.parse(text))
   handed_in = load(options.sheets, text => sheets.parse(text, listed))
-  Console.print("{handed_in.rows.size} sheets for {listed.boxes.size} boxes")
+  text = report.write(tally.reconcile(listed, handed_in))
+  io.with_stdout(add => add(text)) catch e {
+    fail Failure { exit_code: 3, message: "the report is incomplete: {e}" }
+  }
 }
 
 fn main() -> u8 {

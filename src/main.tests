@@ -13,9 +13,10 @@ fn with_tool(scene: fn()) {
   )
 }
 
-test "both files are read" with scenarios {
+test "the tallied totals are printed" with scenarios {
   with_tool(() => {
-    expect run_command("boxes.csv sheets.csv") == CommandResult { stdout: "3 sheets for 3 boxes\n" }
+    expect run_command("boxes.csv sheets.csv")
+      == CommandResult { stdout: "Candidate  Tallied\nAhern          132\nByrne           63\n" }
   })
 }
 

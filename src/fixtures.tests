@@ -1,0 +1,24 @@
+// Builds the tallies that tests start from.
+import ./register
+import ./sheets
+import ./tally { Tally }
+
+// `boxes` has rows of box, district and ballots. `rows` has rows of a box and the votes for the
+// candidates A, B and C.
+pub fn tally_of(boxes: Str, rows: Str) -> Tally {
+  listed = register.parse("box,district,ballots\n{boxes}")
+  tally.reconcile(listed, sheets.parse("box,A,B,C\n{rows}", listed))
+}
+
+// A generated count is drawn from a few boxes and small numbers, so that duplicates and ties are
+// common. Box n is in district n / 2.
+pub type BoxNumber = Int where 0 <= it < 6
+pub type Few = Int where 0 <= it <= 30
+pub data SmallSheet { box: BoxNumber, votes: [Few; 3] }
+pub data SmallCount { ballots: [u8; 6], sheets: List<SmallSheet> }
+
+pub fn SmallCount.tally(self) -> Tally {
+  boxes = List.filled_by(6, box => "{box},District {box / 2},{@ballots[box]}")
+  rows = @sheets.map(sheet => "{sheet.box},{sheet.votes[0]},{sheet.votes[1]},{sheet.votes[2]}")
+  tally_of(boxes.join("\n"), rows.join("\n"))
+}

@@ -1,0 +1,57 @@
+// What's known for certain: one sheet for each box, and the sums of those sheets.
+import ./register { BallotBox, Register }
+import ./sheets { Sheet, Sheets }
+
+// A box, with the one sheet that counts for it.
+pub data BoxTally { listed: BallotBox, sheet: Sheet? }
+
+pub type Tally {
+  pub readonly candidates: List<Text>,
+  pub readonly districts: List<Text>,
+  pub readonly boxes: List<BoxTally>,
+}
+
+// Keeps the fullest sheet for each box, and of equals the last, which may be a correction. Taking
+// each candidate's best figure instead would count a ballot twice if two people read it
+// differently.
+pub fn reconcile(register: Register, handed_in: Sheets) -> Tally {
+  // Each listed box is there once.
+  claim result.boxes.size == register.boxes.size
+  claim every at, box in result.boxes { box.listed == register.boxes[at] }
+  claim result.candidates == handed_in.candidates and result.districts == register.districts
+
+  // What counts for a box is one of its own sheets, unaltered.
+  claim every at, box in result.boxes {
+    if box.sheet is some(kept) { kept.box == at and handed_in.rows.has(kept) }
+  }
+
+  // A sheet is only passed over for one that's at least as full.
+  claim every sheet in handed_in.rows {
+    sheet.box < result.boxes.size
+      and result.boxes[sheet.box].sheet is some(kept)
+      and kept.noted() >= sheet.noted()
+  }
+
+  var boxes = register.boxes.map(listed => BoxTally { listed, sheet: none })
+  for sheet in handed_in.rows {
+    if boxes[sheet.box].sheet is some(kept) and kept.noted() > sheet.noted() { continue }
+    boxes[sheet.box].sheet = sheet
+  }
+
+  Tally { candidates: handed_in.candidates, districts: register.districts, boxes }
+}
+
+pub fn BoxTally.votes_for(self, candidate: Size) -> u32 {
+  if @sheet is some(sheet) { sheet.votes[candidate] } else { 0 }
+}
+
+// The ballots that nobody saw. A sheet with more ballots than were listed leaves none.
+pub fn BoxTally.unseen(self) -> Size { max(@listed.ballots - (@sheet?.noted() else 0), 0) }
+
+pub fn Tally.votes_for(self, candidate: Size) -> Size {
+  claim result == @boxes.sum(box => box.votes_for(candidate))
+
+  @boxes.sum(box => box.votes_for(candidate))
+}
+
+pub fn Tally.unseen(self) -> Size { @boxes.sum(box => box.unseen()) }
