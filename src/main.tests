@@ -13,10 +13,23 @@ fn with_tool(scene: fn()) {
   )
 }
 
-test "the tallied totals are printed" with scenarios {
+const expected_report = """
+  Tallied 2 of 3 boxes, and 195 of 500 ballots.
+  UNOPENED, with no box tallied: Hill
+
+  Candidate  Tallied
+  Ahern          132
+  Byrne           63
+
+  District   Boxes  Seen  Unseen
+  Quay      2 of 2   195       5
+  Hill      0 of 1     0     300  UNOPENED
+
+  """
+
+test "the whole report is printed" with scenarios {
   with_tool(() => {
-    expect run_command("boxes.csv sheets.csv")
-      == CommandResult { stdout: "Candidate  Tallied\nAhern          132\nByrne           63\n" }
+    expect run_command("boxes.csv sheets.csv") == CommandResult { stdout: expected_report }
   })
 }
 

@@ -45,8 +45,14 @@ pub fn BoxTally.votes_for(self, candidate: Size) -> u32 {
   if @sheet is some(sheet) { sheet.votes[candidate] } else { 0 }
 }
 
+pub fn BoxTally.is_tallied(self) -> Bool {
+  @sheet is some(sheet) and sheet.votes.any(votes => votes > 0)
+}
+
+pub fn BoxTally.seen(self) -> Int { @sheet?.noted() else 0 }
+
 // The ballots that nobody saw. A sheet with more ballots than were listed leaves none.
-pub fn BoxTally.unseen(self) -> Size { max(@listed.ballots - (@sheet?.noted() else 0), 0) }
+pub fn BoxTally.unseen(self) -> Size { max(@listed.ballots - @seen(), 0) }
 
 pub fn Tally.votes_for(self, candidate: Size) -> Size {
   claim result == @boxes.sum(box => box.votes_for(candidate))

@@ -1,0 +1,58 @@
+// How far the tally has got in each district.
+import ./tally { Tally }
+
+// A sheet without a single vote says nothing about its district, so it doesn't make a box tallied.
+pub spec fn has_tallied_box(counted: Tally, district: Int) -> Bool {
+  any box in counted.boxes {
+    box.listed.district == district
+      and box.sheet is some(sheet)
+      and any votes in sheet.votes { votes > 0 }
+  }
+}
+
+pub data Coverage {
+  boxes: Int = 0,
+  tallied_boxes: Int = 0,
+  seen: Int = 0,  // ballots
+  unseen: Int = 0,
+}
+
+pub fn Coverage.is_unopened(self) -> Bool { @tallied_boxes == 0 }
+
+// Returns the coverage of each district.
+pub fn coverage(counted: Tally) -> List<Coverage> {
+  claim result.size == counted.districts.size
+  claim every district, covered in result {
+    covered.is_unopened() == not has_tallied_box(counted, district)
+  }
+
+  var districts = List.filled(counted.districts.size, Coverage {})
+  for at, box in counted.boxes {
+    invariant every district, covered in districts {
+      covered.tallied_boxes
+        == counted.boxes[..at].count(each => each.listed.district == district and each.is_tallied())
+    }
+
+    edit covered = districts[box.listed.district]
+    covered.boxes += 1
+    covered.tallied_boxes += Int(box.is_tallied())
+    covered.seen += box.seen()
+    covered.unseen += box.unseen()
+  }
+
+  districts
+}
+
+// Returns the names of the districts that have no tallied boxes.
+pub fn unopened(counted: Tally) -> List<Text> {
+  claim every district, name in counted.districts {
+    if not has_tallied_box(counted, district) { result.has(name) }
+  }
+
+  var names = List<Text>()
+  for district, covered in coverage(counted) {
+    if covered.is_unopened() { names.push(counted.districts[district]) }
+  }
+
+  names
+}
