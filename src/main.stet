@@ -29,7 +29,7 @@ fn load<T: Owned>(file: cli.File, parse: fn(Str) -> T fails input.Mistake) -> T 
 fn run(options: Options) {
   listed = load(options.boxes, text => register.parse(text))
   handed_in = load(options.sheets, text => sheets.parse(text, listed))
-  text = report.write(tally.reconcile(listed, handed_in))
+  text = report.write(tally.reconcile(listed, handed_in), handed_in.rows)
   io.with_stdout(add => add(text)) catch e {
     fail Failure { exit_code: 3, message: "the report is incomplete: {e}" }
   }

@@ -15,6 +15,7 @@ fn with_tool(scene: fn()) {
 
 const expected_report = """
   Tallied 2 of 3 boxes, and 195 of 500 ballots.
+  Set aside 1 duplicate sheet.
   UNOPENED, with no box tallied: Hill
 
   Candidate  Tallied
@@ -30,6 +31,18 @@ const expected_report = """
 test "the whole report is printed" with scenarios {
   with_tool(() => {
     expect run_command("boxes.csv sheets.csv") == CommandResult { stdout: expected_report }
+  })
+}
+
+test "doubtful sheets are listed last" with scenarios {
+  with_tool(() => {
+    write_file("sheets.csv", "box,Ahern,Byrne\n1,60,30\n1,30,59\n2,700,30\n")
+    expect run_command("boxes.csv sheets.csv").stdout.ends_with("""
+      Check these sheets:
+      - Box 1: line 3 disagrees with line 2, which was counted.
+      - Box 2: line 4 has 730 ballots, but the box is listed with 100.
+
+      """)
   })
 }
 

@@ -2,20 +2,45 @@
 import printf
 import unicode
 import ./districts
+import ./doubts { Doubt }
+import ./sheets { Sheet }
 import ./tally { Tally }
 
-pub fn write(counted: Tally) -> Text {
-  sections = [summary(counted), candidate_table(counted), district_table(counted)]
-  sections.join("\n")
+// `sheets` is all that were handed in for this tally.
+pub fn write(counted: Tally, sheets: [Sheet]) -> Text {
+  sections = [
+    summary(counted, sheets.size),
+    candidate_table(counted),
+    district_table(counted),
+    bullets(
+      "Check these sheets:",
+      doubts.find(counted, sheets).map(doubt => describe(doubt, counted)),
+    ),
+  ]
+
+  sections.filter(section => not section.is_empty()).join("\n")
+}
+
+// Returns nothing at all if there are no items.
+fn bullets(title: Str, items: [Text]) -> Text {
+  if items.is_empty() { return "" }
+  var text = "{title}\n"
+  for item in items { text += "- {printf.replace_control_chars(item)}\n" }
+  text
 }
 
 // The unopened districts come before any figure, so that nobody reads the figures without them.
-fn summary(counted: Tally) -> Text {
+fn summary(counted: Tally, sheet_count: Int) -> Text {
   seen = counted.boxes.sum(box => box.seen())
   ballots = seen + counted.unseen()
   var text = "Tallied {counted.boxes.count(box => box.is_tallied()).with_commas()}"
   text += " of {counted.boxes.size.with_noun("box", "boxes")},"
   text += " and {seen.with_commas()} of {ballots.with_noun("ballot")}.\n"
+
+  duplicates = sheet_count - counted.boxes.count(box => box.sheet is not none)
+  if duplicates > 0 {
+    text += "Set aside {duplicates.with_noun("duplicate sheet")}.\n"
+  }
 
   unopened = districts.unopened(counted)
   if not unopened.is_empty() {
@@ -45,4 +70,18 @@ fn district_table(counted: Tally) -> Text {
   }
 
   unicode.format_table(rows, [:left, :right, :right, :right])
+}
+
+fn describe(doubt: Doubt, counted: Tally) -> Text {
+  match doubt {
+    :overfull(kept) => {
+      box = counted.boxes[kept.box].listed
+      "Box {box.name}: line {kept.line} has {kept.noted().with_noun("ballot")},"
+        + " but the box is listed with {Int(box.ballots).with_commas()}."
+    }
+    :disputed(kept, other) => {
+      box = counted.boxes[kept.box].listed
+      "Box {box.name}: line {other.line} disagrees with line {kept.line}, which was counted."
+    }
+  }
 }

@@ -1,0 +1,33 @@
+// Finds the sheets that somebody should look at again. None of this changes a total.
+import ./sheets { Sheet }
+import ./tally { Tally }
+
+pub type Doubt =
+  | overfull(kept: Sheet)  // It has more ballots than were listed for its box.
+  | disputed(kept: Sheet, other: Sheet)
+
+// Two careful people differ by a few ballots.
+const tolerated_percent = 2
+
+// A shorter sheet has only missed some ballots, so it should have no votes that the kept one lacks.
+fn disputes(other: Sheet, kept: Sheet) -> Bool {
+  var surplus = 0
+  for candidate, votes in other.votes { surplus += max(Int(votes) - kept.votes[candidate], 0) }
+  surplus * 100 > kept.noted() * tolerated_percent
+}
+
+// `sheets` is all that were handed in for this tally.
+pub fn find(counted: Tally, sheets: [Sheet]) -> List<Doubt> {
+  var doubts = List<Doubt>()
+  for sheet in sheets {
+    box = counted.boxes[sheet.box]
+    kept = box.sheet else panic("a box with any sheets keeps one of them")
+    if sheet.line == kept.line and kept.noted() > box.listed.ballots {
+      doubts.push(:overfull(kept))
+    }
+
+    if disputes(sheet, kept) { doubts.push(:disputed(kept, sheet)) }
+  }
+
+  doubts
+}

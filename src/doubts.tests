@@ -1,0 +1,22 @@
+import ./register
+
+// The one box has 100 ballots.
+fn doubts_about(rows: Str) -> List<Doubt> {
+  listed = register.parse("box,district,ballots\n1,Quay,100")
+  handed_in = sheets.parse("box,A,B\n{rows}", listed)
+  find(tally.reconcile(listed, handed_in), handed_in.rows)
+}
+
+test "a shorter sheet, or one that differs by 2%, raises no doubt" {
+  expect doubts_about("1,60,40\n1,{each("60,40", "10,35", "62,30")}").is_empty()
+}
+
+test "a sheet that contradicts the one that counts is reported" {
+  expect doubts_about("1,60,40\n1,63,30") is [:disputed(kept, other)]
+    and kept.line == 2
+    and other.line == 3
+}
+
+test "an overfull box is reported once" {
+  expect doubts_about("1,60,41\n1,60,41") is [:overfull(kept)] and kept.line == 3
+}
