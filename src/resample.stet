@@ -1,0 +1,177 @@
+// Shares out the unseen ballots, in thousands of different ways.
+//
+// In one resampling, each box's unseen ballots vote like some tallied box, which is its donor. That
+// gives every tallied box a weight, and a candidate's further votes are then a weighted sum of
+// their shares in those boxes. A donor usually comes from the same district. Otherwise, and always
+// in an unopened district, it comes from outside, and a local favorite takes some of the votes.
+import parallel
+import random { Rng }
+import ./tally { BoxTally, Tally }
+import ./urn { Urn, full_tickets }
+import ./weighted { Row, lanes, zeros }
+
+// A sheet of this many ballots says as much about the rest of its box as a neighboring box does.
+const telling_ballots = 100
+
+// A thin sheet is a poor donor, so it has to earn its tickets.
+const ballots_per_ticket = 10
+
+// The chance that a box is unlike its district's tallied ones, beside their `full_tickets` each.
+const outside_tickets = 2
+
+// The most that a local favorite can take of the ballots that get a donor from outside.
+const largest_favor = 0.6
+
+type District {
+  donors: Urn = Urn(),
+  // For each box, the unseen ballots that its own sheet doesn't speak for.
+  orphans: List<F32> = [],
+}
+
+// The tally, laid out for resampling. Tallied boxes are numbered in the order of the register.
+type Model {
+  shares: List<List<F32>>,  // by candidate, and then by tallied box
+  own_weights: List<F32>,   // by tallied box: its unseen ballots that vote like its seen ones
+  districts: List<District>,
+  opened: Urn,  // of districts
+}
+
+fn valid_votes(box: BoxTally) -> Int { box.sheet?.votes.sum() else 0 }
+
+// The unseen ballots of a box that are taken to vote like its own sheet.
+fn own_weight(box: BoxTally) -> F64 {
+  votes = valid_votes(box)
+  F64(box.unseen()) * F64(votes) / F64(votes + telling_ballots)
+}
+
+fn Model.new(counted: Tally) -> Model {
+  var shares = List.filled(counted.candidates.size, List<F32>()), own_weights = List<F32>()
+  var districts = List.filled(counted.districts.size, District {})
+  for box in counted.boxes {
+    edit district = districts[box.listed.district]
+    if box.unseen() > 0 {
+      district.orphans.push(F32(F64(box.unseen()) - own_weight(box)))
+    }
+
+    if not box.is_tallied() { continue }
+
+    votes = valid_votes(box)
+    district.donors.stock(
+      u32(own_weights.size),
+      min(votes.ceil_div(ballots_per_ticket), full_tickets),
+    )
+    own_weights.push(F32(own_weight(box)))
+    for candidate in 0..shares.size {
+      shares[candidate].push(F32(box.votes_for(candidate)) / F32(votes))
+    }
+  }
+
+  // However many boxes a district has tallied, it's only one example of what a district is like.
+  var opened = Urn()
+  for at, edit district in districts {
+    opened.stock(u32(at), min(district.donors.stocked(), full_tickets))
+    district.donors.stock(u32(own_weights.size), outside_tickets)
+  }
+
+  opened.stock(u32(districts.size), full_tickets)
+  Model { shares, own_weights, districts, opened }
+}
+
+// The number that stands for no donor in a district's urn. It follows the tallied boxes'.
+fn Model.outside(self) -> Size { @own_weights.size }
+
+// The number that stands for a place like none yet opened, in the urn of districts.
+fn Model.unknown(self) -> Size { @districts.size }
+
+// Where the unseen ballots have gone, in each resampling of a batch.
+type Weights {
+  donors: List<Row>,  // by tallied box, with a last row for those that await a donor from outside
+  direct: List<Row>,  // by candidate
+}
+
+// Draws one resampling into a lane.
+fn Model.draw(edit self, edit weights: Weights, lane: Size, edit rng: Rng) {
+  outside = @outside()
+  strongest_favor = F32(rng.float() * largest_favor)
+  var unknown_ballots = F32(0)
+  @opened.reset()
+  for at in 0..@districts.size {
+    edit district = @districts[at]
+    district.donors.reset()
+    for ballots in district.orphans {
+      weights.donors[district.donors.draw(edit rng)][lane] += ballots
+    }
+
+    ballots = replace(edit weights.donors[outside][lane], 0.0)
+    if ballots == 0.0 { continue }
+    favor = ballots * strongest_favor * F32(rng.float().sqrt())
+    weights.direct[rng.below(weights.direct.size)][lane] += favor
+    if @draw_outside_donor(edit rng) is some(donor) {
+      weights.donors[donor][lane] += ballots - favor
+    } else {
+      unknown_ballots += ballots - favor
+    }
+  }
+
+  if unknown_ballots > 0.0 {
+    scatter(unknown_ballots, edit weights.direct, lane, edit rng)
+  }
+}
+
+// Draws a box from some opened district, or none for a place that's like none of them.
+fn Model.draw_outside_donor(edit self, edit rng: Rng) -> u32? {
+  district = @opened.draw(edit rng)
+  if district == @unknown() { return none }
+  loop {  // An opened district has a box, so this ends.
+    donor = @districts[district].donors.pick(edit rng)
+    if donor != @outside() { return donor }
+  }
+}
+
+// Splits ballots among the candidates at random, and usually unevenly.
+fn scatter(ballots: F32, edit direct: [Row], lane: Size, edit rng: Rng) {
+  appeals = List.filled_by(direct.size, _ => (1.0 - rng.float()).powi(4))
+  total = appeals.sum()
+  for candidate, appeal in appeals { direct[candidate][lane] += ballots * F32(appeal / total) }
+}
+
+// Returns each candidate's further votes in a run of batches.
+fn run_batches(take model: Model, batches: Size, take rng: Rng) -> List<List<F32>> {
+  var votes = List.filled(model.shares.size, List<F32>())
+  var weights = Weights {
+    donors: List.filled(model.outside() + 1, zeros),
+    direct: List.filled(model.shares.size, zeros),
+  }
+
+  for _ in 0..batches {
+    for box, own in model.own_weights { weights.donors[box] = [own; lanes] }
+    weights.direct.fill(zeros)
+    for lane in 0..lanes { model.draw(edit weights, lane, edit rng) }
+
+    for candidate, shares in model.shares {
+      var row = weighted.sum(weights.donors[..model.outside()], shares)
+      for lane in 0..lanes { row[lane] += weights.direct[candidate][lane] }
+      votes[candidate].extend(row)
+    }
+  }
+
+  votes
+}
+
+// Each job has its own stream of random numbers, so the number of cores doesn't change the result.
+const batches_per_job = 16
+
+// Returns, for each candidate, how many of the unseen ballots they got in each resampling.
+pub fn further_votes(counted: Tally, resamples: Size, seed: Int) -> List<List<F32>> {
+  model = Model.new(counted)
+  jobs = parallel.filled_by(resamples.ceil_div(batches_per_job * lanes), job => {
+    run_batches(model, batches_per_job, random.stream(seed, job))
+  })
+
+  List.filled_by(counted.candidates.size, candidate => {
+    var votes = List<F32>()
+    for job in jobs { votes.extend(job[candidate]) }
+    votes.truncate(resamples)
+    votes
+  })
+}

@@ -1,0 +1,41 @@
+import ./fixtures { SmallCount, tally_of }
+
+fn mean(votes: [F32]) -> F64 { votes.sum(each => F64(each)) / F64(votes.size) }
+
+test "every resampling gives out each unseen ballot once" (count: SmallCount, seed: Int) {
+  counted = count.tally()
+  votes = further_votes(counted, 40, seed)
+  expect votes.size == 3 and votes.all(each => each.size == 40)
+  for at in 0..40 {
+    expect votes.all(each => each[at] >= 0.0)
+    expect (votes.sum(each => F64(each[at])) - F64(counted.unseen())).abs() < 0.01
+  }
+}
+
+test "a seed repeats its resamplings, and no job repeats another's" {
+  counted = tally_of("1,Quay,200\n2,Hill,200", "1,100,50,30")
+  votes = further_votes(counted, 512, 7)
+  expect votes == further_votes(counted, 512, 7) and votes != further_votes(counted, 512, 8)
+  expect votes[0][..256] != votes[0][256..]
+}
+
+test "an untallied box mostly votes like its own district" {
+  boxes = "1,Quay,200\n2,Quay,200\n3,Hill,200\n4,Hill,200\n5,Hill,1000"
+  votes = further_votes(tally_of(boxes, "1,200,0,0\n2,200,0,0\n3,0,200,0\n4,0,200,0"), 2000, 1)
+  expect mean(votes[1]) > 900.0
+}
+
+test "the ballots that a sheet missed mostly vote like that sheet" {
+  votes = further_votes(tally_of("1,Quay,500\n2,Quay,500", "1,400,0,0\n2,0,500,0"), 2000, 1)
+  expect 85.0 < mean(votes[0]) < 95.0
+}
+
+test "a sheet of two ballots doesn't outweigh a full one" {
+  boxes = "1,Quay,2\n2,Quay,200\n3,Quay,1000"
+  expect mean(further_votes(tally_of(boxes, "1,2,0,0\n2,0,200,0"), 2000, 1)[0]) < 120.0
+}
+
+test "an unopened district may favor a candidate who has no votes so far" {
+  votes = further_votes(tally_of("1,Quay,200\n2,Hill,1000", "1,150,50,0"), 2000, 1)
+  expect votes[2].count(each => each > 400.0) > 100
+}
