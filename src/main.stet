@@ -3,6 +3,7 @@ import cli
 import io
 import system
 import ./input
+import ./projection
 import ./register
 import ./report
 import ./sheets
@@ -10,9 +11,14 @@ import ./tally
 
 // Projects first-preference totals from partial ballot box tallies.
 data Options {
-  boxes: cli.File,   // CSV of every box, with the columns box, district and ballots
+  boxes: cli.File,  // CSV of every box, with the columns box, district and ballots
   sheets: cli.File,  // CSV of the tally sheets, with a box column and a column for each candidate
+  resamples: Resamples = 10_000,  // how many times to resample the boxes
+  seed: Int = 0,  // the same seed and files give the same report
 }
+
+// With fewer, a range's ends rest on a handful of resamplings. More would only use up memory.
+type Resamples = Int where 1000 <= it <= 1_000_000
 
 Options is cli.Cli { boxes as "BOXES", sheets as "SHEETS" }
 
@@ -29,7 +35,9 @@ fn load<T: Owned>(file: cli.File, parse: fn(Str) -> T fails input.Mistake) -> T 
 fn run(options: Options) {
   listed = load(options.boxes, text => register.parse(text))
   handed_in = load(options.sheets, text => sheets.parse(text, listed))
-  text = report.write(tally.reconcile(listed, handed_in), handed_in.rows)
+  counted = tally.reconcile(listed, handed_in)
+  projected = projection.project(counted, options.resamples, options.seed)
+  text = report.write(counted, handed_in.rows, projected)
   io.with_stdout(add => add(text)) catch e {
     fail Failure { exit_code: 3, message: "the report is incomplete: {e}" }
   }

@@ -18,9 +18,9 @@ const expected_report = """
   Set aside 1 duplicate sheet.
   UNOPENED, with no box tallied: Hill
 
-  Candidate  Tallied
-  Ahern          132
-  Byrne           63
+  Candidate  Tallied  Likely    Range  Share       Range
+  Ahern          132     306  134-436  61.2%  26.8-87.2%
+  Byrne           63     194   64-366  38.8%  12.8-73.2%
 
   District   Boxes  Seen  Unseen
   Quay      2 of 2   195       5

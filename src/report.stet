@@ -3,14 +3,15 @@ import printf
 import unicode
 import ./districts
 import ./doubts { Doubt }
+import ./projection { Projection }
 import ./sheets { Sheet }
 import ./tally { Tally }
 
 // `sheets` is all that were handed in for this tally.
-pub fn write(counted: Tally, sheets: [Sheet]) -> Text {
+pub fn write(counted: Tally, sheets: [Sheet], projected: [Projection]) -> Text {
   sections = [
     summary(counted, sheets.size),
-    candidate_table(counted),
+    candidate_table(counted, projected),
     district_table(counted),
     bullets(
       "Check these sheets:",
@@ -50,10 +51,30 @@ fn summary(counted: Tally, sheet_count: Int) -> Text {
   text
 }
 
-fn candidate_table(counted: Tally) -> Text {
-  var rows: List<List<Text>> = [["Candidate", "Tallied"]]
-  for at, name in counted.candidates { rows.push([name, counted.votes_for(at).with_commas()]) }
-  unicode.format_table(rows, [:left, :right])
+fn candidate_table(counted: Tally, projected: [Projection]) -> Text {
+  poll = projected.sum(each => each.tallied) + counted.unseen()
+  order = List.filled_by(projected.size, at => at).sorted_by(at => -projected[at].likely)
+  var rows: List<List<Text>> = [["Candidate", "Tallied", "Likely", "Range", "Share", "Range"]]
+  for candidate in order {
+    votes = projected[candidate]
+    rows.push([
+      counted.candidates[candidate],
+      votes.tallied.with_commas(),
+      votes.likely.with_commas(),
+      "{votes.low.with_commas()}-{votes.high.with_commas()}",
+      "{percent(votes.likely, poll, :half_up)}%",
+      "{percent(votes.low, poll, :floor)}-{percent(votes.high, poll, :ceiling)}%",
+    ])
+  }
+
+  unicode.format_table(rows, [:left, :right, :right, :right, :right, :right])
+}
+
+// To one decimal place.
+fn percent(part: Int, whole: Int, rounding: Round) -> Text {
+  if whole == 0 { return "0.0" }
+  tenths = part.mul_div(1000, whole, rounding) else panic("a part is no more than its whole")
+  "{tenths / 10}.{tenths % 10}"
 }
 
 fn district_table(counted: Tally) -> Text {

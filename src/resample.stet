@@ -136,7 +136,7 @@ fn scatter(ballots: F32, edit direct: [Row], lane: Size, edit rng: Rng) {
 }
 
 // Returns each candidate's further votes in a run of batches.
-fn run_batches(take model: Model, batches: Size, take rng: Rng) -> List<List<F32>> {
+fn run_batches(take model: Model, batches: Size, edit rng: Rng) -> List<List<F32>> {
   var votes = List.filled(model.shares.size, List<F32>())
   var weights = Weights {
     donors: List.filled(model.outside() + 1, zeros),
@@ -165,7 +165,8 @@ const batches_per_job = 16
 pub fn further_votes(counted: Tally, resamples: Size, seed: Int) -> List<List<F32>> {
   model = Model.new(counted)
   jobs = parallel.filled_by(resamples.ceil_div(batches_per_job * lanes), job => {
-    run_batches(model, batches_per_job, random.stream(seed, job))
+    var rng = random.stream(seed, job)
+    run_batches(model, batches_per_job, edit rng)
   })
 
   List.filled_by(counted.candidates.size, candidate => {
@@ -174,4 +175,16 @@ pub fn further_votes(counted: Tally, resamples: Size, seed: Int) -> List<List<F3
     votes.truncate(resamples)
     votes
   })
+}
+
+// Returns the variance in a candidate's votes that the resamplings leave out, for each unit of
+// `share * (1 - share)`. Each unseen ballot adds 1, and each sheet adds its own sampling error over
+// the ballots that it speaks for.
+pub fn chance_variance(counted: Tally) -> F64 {
+  var variance = F64(counted.unseen())
+  for box in counted.boxes {
+    if box.is_tallied() { variance += own_weight(box).powi(2) / F64(valid_votes(box)) }
+  }
+
+  variance
 }

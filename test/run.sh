@@ -21,7 +21,7 @@ expect_text() {
 printf 'box,district,ballots\n1,Quay,100\n2,Hill,300\n' > boxes.csv
 printf 'box,Ahern,Byrne\n1,60,30\n1,62,33\n' > sheets.csv
 expect_exit 0 "$PROGRAM" boxes.csv sheets.csv
-expect_text out 'Ahern           62'
+expect_text out 'Ahern           62 '
 expect_text out 'UNOPENED, with no box tallied: Hill'
 
 expect_exit 2 "$PROGRAM" boxes.csv missing

@@ -1,0 +1,91 @@
+// Turns the resamplings into a likely total and a range for each candidate.
+//
+// Floats only ever estimate the votes that are still to come. Those are made whole and added to the
+// tallied votes, so no rounding can eat into what was seen.
+import parallel
+import sorted/numbers
+import ./resample
+import ./tally { Tally }
+
+// A candidate's votes so far, and at the end of the first count.
+pub data Projection { tallied: Int, low: Int, likely: Int, high: Int }
+
+// A range leaves out 1 in 40 of the resamplings at each end, and so covers 95%.
+const tail_one_in = 40
+
+// The standard deviations that leave out as much of a normal distribution.
+const tail_deviations = 1.96
+
+// An estimate of a candidate's votes among the unseen ballots.
+data Further { low: F64, likely: F64, high: F64 }
+
+// Returns a projection for each candidate.
+pub fn project(counted: Tally, resamples: Size, seed: Int) -> List<Projection> {
+  require resamples > 0
+  claim result.size == counted.candidates.size
+
+  // The tallied votes are those on the one sheet that counts for each box.
+  claim every candidate, each in result {
+    each.tallied == counted.boxes.sum(box => box.votes_for(candidate))
+  }
+
+  // Nobody loses a vote that was seen, or gains more than there are left.
+  claim every each in result {
+    each.tallied <= each.low <= each.likely <= each.high <= each.tallied + counted.unseen()
+  }
+
+  unseen = counted.unseen()
+  estimates = estimate_all(counted, resamples, seed)
+  List.filled_by(counted.candidates.size, candidate => {
+    add_to_tallied(counted.votes_for(candidate), estimates[candidate], unseen)
+  })
+}
+
+fn estimate_all(counted: Tally, resamples: Size, seed: Int) -> List<Further> {
+  unseen = F64(counted.unseen())
+  chance = resample.chance_variance(counted)
+  parallel.map(resample.further_votes(counted, resamples, seed), votes => {
+    widen(summarize(votes), unseen, chance)
+  })
+}
+
+// The likely figure is the mean, so that the candidates' figures add up to the ballots.
+fn summarize(votes: [F32]) -> Further {
+  var sorted = votes.map(each => F64(each))
+  numbers.sort_floats(edit sorted)
+  tail = sorted.size / tail_one_in
+  likely = sorted.sum() / F64(sorted.size)
+  Further { low: sorted[tail], likely, high: sorted[sorted.size - 1 - tail] }
+}
+
+// A resampling gives each candidate an exact share of some ballots, but real ballots fall by
+// chance. That's most of the doubt that's left late in a count. The two doubts are independent, so
+// their squares add.
+fn widen(further: Further, unseen: F64, chance_variance: F64) -> Further {
+  // Agresti and Coull's two votes each way keep some doubt about a share that's near 0 or 1.
+  share = (min(further.likely, unseen) + 2.0) / (unseen + 4.0)
+  margin = tail_deviations * (share * (1.0 - share) * chance_variance).sqrt()
+  Further {
+    low: further.likely - margin.hypot(further.likely - further.low),
+    likely: further.likely,
+    high: further.likely + margin.hypot(further.high - further.likely),
+  }
+}
+
+// Rounds the range outward, and cuts off the part that can't happen.
+fn add_to_tallied(tallied: Size, further: Further, unseen: Size) -> Projection {
+  claim result.tallied == tallied
+  claim tallied <= result.low <= result.likely <= result.high <= tallied + unseen
+
+  likely = whole(further.likely.round()).clamp(0, unseen)
+  Projection {
+    tallied,
+    low: tallied + whole(further.low.floor()).clamp(0, likely),
+    likely: tallied + likely,
+    high: tallied + whole(further.high.ceil()).clamp(likely, unseen),
+  }
+}
+
+fn whole(votes: F64) -> Int {
+  votes.to_int() else panic("an estimate of votes is a finite number")
+}
