@@ -19,8 +19,8 @@ const expected_report = """
   UNOPENED, with no box tallied: Hill
 
   Candidate  Tallied  Likely    Range  Share       Range
-  Ahern          132     306  134-436  61.2%  26.8-87.2%
-  Byrne           63     194   64-366  38.8%  12.8-73.2%
+  Ahern          132     310  134-437  62.0%  26.8-87.4%
+  Byrne           63     190   63-366  38.0%  12.6-73.2%
 
   District   Boxes  Seen  Unseen
   Quay      2 of 2   195       5

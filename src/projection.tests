@@ -40,3 +40,10 @@ test "the same unseen ballots leave a wider range if their district is unopened"
     expect far[at].high - far[at].low > 2 * (near[at].high - near[at].low)
   }
 }
+
+test "a share that's the same in 30 districts is well inside its range when 30 more are unopened" {
+  boxes = List.filled_by(60, at => "{at},District {at},200").join("\n")
+  rows = List.filled_by(30, at => "{at},160,30,10").join("\n")
+  leader = project(tally_of(boxes, rows), 2000, 1)[0]
+  expect leader.low < 60 * 160 < leader.high
+}

@@ -93,6 +93,7 @@ type Weights {
 fn Model.draw(edit self, edit weights: Weights, lane: Size, edit rng: Rng) {
   outside = @outside()
   strongest_favor = F32(rng.float() * largest_favor)
+  upsets = rng.float()
   var unknown_ballots = F32(0)
   @opened.reset()
   for at in 0..@districts.size {
@@ -105,9 +106,10 @@ fn Model.draw(edit self, edit weights: Weights, lane: Size, edit rng: Rng) {
     ballots = replace(edit weights.donors[outside][lane], 0.0)
     if ballots == 0.0 { continue }
     favor = ballots * strongest_favor * F32(rng.float().sqrt())
-    weights.direct[rng.below(weights.direct.size)][lane] += favor
-    if @draw_outside_donor(edit rng) is some(donor) {
-      weights.donors[donor][lane] += ballots - favor
+    donor = @draw_outside_donor(edit rng)
+    weights.direct[@draw_favorite(donor, upsets, edit rng)][lane] += favor
+    if donor is some(box) {
+      weights.donors[box][lane] += ballots - favor
     } else {
       unknown_ballots += ballots - favor
     }
@@ -126,6 +128,20 @@ fn Model.draw_outside_donor(edit self, edit rng: Rng) -> u32? {
     donor = @districts[district].donors.pick(edit rng)
     if donor != @outside() { return donor }
   }
+}
+
+// With the chance `upsets`, the favorite is anyone at all. Otherwise it's whoever got a random one
+// of the donor's votes, since favoring everyone alike would drag each leader toward the average.
+fn Model.draw_favorite(self, donor: u32?, upsets: F64, edit rng: Rng) -> Int {
+  if donor is some(box) and not rng.chance(upsets) {
+    var vote = F32(rng.float())
+    for candidate, shares in @shares {
+      vote -= shares[box]
+      if vote < 0.0 { return candidate }
+    }
+  }
+
+  rng.below(@shares.size)
 }
 
 // Splits ballots among the candidates at random, and usually unevenly.

@@ -1,0 +1,94 @@
+// Tries the ranges on made-up elections, whose true results are known. The elections are made in a
+// way that has nothing in common with the resampling.
+import random { Rng }
+import ./projection
+import ./register
+import ./sheets
+import ./tally { Tally }
+
+// `pull` is the most that a candidate's appeal is multiplied by in their home district.
+table Constituency | districts: Int | boxes_each: Int | candidates: Int | pull: F64 {
+  rural            | 10             | 10              | 10              | 12.0
+  city             | 6              | 16              | 14              | 2.0
+  by_station       | 40             | 2               | 8               | 6.0
+  two_horse        | 5              | 8               | 2               | 4.0
+}
+
+type Opening = by_district | shuffled
+
+data Election { ballots: List<Int>, sheets: List<Text>, totals: List<Int> }
+
+// Each sheet misses up to a fifth of its box.
+fn hold_election(place: Constituency, edit rng: Rng) -> Election {
+  appeals = List.filled_by(place.candidates, _ => (0.9 * rng.normal()).exp())
+  homes = List.filled_by(place.candidates, _ => rng.below(place.districts))
+  var election = Election { ballots: [], sheets: [], totals: List.filled(place.candidates, 0) }
+  for district in 0..place.districts {
+    local = List.filled_by(place.candidates, at => {
+      pull = if homes[at] == district { 1.0 + (place.pull - 1.0) * rng.float() } else { 1.0 }
+      appeals[at] * pull * (0.3 * rng.normal()).exp()
+    })
+
+    for _ in 0..place.boxes_each {
+      in_box = local.map(appeal => appeal * (0.2 * rng.normal()).exp())
+      ballots = rng.between(150, 550)
+      seen = ballots - rng.below(ballots / 5)
+      var noted = List.filled(place.candidates, 0)
+      for ballot in 0..ballots {
+        choice = rng.weighted(in_box) else panic("every candidate has some appeal")
+        election.totals[choice] += 1
+        noted[choice] += Int(ballot < seen)
+      }
+
+      election.sheets.push("{election.ballots.size},{noted.map(votes => "{votes}").join(",")}")
+      election.ballots.push(ballots)
+    }
+  }
+
+  election
+}
+
+fn Election.tally(self, place: Constituency, opened: [Int]) -> Tally {
+  boxes = List.filled_by(@ballots.size, box => "{box},{box / place.boxes_each},{@ballots[box]}")
+  listed = register.parse("box,district,ballots\n{boxes.join("\n")}")
+  names = List.filled_by(place.candidates, at => "c{at}").join(",")
+  rows = opened.map(box => @sheets[box]).join("\n")
+  tally.reconcile(listed, sheets.parse("box,{names}\n{rows}", listed))
+}
+
+// How the projections fared against the true results.
+data Score { ranges: Int = 0, covered: Int = 0, width: Int = 0, poll: Int = 0 }
+
+fn score(place: Constituency, opening: Opening, percent_opened: Int) -> Score {
+  var rng = random.new(percent_opened), score = Score {}
+  for seed in 0..40 {
+    election = hold_election(place, edit rng)
+    var order = List.filled_by(election.ballots.size, box => box)
+    if opening is :shuffled { rng.shuffle(edit order) }
+    counted = election.tally(place, order[..order.size * percent_opened / 100])
+    for candidate, votes in projection.project(counted, 1000, seed) {
+      score.ranges += 1
+      score.covered += Int(votes.low <= election.totals[candidate] <= votes.high)
+      score.width += votes.high - votes.low
+      score.poll += election.totals.sum()
+    }
+  }
+
+  score
+}
+
+test "over a count, at least 93% of the ranges hold the true total" {
+  set_time_limit(120s)
+  place = each(Constituency.all)
+  opening = each(Opening.all)
+  scores = [10, 30, 60, 90, 100].map(percent => score(place, opening, percent))
+  expect scores.sum(stage => stage.covered) * 100 >= scores.sum(stage => stage.ranges) * 93
+
+  // One stage has fewer ranges, and so more luck.
+  for stage in scores { expect stage.covered * 100 >= stage.ranges * 85 }
+}
+
+test "with a third of the boxes tallied from all over, ranges average under 4 points wide" {
+  third = score(:rural, :shuffled, 33)
+  expect third.width * 100 < third.poll * 4
+}
