@@ -1,6 +1,7 @@
 // Tries the ranges on made-up elections, whose true results are known. The elections are made in a
 // way that has nothing in common with the resampling.
 import random { Rng }
+import ./placings
 import ./projection
 import ./register
 import ./sheets
@@ -57,7 +58,14 @@ fn Election.tally(self, place: Constituency, opened: [Int]) -> Tally {
 }
 
 // How the projections fared against the true results.
-data Score { ranges: Int = 0, covered: Int = 0, width: Int = 0, poll: Int = 0 }
+data Score {
+  ranges: Int = 0,
+  covered: Int = 0,
+  width: Int = 0,
+  poll: Int = 0,
+  calls: Int = 0,
+  wrong_calls: Int = 0,
+}
 
 fn score(place: Constituency, opening: Opening, percent_opened: Int) -> Score {
   var rng = random.new(percent_opened), score = Score {}
@@ -66,18 +74,25 @@ fn score(place: Constituency, opening: Opening, percent_opened: Int) -> Score {
     var order = List.filled_by(election.ballots.size, box => box)
     if opening is :shuffled { rng.shuffle(edit order) }
     counted = election.tally(place, order[..order.size * percent_opened / 100])
-    for candidate, votes in projection.project(counted, 1000, seed) {
+    projected = projection.project(counted, 1000, seed)
+    for candidate, votes in projected {
       score.ranges += 1
       score.covered += Int(votes.low <= election.totals[candidate] <= votes.high)
       score.width += votes.high - votes.low
       score.poll += election.totals.sum()
+
+      placing = placings.placing(projected, candidate)
+      if not placing.is_called() { continue }
+      true_place = 1 + election.totals.count(total => total > election.totals[candidate])
+      score.calls += 1
+      score.wrong_calls += Int(placing.best != true_place)
     }
   }
 
   score
 }
 
-test "over a count, at least 93% of the ranges hold the true total" {
+test "over a count, at least 93% of the ranges hold the true total, and 99% of calls are right" {
   set_time_limit(120s)
   place = each(Constituency.all)
   opening = each(Opening.all)
@@ -86,6 +101,9 @@ test "over a count, at least 93% of the ranges hold the true total" {
 
   // One stage has fewer ranges, and so more luck.
   for stage in scores { expect stage.covered * 100 >= stage.ranges * 85 }
+
+  calls = scores.sum(stage => stage.calls)
+  expect calls > 100 and scores.sum(stage => stage.wrong_calls) * 100 <= calls
 }
 
 test "with a third of the boxes tallied from all over, ranges average under 4 points wide" {

@@ -18,9 +18,12 @@ const expected_report = """
   Set aside 1 duplicate sheet.
   UNOPENED, with no box tallied: Hill
 
-  Candidate  Tallied  Likely    Range  Share       Range
-  Ahern          132     310  134-437  62.0%  26.8-87.4%
-  Byrne           63     190   63-366  38.0%  12.6-73.2%
+  Candidate  Tallied  Likely    Range  Share       Range  Place
+  Ahern          132     310  134-437  62.0%  26.8-87.4%  1st to 2nd
+  Byrne           63     190   63-366  38.0%  12.6-73.2%  1st to 2nd
+
+  Placings:
+  - 1st to 2nd are uncertain among Ahern, Byrne
 
   District   Boxes  Seen  Unseen
   Quay      2 of 2   195       5

@@ -3,6 +3,7 @@ import printf
 import unicode
 import ./districts
 import ./doubts { Doubt }
+import ./placings { Placing }
 import ./projection { Projection }
 import ./sheets { Sheet }
 import ./tally { Tally }
@@ -12,6 +13,7 @@ pub fn write(counted: Tally, sheets: [Sheet], projected: [Projection]) -> Text {
   sections = [
     summary(counted, sheets.size),
     candidate_table(counted, projected),
+    bullets("Placings:", placing_lines(counted, projected)),
     district_table(counted),
     bullets(
       "Check these sheets:",
@@ -53,9 +55,10 @@ fn summary(counted: Tally, sheet_count: Int) -> Text {
 
 fn candidate_table(counted: Tally, projected: [Projection]) -> Text {
   poll = projected.sum(each => each.tallied) + counted.unseen()
-  order = List.filled_by(projected.size, at => at).sorted_by(at => -projected[at].likely)
-  var rows: List<List<Text>> = [["Candidate", "Tallied", "Likely", "Range", "Share", "Range"]]
-  for candidate in order {
+  var rows: List<List<Text>> = [
+    ["Candidate", "Tallied", "Likely", "Range", "Share", "Range", "Place"],
+  ]
+  for candidate in placings.likely_order(projected) {
     votes = projected[candidate]
     rows.push([
       counted.candidates[candidate],
@@ -64,10 +67,36 @@ fn candidate_table(counted: Tally, projected: [Projection]) -> Text {
       "{votes.low.with_commas()}-{votes.high.with_commas()}",
       "{percent(votes.likely, poll, :half_up)}%",
       "{percent(votes.low, poll, :floor)}-{percent(votes.high, poll, :ceiling)}%",
+      places(placings.placing(projected, candidate)),
     ])
   }
 
   unicode.format_table(rows, [:left, :right, :right, :right, :right, :right])
+}
+
+fn placing_lines(counted: Tally, projected: [Projection]) -> List<Text> {
+  placings.contests(projected).map(contest => {
+    names = contest.candidates.map(candidate => counted.candidates[candidate]).join(", ")
+    verdict = if contest.places.is_called() { "is called for" } else { "are uncertain among" }
+    "{places(contest.places)} {verdict} {names}"
+  })
+}
+
+fn places(placing: Placing) -> Text {
+  if placing.is_called() { return ordinal(placing.best) }
+  "{ordinal(placing.best)} to {ordinal(placing.worst)}"
+}
+
+fn ordinal(place: Int) -> Text {
+  suffix = match (place / 10 % 10, place % 10) {
+    (1, _) => "th"
+    (_, 1) => "st"
+    (_, 2) => "nd"
+    (_, 3) => "rd"
+    else => "th"
+  }
+
+  "{place}{suffix}"
 }
 
 // To one decimal place.

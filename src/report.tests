@@ -1,0 +1,32 @@
+import ./fixtures { tally_of }
+
+fn report_of(boxes: Str, rows: Str) -> Text {
+  counted = tally_of(boxes, rows)
+  write(counted, counted.boxes.filter_map(box => box.sheet), projection.project(counted, 1000, 0))
+}
+
+test "a finished tally calls every placing but a tie" {
+  expect report_of("1,Quay,30", "1,5,20,5").contains("""
+    Candidate  Tallied  Likely  Range  Share       Range  Place
+    B               20      20  20-20  66.7%  66.6-66.7%  1st
+    A                5       5    5-5  16.7%  16.6-16.7%  2nd to 3rd
+    C                5       5    5-5  16.7%  16.6-16.7%  2nd to 3rd
+
+    Placings:
+    - 1st is called for B
+    - 2nd to 3rd are uncertain among A, C
+    """)
+}
+
+test "a landslide in one home area calls nothing" {
+  boxes = List.filled_by(50, at => "{at},District {at / 10},400").join("\n")
+  rows = List.filled_by(10, at => "{at},340,40,20").join("\n")
+  expect report_of(boxes, rows).contains("- 1st to 3rd are uncertain among A, ")
+}
+
+test "nothing is called before any ballot is seen" {
+  expect not report_of("1,Quay,{each(0, 1, 500)}", "").contains("is called")
+}
+
+expect [1, 2, 3, 4, 11, 12, 13, 21, 112].map(place => ordinal(place)).join(" ")
+  == "1st 2nd 3rd 4th 11th 12th 13th 21st 112th"
