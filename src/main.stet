@@ -13,6 +13,7 @@ import ./tally
 data Options {
   boxes: cli.File,  // CSV of every box, with the columns box, district and ballots
   sheets: cli.File,  // CSV of the tally sheets, with a box column and a column for each candidate
+  next: Size = 5,  // how many boxes to suggest
   resamples: Resamples = 10_000,  // how many times to resample the boxes
   seed: Int = 0,  // the same seed and files give the same report
 }
@@ -37,7 +38,7 @@ fn run(options: Options) {
   handed_in = load(options.sheets, text => sheets.parse(text, listed))
   counted = tally.reconcile(listed, handed_in)
   projected = projection.project(counted, options.resamples, options.seed)
-  text = report.write(counted, handed_in.rows, projected)
+  text = report.write(counted, handed_in.rows, projected, options.next)
   io.with_stdout(add => add(text)) catch e {
     fail Failure { exit_code: 3, message: "the report is incomplete: {e}" }
   }

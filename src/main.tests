@@ -29,11 +29,27 @@ const expected_report = """
   Quay      2 of 2   195       5
   Hill      0 of 1     0     300  UNOPENED
 
+  Tally next:
+  - Box 3, Hill: 300 unseen ballots, in an unopened district
+  - Box 1, Quay: 5 unseen ballots, missed by its sheet
+
   """
 
 test "the whole report is printed" with scenarios {
   with_tool(() => {
     expect run_command("boxes.csv sheets.csv") == CommandResult { stdout: expected_report }
+  })
+}
+
+test "the options are obeyed, and too few resamples refused" with scenarios {
+  with_tool(() => {
+    expect not run_command("boxes.csv sheets.csv --next 1").stdout.contains("Box 1")
+    for option in ["--seed 1", "--resamples 1000"] {
+      changed = run_command("boxes.csv sheets.csv {option}")
+      expect changed.exit_code == 0 and changed.stdout != expected_report
+    }
+
+    expect run_command("boxes.csv sheets.csv --resamples 999").exit_code == 2
   })
 }
 

@@ -3,18 +3,20 @@ import printf
 import unicode
 import ./districts
 import ./doubts { Doubt }
+import ./next_boxes
 import ./placings { Placing }
 import ./projection { Projection }
 import ./sheets { Sheet }
 import ./tally { Tally }
 
-// `sheets` is all that were handed in for this tally.
-pub fn write(counted: Tally, sheets: [Sheet], projected: [Projection]) -> Text {
+// `sheets` is all that were handed in for this tally, and `next` is how many boxes to suggest.
+pub fn write(counted: Tally, sheets: [Sheet], projected: [Projection], next: Size) -> Text {
   sections = [
     summary(counted, sheets.size),
     candidate_table(counted, projected),
     bullets("Placings:", placing_lines(counted, projected)),
     district_table(counted),
+    bullets("Tally next:", next_box_lines(counted, next)),
     bullets(
       "Check these sheets:",
       doubts.find(counted, sheets).map(doubt => describe(doubt, counted)),
@@ -120,6 +122,19 @@ fn district_table(counted: Tally) -> Text {
   }
 
   unicode.format_table(rows, [:left, :right, :right, :right])
+}
+
+fn next_box_lines(counted: Tally, wanted: Size) -> List<Text> {
+  coverage = districts.coverage(counted)
+  next_boxes.choose(counted, wanted).map(at => {
+    box = counted.boxes[at]
+    district = box.listed.district
+    var line = "Box {box.listed.name}, {counted.districts[district]}: "
+    line += box.unseen().with_noun("unseen ballot")
+    if box.is_tallied() { line += ", missed by its sheet" }
+    if coverage[district].is_unopened() { line += ", in an unopened district" }
+    line
+  })
 }
 
 fn describe(doubt: Doubt, counted: Tally) -> Text {

@@ -2,7 +2,12 @@ import ./fixtures { tally_of }
 
 fn report_of(boxes: Str, rows: Str) -> Text {
   counted = tally_of(boxes, rows)
-  write(counted, counted.boxes.filter_map(box => box.sheet), projection.project(counted, 1000, 0))
+  write(
+    counted,
+    counted.boxes.filter_map(box => box.sheet),
+    projection.project(counted, 1000, 0),
+    5,
+  )
 }
 
 test "a finished tally calls every placing but a tie" {

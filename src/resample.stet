@@ -24,8 +24,7 @@ const largest_favor = 0.6
 
 type District {
   donors: Urn = Urn(),
-  // For each box, the unseen ballots that its own sheet doesn't speak for.
-  orphans: List<F32> = [],
+  unexplained: List<F32> = [],  // ballots, for each box that has any
 }
 
 // The tally, laid out for resampling. Tallied boxes are numbered in the order of the register.
@@ -36,26 +35,25 @@ type Model {
   opened: Urn,  // of districts
 }
 
-fn valid_votes(box: BoxTally) -> Int { box.sheet?.votes.sum() else 0 }
+// How far a sheet with this many votes speaks for the rest of its box, from 0 to 1.
+pub fn reliability(votes: Int) -> F64 { F64(votes) / F64(votes + telling_ballots) }
 
 // The unseen ballots of a box that are taken to vote like its own sheet.
-fn own_weight(box: BoxTally) -> F64 {
-  votes = valid_votes(box)
-  F64(box.unseen()) * F64(votes) / F64(votes + telling_ballots)
-}
+fn own_weight(box: BoxTally) -> F64 { F64(box.unseen()) * reliability(box.votes()) }
+
+// The rest of its unseen ballots, which need a donor.
+pub fn unexplained_ballots(box: BoxTally) -> F64 { F64(box.unseen()) - own_weight(box) }
 
 fn Model.new(counted: Tally) -> Model {
   var shares = List.filled(counted.candidates.size, List<F32>()), own_weights = List<F32>()
   var districts = List.filled(counted.districts.size, District {})
   for box in counted.boxes {
     edit district = districts[box.listed.district]
-    if box.unseen() > 0 {
-      district.orphans.push(F32(F64(box.unseen()) - own_weight(box)))
-    }
+    if box.unseen() > 0 { district.unexplained.push(F32(unexplained_ballots(box))) }
 
     if not box.is_tallied() { continue }
 
-    votes = valid_votes(box)
+    votes = box.votes()
     district.donors.stock(
       u32(own_weights.size),
       min(votes.ceil_div(ballots_per_ticket), full_tickets),
@@ -99,7 +97,7 @@ fn Model.draw(edit self, edit weights: Weights, lane: Size, edit rng: Rng) {
   for at in 0..@districts.size {
     edit district = @districts[at]
     district.donors.reset()
-    for ballots in district.orphans {
+    for ballots in district.unexplained {
       weights.donors[district.donors.draw(edit rng)][lane] += ballots
     }
 
@@ -199,7 +197,7 @@ pub fn further_votes(counted: Tally, resamples: Size, seed: Int) -> List<List<F3
 pub fn chance_variance(counted: Tally) -> F64 {
   var variance = F64(counted.unseen())
   for box in counted.boxes {
-    if box.is_tallied() { variance += own_weight(box).powi(2) / F64(valid_votes(box)) }
+    if box.is_tallied() { variance += own_weight(box).powi(2) / F64(box.votes()) }
   }
 
   variance

@@ -49,6 +49,9 @@ pub fn BoxTally.is_tallied(self) -> Bool {
   @sheet is some(sheet) and sheet.votes.any(votes => votes > 0)
 }
 
+// The ballots on its sheet, without the spoiled ones.
+pub fn BoxTally.votes(self) -> Int { @sheet?.votes.sum() else 0 }
+
 pub fn BoxTally.seen(self) -> Int { @sheet?.noted() else 0 }
 
 // The ballots that nobody saw. A sheet with more ballots than were listed leaves none.

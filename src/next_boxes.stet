@@ -1,0 +1,50 @@
+// Ranks the boxes by how much doubt a full tally of each would remove.
+//
+// Doubt is a variance in votes. A box's own quirks matter only for its own ballots, but its
+// district's lean moves every unseen ballot there at once, and each tallied box says something
+// about that lean.
+import ./resample { reliability, unexplained_ballots }
+import ./tally { BoxTally, Tally }
+
+// The variance between districts, as a multiple of that between the boxes of one.
+const district_variance = 4.0
+
+// `evidence` is the number of perfectly reliable sheets that the district's sheets are worth.
+data District { unexplained: F64 = 0.0, evidence: F64 = 0.0 }
+
+fn District.doubt(self) -> F64 { @unexplained.powi(2) / (1.0 / district_variance + @evidence) }
+
+fn District.after_tallying(self, box: BoxTally) -> District {
+  District {
+    unexplained: @unexplained - unexplained_ballots(box),
+    evidence: @evidence - reliability(box.votes()) + reliability(box.votes() + box.unseen()),
+  }
+}
+
+fn District.doubt_removed(self, box: BoxTally) -> F64 {
+  unexplained_ballots(box).powi(2) + @doubt() - @after_tallying(box).doubt()
+}
+
+// Returns the positions of up to `wanted` boxes, best first. Each pick supposes that the earlier
+// ones get tallied, so that the volunteers aren't all sent to one district.
+pub fn choose(counted: Tally, wanted: Size) -> List<Size> {
+  var districts = List.filled(counted.districts.size, District {}), waiting = List<Size>()
+  for at, box in counted.boxes {
+    districts[box.listed.district].unexplained += unexplained_ballots(box)
+    districts[box.listed.district].evidence += reliability(box.votes())
+    if box.unseen() > 0 { waiting.push(at) }
+  }
+
+  var chosen = List<Size>()
+  while chosen.size < wanted {
+    best = waiting.find_max_by(at => {
+      districts[counted.boxes[at].listed.district].doubt_removed(counted.boxes[at])
+    }) else break
+
+    box = counted.boxes[waiting[best]]
+    districts[box.listed.district] = districts[box.listed.district].after_tallying(box)
+    chosen.push(waiting.remove(best))
+  }
+
+  chosen
+}
