@@ -19,8 +19,8 @@ const expected_report = """
   UNOPENED, with no box tallied: Hill
 
   Candidate  Tallied  Likely    Range  Share       Range  Place
-  Ahern          132     310  134-437  62.0%  26.8-87.4%  1st to 2nd
-  Byrne           63     190   63-366  38.0%  12.6-73.2%  1st to 2nd
+  Ahern          132     310  134-436  62.0%  26.8-87.2%  1st to 2nd
+  Byrne           63     190   64-366  38.0%  12.8-73.2%  1st to 2nd
 
   Placings:
   - 1st to 2nd are uncertain among Ahern, Byrne

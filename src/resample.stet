@@ -67,7 +67,7 @@ fn Model.new(counted: Tally) -> Model {
   // However many boxes a district has tallied, it's only one example of what a district is like.
   var opened = Urn()
   for at, edit district in districts {
-    opened.stock(u32(at), min(district.donors.stocked(), full_tickets))
+    opened.stock(u32(at), min(district.donors.stocked, full_tickets))
     district.donors.stock(u32(own_weights.size), outside_tickets)
   }
 
@@ -87,40 +87,52 @@ type Weights {
   direct: List<Row>,  // by candidate
 }
 
-// Draws one resampling into a lane.
-fn Model.draw(edit self, edit weights: Weights, lane: Size, edit rng: Rng) {
-  outside = @outside()
-  strongest_favor = F32(rng.float() * largest_favor)
-  upsets = rng.float()
-  var unknown_ballots = F32(0)
+// What one resampling supposes about all of the places that take a donor from outside.
+data Mood { strongest_favor: F32, upsets: F64, unknown_ballots: F32 = 0.0 }
+
+// Draws a batch of resamplings.
+fn Model.draw(edit self, edit weights: Weights, edit rng: Rng) {
+  var moods = List.filled_by(lanes, _ => {
+    Mood { strongest_favor: F32(rng.float() * largest_favor), upsets: rng.float() }
+  })
+
   @opened.reset()
   for at in 0..@districts.size {
-    edit district = @districts[at]
-    district.donors.reset()
-    for ballots in district.unexplained {
-      weights.donors[district.donors.draw(edit rng)][lane] += ballots
-    }
+    @districts[at].draw_donors(edit weights.donors, edit rng)
+    outsiders = replace(edit weights.donors[@outside()], zeros)
+    for lane, source in @opened.draw(edit rng) {
+      ballots = outsiders[lane]
+      if ballots == 0.0 { continue }
 
-    ballots = replace(edit weights.donors[outside][lane], 0.0)
-    if ballots == 0.0 { continue }
-    favor = ballots * strongest_favor * F32(rng.float().sqrt())
-    donor = @draw_outside_donor(edit rng)
-    weights.direct[@draw_favorite(donor, upsets, edit rng)][lane] += favor
-    if donor is some(box) {
-      weights.donors[box][lane] += ballots - favor
-    } else {
-      unknown_ballots += ballots - favor
+      edit mood = moods[lane]
+      donor = @pick_donor(source, edit rng)
+      favor = ballots * mood.strongest_favor * F32(rng.float().sqrt())
+      weights.direct[@pick_favorite(donor, mood.upsets, edit rng)][lane] += favor
+      if donor is some(box) {
+        weights.donors[box][lane] += ballots - favor
+      } else {
+        mood.unknown_ballots += ballots - favor
+      }
     }
   }
 
-  if unknown_ballots > 0.0 {
-    scatter(unknown_ballots, edit weights.direct, lane, edit rng)
+  for lane, mood in moods {
+    if mood.unknown_ballots > 0.0 {
+      scatter(mood.unknown_ballots, edit weights.direct, lane, edit rng)
+    }
   }
 }
 
-// Draws a box from some opened district, or none for a place that's like none of them.
-fn Model.draw_outside_donor(edit self, edit rng: Rng) -> u32? {
-  district = @opened.draw(edit rng)
+simd fn District.draw_donors(edit self, edit weights: [Row], edit rng: Rng) {
+  @donors.reset()
+  for ballots in @unexplained {
+    donors = @donors.draw(edit rng)
+    for lane in 0..lanes { weights[donors[lane]][lane] += ballots }
+  }
+}
+
+// Picks a tallied box from an opened district, or none for the unknown one.
+fn Model.pick_donor(self, district: u32, edit rng: Rng) -> u32? {
   if district == @unknown() { return none }
   loop {  // An opened district has a box, so this ends.
     donor = @districts[district].donors.pick(edit rng)
@@ -130,7 +142,7 @@ fn Model.draw_outside_donor(edit self, edit rng: Rng) -> u32? {
 
 // With the chance `upsets`, the favorite is anyone at all. Otherwise it's whoever got a random one
 // of the donor's votes, since favoring everyone alike would drag each leader toward the average.
-fn Model.draw_favorite(self, donor: u32?, upsets: F64, edit rng: Rng) -> Int {
+fn Model.pick_favorite(self, donor: u32?, upsets: F64, edit rng: Rng) -> Int {
   if donor is some(box) and not rng.chance(upsets) {
     var vote = F32(rng.float())
     for candidate, shares in @shares {
@@ -160,7 +172,7 @@ fn run_batches(take model: Model, batches: Size, edit rng: Rng) -> List<List<F32
   for _ in 0..batches {
     for box, own in model.own_weights { weights.donors[box] = [own; lanes] }
     weights.direct.fill(zeros)
-    for lane in 0..lanes { model.draw(edit weights, lane, edit rng) }
+    model.draw(edit weights, edit rng)
 
     for candidate, shares in model.shares {
       var row = weighted.sum(weights.donors[..model.outside()], shares)
