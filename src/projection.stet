@@ -25,9 +25,7 @@ pub fn project(counted: Tally, resamples: Size, seed: Int) -> List<Projection> {
   claim result.size == counted.candidates.size
 
   // The tallied votes are those on the one sheet that counts for each box.
-  claim every candidate, each in result {
-    each.tallied == counted.boxes.sum(box => box.votes_for(candidate))
-  }
+  claim every candidate, each in result { each.tallied == tally.sum_of_sheets(counted, candidate) }
 
   // Nobody loses a vote that was seen, or gains more than there are left.
   claim every each in result {

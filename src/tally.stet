@@ -29,7 +29,7 @@ pub fn reconcile(register: Register, handed_in: Sheets) -> Tally {
   claim every sheet in handed_in.rows {
     sheet.box < result.boxes.size
       and result.boxes[sheet.box].sheet is some(kept)
-      and kept.noted() >= sheet.noted()
+      and kept.votes.sum() + kept.spoiled >= sheet.votes.sum() + sheet.spoiled
   }
 
   var boxes = register.boxes.map(listed => BoxTally { listed, sheet: none })
@@ -57,8 +57,13 @@ pub fn BoxTally.seen(self) -> Int { @sheet?.noted() else 0 }
 // The ballots that nobody saw. A sheet with more ballots than were listed leaves none.
 pub fn BoxTally.unseen(self) -> Size { max(@listed.ballots - @seen(), 0) }
 
+// A candidate's votes on the sheets that count, taking each box once.
+pub spec fn sum_of_sheets(counted: Tally, candidate: Int) -> Int {
+  counted.boxes.sum(box => box.sheet?.votes.get(candidate) else 0)
+}
+
 pub fn Tally.votes_for(self, candidate: Size) -> Size {
-  claim result == @boxes.sum(box => box.votes_for(candidate))
+  claim result == sum_of_sheets(self, candidate)
 
   @boxes.sum(box => box.votes_for(candidate))
 }
