@@ -85,3 +85,25 @@ test "a reader that goes away ends the tool with 141" with scenarios {
     expect process.wait_for_exit(1m) == 141
   })
 }
+
+// Changes one byte of either file, or cuts the file off there.
+test "a damaged file gets a report or a message, and never a crash" (
+  is_boxes: Bool,
+  position: u8,
+  new_byte: u8?,
+) with scenarios {
+  (name, text) = if is_boxes { ("boxes.csv", boxes_csv) } else { ("sheets.csv", sheets_csv) }
+  var damaged = copy text.bytes
+  at = Int(position) % damaged.size
+  if new_byte is some(byte) { damaged[at] = byte } else { damaged.truncate(at) }
+  with_tool(() => {
+    write_file(name, damaged)
+    result = run_command("boxes.csv sheets.csv --resamples 1000")
+    if result.exit_code == 0 {
+      expect result.stdout.starts_with("Tallied ") and result.stderr.is_empty()
+    } else {
+      expect result.exit_code == if damaged.utf8() is none { 2 } else { 1 }
+      expect result.stdout.is_empty() and result.stderr.starts_with("tally: ")
+    }
+  })
+}

@@ -1,4 +1,4 @@
-import ./fixtures { tally_of }
+import ./fixtures { SmallCount, tally_of }
 
 fn report_of(boxes: Str, rows: Str) -> Text {
   counted = tally_of(boxes, rows)
@@ -35,3 +35,16 @@ test "nothing is called before any ballot is seen" {
 
 expect [1, 2, 3, 4, 11, 12, 13, 21, 112].map(place => ordinal(place)).join(" ")
   == "1st 2nd 3rd 4th 11th 12th 13th 21st 112th"
+
+test "a name can't send escapes to the terminal" {
+  report = report_of("\u{1b}[2J,\u{1b}[2J,9", "")
+  expect report.contains("UNOPENED") and not report.contains("\u{1b}")
+}
+
+test "any count gets a report that flags its unopened districts" (count: SmallCount) {
+  counted = count.tally()
+  report = write(counted, [], projection.project(counted, 100, 0), 5)
+  flagged = report.lines().filter(line => line.ends_with(" UNOPENED"))
+  expect flagged.size == districts.unopened(counted).size
+  for name in districts.unopened(counted) { expect flagged.any(line => line.starts_with(name)) }
+}
