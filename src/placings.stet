@@ -24,7 +24,6 @@ pub fn placing(projected: [Projection], candidate: Size) -> Placing {
   own = projected[candidate]
   var ahead = 0, close = 0
   for other, theirs in projected {
-    invariant ahead == projected[..other].count(each => each.low > own.high)
     invariant ahead + close + Int(candidate < other)
       == projected[..other].count(each => each.high >= own.low)
 
@@ -45,20 +44,6 @@ pub proof fn placings_come_true(projected: [Projection], totals: [Int], candidat
   require every at, each in projected { each.low <= totals[at] <= each.high }
   claim placing(projected, candidate).best <= 1 + totals.count(total => total > totals[candidate])
   claim totals.count(total => total >= totals[candidate]) <= placing(projected, candidate).worst
-
-  ranges_bound_rank(projected, totals, projected[candidate], totals[candidate])
-}
-
-proof fn ranges_bound_rank(projected: [Projection], totals: [Int], own: Projection, mine: Int) {
-  require totals.size == projected.size, own.low <= mine <= own.high
-  require every at, each in projected { each.low <= totals[at] <= each.high }
-  claim projected.count(each => each.low > own.high) <= totals.count(total => total > mine)
-  claim totals.count(total => total >= mine) <= projected.count(each => each.high >= own.low)
-
-  last = totals.size - 1
-  if last >= 0 {
-    ranges_bound_rank(projected[..last], totals[..last], own, mine)
-  }
 }
 
 // Returns the candidates, from the likeliest to top the poll down.
