@@ -7,12 +7,14 @@ import ./register
 import ./sheets
 import ./tally { Tally }
 
-// `pull` is the most that a candidate's appeal is multiplied by in their home district.
-table Constituency | districts: Int | boxes_each: Int | candidates: Int | pull: F64 {
-  rural            | 10             | 10              | 10              | 12.0
-  city             | 6              | 16              | 14              | 2.0
-  by_station       | 40             | 2               | 8               | 6.0
-  two_horse        | 5              | 8               | 2               | 4.0
+// `pull` is the most that a candidate's appeal is multiplied by in their home area. That's their
+// home district, and `reach` more on each side of it.
+table Constituency | districts: Int | boxes_each: Int | candidates: Int | pull: F64 | reach: Int {
+  rural            | 10             | 10              | 10              | 12.0      | 0
+  city             | 6              | 16              | 14              | 2.0       | 0
+  by_station       | 40             | 2               | 8               | 6.0       | 0
+  two_horse        | 5              | 8               | 2               | 4.0       | 0
+  wide_homes       | 80             | 1               | 6               | 6.0       | 8
 }
 
 type Opening = by_district | shuffled
@@ -26,7 +28,8 @@ fn hold_election(place: Constituency, edit rng: Rng) -> Election {
   var election = Election { ballots: [], sheets: [], totals: List.filled(place.candidates, 0) }
   for district in 0..place.districts {
     local = List.filled_by(place.candidates, at => {
-      pull = if homes[at] == district { 1.0 + (place.pull - 1.0) * rng.float() } else { 1.0 }
+      is_home = (homes[at] - district).abs() <= place.reach
+      pull = if is_home { 1.0 + (place.pull - 1.0) * rng.float() } else { 1.0 }
       appeals[at] * pull * (0.3 * rng.normal()).exp()
     })
 

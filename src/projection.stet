@@ -4,6 +4,7 @@
 // tallied votes, so no rounding can eat into what was seen.
 import parallel
 import sorted/numbers
+import ./districts
 import ./resample
 import ./tally { Tally }
 
@@ -19,6 +20,14 @@ const tail_deviations = 1.96
 // An estimate of a candidate's votes among the unseen ballots.
 data Further { low: F64, likely: F64, high: F64 }
 
+// The range reaches down to the candidate getting nothing from the `unopened` ballots, and their
+// likely share of the other unseen ones. It reaches up to their getting a fifth of the `unopened`
+// more than is likely, or else every unseen ballot.
+spec fn allows_for_unopened(votes: Projection, unseen: Int, unopened: Int) -> Bool {
+  (votes.low - votes.tallied) * unseen <= (votes.likely - votes.tallied) * (unseen - unopened)
+    and ((votes.high - votes.likely) * 5 >= unopened or votes.high == votes.tallied + unseen)
+}
+
 // Returns a projection for each candidate.
 pub fn project(counted: Tally, resamples: Size, seed: Int) -> List<Projection> {
   require resamples > 0
@@ -30,6 +39,11 @@ pub fn project(counted: Tally, resamples: Size, seed: Int) -> List<Projection> {
   // Nobody loses a vote that was seen, or gains more than there are left.
   claim every each in result {
     each.tallied <= each.low <= each.likely <= each.high <= each.tallied + counted.unseen()
+  }
+
+  // However many districts are open, and however alike they are, the rest may vote differently.
+  claim every each in result {
+    allows_for_unopened(each, counted.unseen(), districts.unseen_in_unopened(counted))
   }
 
   unseen = counted.unseen()

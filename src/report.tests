@@ -1,4 +1,4 @@
-import ./fixtures { SmallCount, tally_of }
+import ./fixtures { Few, SmallCount, tally_of }
 
 fn report_of(boxes: Str, rows: Str) -> Text {
   counted = tally_of(boxes, rows)
@@ -47,4 +47,48 @@ test "any count gets a report that flags its unopened districts" (count: SmallCo
   flagged = report.lines().filter(line => line.ends_with(" UNOPENED"))
   expect flagged.size == districts.unopened(counted).size
   for name in districts.unopened(counted) { expect flagged.any(line => line.starts_with(name)) }
+}
+
+// A candidate's row of the report, read back.
+data PrintedRow { tallied: Int, low: Int, likely: Int, high: Int, is_called: Bool }
+
+fn number(printed: Str) -> Int {
+  printed.replace(",", "").to_int() else panic("it's a number")
+}
+
+fn printed_rows(report: Str) -> List<PrintedRow> {
+  report.lines().filter(line => line.contains("%")).map(line => {
+    cells = line.words().list()
+    ends = cells[3].split('-').list()
+    PrintedRow {
+      tallied: number(cells[1]),
+      low: number(ends[0]),
+      likely: number(cells[2]),
+      high: number(ends[1]),
+      is_called: not cells.has("to"),
+    }
+  })
+}
+
+// Each district has one box of 100. The opened ones vote alike, which is what narrows the ranges.
+test "however many districts are opened, the printed ranges and calls allow for the rest" (
+  opened: Few,
+  waiting: Few,
+  votes: [Few; 3],
+) {
+  boxes = List.filled_by(opened + waiting + 1, at => "{at},District {at},100").join("\n")
+  rows = List.filled_by(opened, at => "{at},{votes[0]},{votes[1]},{votes[2]}").join("\n")
+  unseen = 100 * (opened + waiting + 1) - opened * votes.sum()
+  unopened = if votes.sum() == 0 { unseen } else { 100 * (waiting + 1) }
+
+  printed = printed_rows(report_of(boxes, rows))
+  expect printed.size == 3
+  for row in printed {
+    with_nothing = row.tallied + (row.likely - row.tallied) * (unseen - unopened) / unseen
+    expect row.tallied <= row.low <= with_nothing
+    expect min(row.likely + unopened / 5, row.tallied + unseen) <= row.high <= row.tallied + unseen
+
+    overlapping = printed.count(other => other.low <= row.high and row.low <= other.high)
+    expect row.is_called == (overlapping == 1)
+  }
 }
