@@ -63,3 +63,13 @@ pub fn unopened(counted: Tally) -> List<Text> {
 
   names
 }
+
+// Returns how many of the unseen ballots are in unopened districts.
+pub fn unopened_ballots(counted: Tally) -> Size {
+  claim result == unseen_in_unopened(counted)
+
+  districts = coverage(counted)
+  counted.boxes.sum(box => {
+    if districts[box.listed.district].is_unopened() { box.unseen() } else { 0 }
+  })
+}

@@ -17,6 +17,9 @@ const tail_one_in = 40
 // The standard deviations that leave out as much of a normal distribution.
 const tail_deviations = 1.96
 
+// A range allows for a candidate winning 1 in 5 of the unopened districts' ballots unexpectedly.
+const surprise_one_in = 5
+
 // An estimate of a candidate's votes among the unseen ballots.
 data Further { low: F64, likely: F64, high: F64 }
 
@@ -47,9 +50,11 @@ pub fn project(counted: Tally, resamples: Size, seed: Int) -> List<Projection> {
   }
 
   unseen = counted.unseen()
+  unopened = districts.unopened_ballots(counted)
   estimates = estimate_all(counted, resamples, seed)
   List.filled_by(counted.candidates.size, candidate => {
-    add_to_tallied(counted.votes_for(candidate), estimates[candidate], unseen)
+    resampled = add_to_tallied(counted.votes_for(candidate), estimates[candidate], unseen)
+    widen_for_unopened(resampled, unseen, unopened)
   })
 }
 
@@ -95,6 +100,31 @@ fn add_to_tallied(tallied: Size, further: Further, unseen: Size) -> Projection {
     low: tallied + whole(further.low.floor()).clamp(0, likely),
     likely: tallied + likely,
     high: tallied + whole(further.high.ceil()).clamp(likely, unseen),
+  }
+}
+
+// The resamplings take the opened districts for a fair sample of the rest. But boxes tend to arrive
+// an area at a time, so they may all be from one candidate's home area.
+fn widen_for_unopened(votes: Projection, unseen: Size, unopened: Size) -> Projection {
+  require unopened <= unseen
+  require votes.tallied <= votes.low <= votes.likely <= votes.high <= votes.tallied + unseen
+  claim result.tallied == votes.tallied and result.likely == votes.likely
+  claim result.low <= votes.low and result.high >= votes.high
+  claim allows_for_unopened(result, unseen, unopened)
+
+  // A range that's wide enough is left alone, as every range is when nothing is unopened.
+  claim if allows_for_unopened(votes, unseen, unopened) { result == votes }
+
+  if unopened == 0 { return votes }
+
+  further = votes.likely - votes.tallied
+  from_opened = further.mul_div(unseen - unopened, unseen, :floor)
+    else panic("the unopened districts' ballots are among the unseen ones")
+  with_surprise = min(further + unopened.ceil_div(surprise_one_in), unseen)
+  Projection {
+    ..votes,
+    low: min(votes.low, votes.tallied + from_opened),
+    high: max(votes.high, votes.tallied + with_surprise),
   }
 }
 

@@ -47,3 +47,13 @@ test "a share that's the same in 30 districts is well inside its range when 30 m
   leader = project(tally_of(boxes, rows), 2000, 1)[0]
   expect leader.low < 60 * 160 < leader.high
 }
+
+test "the widening is exact for the largest boxes, whose products overflow an Int" {
+  boxes = List.filled_by(43, at => "{at},District {min(at, 40)},4294967295")
+  rows = List.filled_by(40, at => "{at},3000000000,1000000000,0").join("\n")
+  counted = tally_of(boxes.join("\n"), rows)
+  leader = project(counted, 1000, 1)[0]
+  in_opened = i128(40 * 294_967_295)
+  expect leader.low - leader.tallied
+    == Int(i128(leader.likely - leader.tallied) * in_opened / i128(counted.unseen()))
+}
