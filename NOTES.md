@@ -1,23 +1,21 @@
 # Notes
 
 ## Open questions about the spec
-- **How big is an unopened box?** The spec doesn't say where that comes from. The user lists every
-  box with its number of ballots, and the ranges take those numbers as right.
-- **Which duplicate sheet is believed?** The one that notes the most ballots, and of equals the last
-  in the file. Sheets are never added or averaged, so two volunteers who each took half of one box
-  have to enter one row between them.
-- **How sure is a range?** The spec gives no level. Ranges aim at 95%, so a called placing is likely
-  and not certain.
+- **Should share ranges that overlap stop a call?** "The printed ranges" is taken to mean the ranges
+  of votes. Shares are rounded outward to 0.1%, so two share ranges can touch, or overlap by 0.1%,
+  beside a call.
 
 ## Rules that must always hold
 1. Each box counts once, however many sheets are handed in for it.
 2. The tallied totals are exact: they're the sums of the sheets that count, to the vote.
-3. A candidate is never projected below the votes already tallied, nor above those votes plus every
-   ballot that nobody has seen.
+3. No part of a candidate's range is below the votes already tallied, or above those votes plus
+   every ballot that nobody has seen.
 4. A district with no tallied boxes is always flagged.
-5. No placing is called while that candidate's range overlaps another's.
-6. A lead in one candidate's home area isn't passed off as a lead everywhere: the ranges allow for
-   the districts that are still unopened.
+5. No placing is called while that candidate's printed range of votes overlaps another's.
+6. A lead in one candidate's home area isn't passed off as a lead everywhere. However many districts
+   have been opened, every range reaches down to the candidate getting nothing in the unopened ones,
+   and up to a fifth of those ballots above their likely total, as far as rule 3 allows. README.md
+   has the formulas.
 
 ## Other rules that a user would notice
 - Names of boxes, districts and columns match whatever their case or the spaces around them. Fadas
@@ -25,14 +23,15 @@
 - A sheet for an unlisted box, a box that's listed twice or a cell that isn't a count stops the run,
   with its line number. Nothing is skipped. A count is a whole number up to 4,294,967,295.
 - A blank cell on a sheet is no votes. A `total` has to match the votes, with or without the spoiled.
+- Of a box's sheets that note equally many ballots, the last in the file counts. Sheets are never
+  added or averaged, so two volunteers who each took half of a box have to enter one row.
 - A box is tallied only if the sheet that counts for it has at least one vote.
 - A sheet with more ballots than its box was listed with counts in full, and is listed for checking.
 - A sheet that's set aside is listed for checking if it has votes that the counted one lacks, and
   they come to more than 2% of the counted one's ballots.
 - Spoiled ballots count as seen, and are left out of the shares. Every unseen ballot is projected as
   a valid vote.
-- Ranges that only touch overlap, so a tie is never called. Ranges are rounded outward, and overlap
-  is judged in votes and not in the printed shares.
+- Ranges that only touch overlap, so a tie is never called. Ranges are rounded outward.
 - An unopened district widens the ranges, but doesn't by itself stop a placing being called.
 - The likely total is the mean of the resamplings, so likely totals add up to the poll, apart from
   rounding.

@@ -62,6 +62,21 @@ is unlike anywhere yet seen, which is likelier when few districts are open. It a
 favorite, who may be anyone. The totals are then SIMD weighted sums over the boxes, 16 resamplings
 at a time. A range is the middle 95% of them, widened for the luck of single ballots.
 
+Boxes tend to arrive an area at a time, and the files don't say which districts are neighbors, so
+the opened ones may all be one candidate's home area. Let T be all the unseen ballots, and U those
+in unopened districts. While U is above 0, every candidate's range is widened to reach:
+
+- down at least to tallied + (likely − tallied) × (T − U) / T, rounded down, as if they got nothing
+  in the unopened districts
+- up at least to likely + U / 5, rounded up, but never above tallied + T
+
+Here likely is the printed whole number, which doesn't change. An end that already reaches further
+stays where it is. Share ranges, places and calls follow the widened ranges.
+
+Ranges aim at 95% before this widening, and the rule has its limits. A bigger surprise can still
+fall outside a range, so a called placing is likely and not certain. And listing many tiny districts
+keeps the ranges wide for longer, since each is unopened until one of its own boxes is tallied.
+
 On four cores, the example takes about 5 ms, and 7,000 boxes with 30 candidates about 0.2 s.
 
 ## What's proved
@@ -69,6 +84,8 @@ On four cores, the example takes about 5 ms, and 7,000 boxes with 30 candidates 
 - A candidate's tallied total is exactly the sum of those sheets.
 - No projected figure is below the tallied total, or above that plus the unseen ballots. Working out
   how many are unseen is only tested.
+- However many districts are opened, every range reaches at least as far as the rule above says. U
+  is taken from exactly the districts without a tallied box.
 - Every district without a tallied box is in the list of unopened districts.
 - A candidate's placing is called exactly when their range overlaps nobody else's. If everyone
   finishes inside their range, everyone finishes in the places given for them.
@@ -76,8 +93,10 @@ On four cores, the example takes about 5 ms, and 7,000 boxes with 30 candidates 
 ## What's only tested
 - Reading the files, and printing the report, including how uncertain placings are grouped.
 - The resampling, and the SIMD sums, which are compared with a plain loop.
-- That the ranges are about the right width. Over made-up counts in four kinds of constituency, at
-  least 93% of them hold the true total, and at least 99% of calls are right. Early in a count, the
-  range most often missed is the eventual poll-topper's, about 1 time in 5 where home votes are
+- That a range that's too narrow is widened no further than the rule says.
+- That the ranges are about the right width. Over made-up counts in five kinds of constituency, one
+  with home areas of many districts, at least 93% of them hold the true total, and at least 99% of
+  calls are right. That holds for boxes opened at random or in geographic order. The eventual
+  poll-topper's range is missed more often than most, up to about 1 time in 10 where home votes are
   strong. Nothing has been compared with a real count.
 - The choice of boxes to tally next, and of sheets to check.
