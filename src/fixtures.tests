@@ -1,4 +1,5 @@
 // Builds the tallies that tests start from.
+import random
 import ./register
 import ./sheets
 import ./tally { Tally }
@@ -21,4 +22,22 @@ pub fn SmallCount.tally(self) -> Tally {
   boxes = List.filled_by(6, box => "{box},District {box / 2},{@ballots[box]}")
   rows = @sheets.map(sheet => "{sheet.box},{sheet.votes[0]},{sheet.votes[1]},{sheet.votes[2]}")
   tally_of(boxes.join("\n"), rows.join("\n"))
+}
+
+// Makes up a count from a seed. Its districts are of any size, its sheets run from empty to
+// overfull, and its boxes are listed in no order.
+pub fn made_up_tally(seed: Int, boxes: Size, districts: Size, candidates: Size) -> Tally {
+  var rng = random.new(seed), listing: Text = "box,district,ballots\n"
+  var rows = "box,{List.filled_by(candidates, at => "c{at}").join(",")}\n"
+  tallied = rng.float()
+  for box in 0..boxes {
+    listing += "{box},{min(rng.below(districts), rng.below(districts))},{rng.below(600)}\n"
+    if not rng.chance(tallied) { continue }
+    most = 2 + rng.below(800) / candidates
+    votes = List.filled_by(candidates, _ => "{max(rng.between(-most / 4, most), 0)}")
+    rows += "{box},{votes.join(",")}\n"
+  }
+
+  listed = register.parse(listing)
+  tally.reconcile(listed, sheets.parse(rows, listed))
 }

@@ -1,4 +1,5 @@
-import ./fixtures { SmallCount, tally_of }
+import ./fixtures { Few, SmallCount, made_up_tally, tally_of }
+import ./plain_resample
 
 fn mean(votes: [F32]) -> F64 { votes.sum(each => F64(each)) / F64(votes.size) }
 
@@ -38,4 +39,27 @@ test "a sheet of two ballots doesn't outweigh a full one" {
 test "an unopened district may favor a candidate who has no votes so far" {
   votes = further_votes(tally_of("1,Quay,200\n2,Hill,1000", "1,150,50,0"), 2000, 1)
   expect votes[2].count(each => each > 400.0) > 100
+}
+
+test "a generated count is resampled just as the plain version does it" (
+  seed: Int,
+  boxes: u8,
+  districts: Few,
+  candidates: Few,
+) {
+  counted = made_up_tally(seed, 1 + boxes / 2, 1 + districts, 1 + candidates)
+  expect further_votes(counted, 40, seed) == plain_resample.further_votes(counted, 40, seed)
+}
+
+test "counts of every shape are resampled just as the plain version does it" {
+  (boxes, districts, candidates, resamples) = each(
+    (2500, 250, 27, 20),
+    (5000, 1, 2, 20),
+    (400, 400, 4, 20),
+    (40, 8, 300, 20),
+    (60, 10, 5, 4400),
+  )
+
+  counted = made_up_tally(3, boxes, districts, candidates)
+  expect further_votes(counted, resamples, 1) == plain_resample.further_votes(counted, resamples, 1)
 }
