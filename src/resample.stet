@@ -6,9 +6,10 @@
 // in an unopened district, it comes from outside, and a local favorite takes some of the votes.
 import parallel
 import random { Rng }
+import ./streams { Streams, lanes, slot_of, slots }
 import ./tally { BoxTally, Tally }
 import ./urn { Urn, full_tickets }
-import ./weighted { Row, lanes, zeros }
+import ./weighted { Row, Shares, zeros }
 
 // A sheet of this many ballots says as much about the rest of its box as a neighboring box does.
 const telling_ballots = 100
@@ -23,16 +24,16 @@ const outside_tickets = 2
 const largest_favor = 0.6
 
 type District {
-  donors: Urn = Urn(),
+  tickets: List<u32> = [],      // of its donors, by row
   unexplained: List<F32> = [],  // ballots, for each box that has any
 }
 
-// The tally, laid out for resampling. Tallied boxes are numbered in the order of the register.
+// The tally, laid out for resampling. A tallied box is known by its row of `shares`.
 type Model {
-  shares: List<List<F32>>,  // by candidate, and then by tallied box
-  own_weights: List<F32>,   // by tallied box: its unseen ballots that vote like its seen ones
+  shares: Shares,
+  own_weights: List<F32>,  // by row: its unseen ballots that vote like its seen ones
   districts: List<District>,
-  opened: Urn,  // of districts
+  district_tickets: List<u32>,
 }
 
 // How far a sheet with this many votes speaks for the rest of its box, from 0 to 1.
@@ -45,7 +46,8 @@ fn own_weight(box: BoxTally) -> F64 { F64(box.unseen()) * reliability(box.votes(
 pub fn unexplained_ballots(box: BoxTally) -> F64 { F64(box.unseen()) - own_weight(box) }
 
 fn Model.new(counted: Tally) -> Model {
-  var shares = List.filled(counted.candidates.size, List<F32>()), own_weights = List<F32>()
+  var shares = Shares(counted.candidates.size, counted.boxes.count(box => box.is_tallied()))
+  var own_weights = List.filled(shares.rows, F32(0)), tallied = 0
   var districts = List.filled(counted.districts.size, District {})
   for box in counted.boxes {
     edit district = districts[box.listed.district]
@@ -53,26 +55,24 @@ fn Model.new(counted: Tally) -> Model {
 
     if not box.is_tallied() { continue }
 
-    votes = box.votes()
-    district.donors.stock(
-      u32(own_weights.size),
-      min(votes.ceil_div(ballots_per_ticket), full_tickets),
-    )
-    own_weights.push(F32(own_weight(box)))
-    for candidate in 0..shares.size {
-      shares[candidate].push(F32(box.votes_for(candidate)) / F32(votes))
+    (row, votes) = (shares.row_of(tallied), box.votes())
+    tallied += 1
+    district.tickets.grow_by(min(votes.ceil_div(ballots_per_ticket), full_tickets), u32(row))
+    own_weights[row] = F32(own_weight(box))
+    for candidate in 0..shares.candidates {
+      shares.set(candidate, row, F32(box.votes_for(candidate)) / F32(votes))
     }
   }
 
   // However many boxes a district has tallied, it's only one example of what a district is like.
-  var opened = Urn()
+  var district_tickets = List<u32>()
   for at, edit district in districts {
-    opened.stock(u32(at), min(district.donors.stocked, full_tickets))
-    district.donors.stock(u32(own_weights.size), outside_tickets)
+    district_tickets.grow_by(min(district.tickets.size, full_tickets), u32(at))
+    district.tickets.grow_by(outside_tickets, u32(shares.rows))
   }
 
-  opened.stock(u32(districts.size), full_tickets)
-  Model { shares, own_weights, districts, opened }
+  district_tickets.grow_by(full_tickets, u32(districts.size))
+  Model { shares, own_weights, districts, district_tickets }
 }
 
 // The number that stands for no donor in a district's urn. It follows the tallied boxes'.
@@ -82,60 +82,88 @@ fn Model.outside(self) -> Size { @own_weights.size }
 fn Model.unknown(self) -> Size { @districts.size }
 
 // Where the unseen ballots have gone, in each resampling of a batch.
-type Weights {
-  donors: List<Row>,  // by tallied box, with a last row for those that await a donor from outside
-  direct: List<Row>,  // by candidate
+type Batch {
+  weights: List<Row>,  // by tallied box, with a last row for those that await a donor from outside
+  votes: List<Row>,    // by candidate
+  donors: Urn = Urn(),
+  opened: Urn = Urn(),  // of districts
+}
+
+fn Batch.new(model: Model) -> Batch {
+  Batch {
+    weights: List.filled(model.outside() + 1, zeros),
+    votes: List.filled(model.shares.candidates, zeros),
+  }
 }
 
 // What one resampling supposes about all of the places that take a donor from outside.
-data Mood { strongest_favor: F32, upsets: F64, unknown_ballots: F32 = 0.0 }
+data Mood { strongest_favor: F32 = 0.0, upsets: F64 = 0.0, unknown_ballots: F32 = 0.0 }
 
-// Draws a batch of resamplings.
-fn Model.draw(edit self, edit weights: Weights, edit rng: Rng) {
-  var moods = List.filled_by(lanes, _ => {
-    Mood { strongest_favor: F32(rng.float() * largest_favor), upsets: rng.float() }
-  })
-
-  @opened.reset()
-  for at in 0..@districts.size {
-    @districts[at].draw_donors(edit weights.donors, edit rng)
-    outsiders = replace(edit weights.donors[@outside()], zeros)
-    for lane, source in @opened.draw(edit rng) {
-      ballots = outsiders[lane]
-      if ballots == 0.0 { continue }
-
-      edit mood = moods[lane]
-      donor = @pick_donor(source, edit rng)
-      favor = ballots * mood.strongest_favor * F32(rng.float().sqrt())
-      weights.direct[@pick_favorite(donor, mood.upsets, edit rng)][lane] += favor
-      if donor is some(box) {
-        weights.donors[box][lane] += ballots - favor
-      } else {
-        mood.unknown_ballots += ballots - favor
+// Leaves each candidate's further votes in `votes`.
+simd fn Batch.draw(edit self, model: Model, edit from: Streams) {
+  for row, own in model.own_weights { @weights[row] = [own; slots] }
+  @votes.fill(zeros)
+  var moods = [Mood {}; slots]
+  for stream in 0..streams.count {
+    from.with_one(stream, (edit rng) => {
+      for lane in 0..lanes {
+        moods[slot_of(stream, lane)] = Mood {
+          strongest_favor: F32(rng.float() * largest_favor),
+          upsets: rng.float(),
+        }
       }
+    })
+  }
+
+  @opened.stock(model.district_tickets)
+  for district in model.districts {
+    @donors.stock(district.tickets)
+    for ballots in district.unexplained {
+      for slot, donor in @donors.draw(edit from) { @weights[donor][slot] += ballots }
+    }
+
+    outsiders = replace(edit @weights[model.outside()], zeros)
+    sources = @opened.draw(edit from)
+    for stream in 0..streams.count {
+      from.with_one(stream, (edit rng) => {
+        for lane in 0..lanes {
+          slot = slot_of(stream, lane)
+          ballots = outsiders[slot]
+          if ballots == 0.0 { continue }
+
+          edit mood = moods[slot]
+          donor = model.pick_donor(sources[slot], edit rng)
+          favor = ballots * mood.strongest_favor * F32(rng.float().sqrt())
+          @votes[model.pick_favorite(donor, mood.upsets, edit rng)][slot] += favor
+          if donor is some(row) {
+            @weights[row][slot] += ballots - favor
+          } else {
+            mood.unknown_ballots += ballots - favor
+          }
+        }
+      })
     }
   }
 
-  for lane, mood in moods {
-    if mood.unknown_ballots > 0.0 {
-      scatter(mood.unknown_ballots, edit weights.direct, lane, edit rng)
-    }
+  for stream in 0..streams.count {
+    from.with_one(stream, (edit rng) => {
+      for lane in 0..lanes {
+        slot = slot_of(stream, lane)
+        ballots = moods[slot].unknown_ballots
+        if ballots > 0.0 { scatter(ballots, edit @votes, slot, edit rng) }
+      }
+    })
   }
-}
 
-simd fn District.draw_donors(edit self, edit weights: [Row], edit rng: Rng) {
-  @donors.reset()
-  for ballots in @unexplained {
-    donors = @donors.draw(edit rng)
-    for lane in 0..lanes { weights[donors[lane]][lane] += ballots }
-  }
+  model.shares.add_sums(@weights[..model.outside()], edit @votes)
 }
 
 // Picks a tallied box from an opened district, or none for the unknown one.
 fn Model.pick_donor(self, district: u32, edit rng: Rng) -> u32? {
   if district == @unknown() { return none }
+  tickets = @districts[district].tickets
   loop {  // An opened district has a box, so this ends.
-    donor = @districts[district].donors.pick(edit rng)
+    donor = tickets[rng.below(tickets.size)]
     if donor != @outside() { return donor }
   }
 }
@@ -143,63 +171,45 @@ fn Model.pick_donor(self, district: u32, edit rng: Rng) -> u32? {
 // With the chance `upsets`, the favorite is anyone at all. Otherwise it's whoever got a random one
 // of the donor's votes, since favoring everyone alike would drag each leader toward the average.
 fn Model.pick_favorite(self, donor: u32?, upsets: F64, edit rng: Rng) -> Int {
-  if donor is some(box) and not rng.chance(upsets) {
+  if donor is some(row) and not rng.chance(upsets) {
     var vote = F32(rng.float())
-    for candidate, shares in @shares {
-      vote -= shares[box]
+    for candidate in 0..@shares.candidates {
+      vote -= @shares.get(candidate, row)
       if vote < 0.0 { return candidate }
     }
   }
 
-  rng.below(@shares.size)
+  rng.below(@shares.candidates)
 }
 
 // Splits ballots among the candidates at random, and usually unevenly.
-fn scatter(ballots: F32, edit direct: [Row], lane: Size, edit rng: Rng) {
-  appeals = List.filled_by(direct.size, _ => (1.0 - rng.float()).powi(4))
+fn scatter(ballots: F32, edit votes: [Row], slot: Size, edit rng: Rng) {
+  appeals = List.filled_by(votes.size, _ => (1.0 - rng.float()).powi(4))
   total = appeals.sum()
-  for candidate, appeal in appeals { direct[candidate][lane] += ballots * F32(appeal / total) }
+  for candidate, appeal in appeals { votes[candidate][slot] += ballots * F32(appeal / total) }
 }
 
-// Returns each candidate's further votes in a run of batches.
-fn run_batches(take model: Model, batches: Size, edit rng: Rng) -> List<List<F32>> {
-  var votes = List.filled(model.shares.size, List<F32>())
-  var weights = Weights {
-    donors: List.filled(model.outside() + 1, zeros),
-    direct: List.filled(model.shares.size, zeros),
-  }
-
-  for _ in 0..batches {
-    for box, own in model.own_weights { weights.donors[box] = [own; lanes] }
-    weights.direct.fill(zeros)
-    model.draw(edit weights, edit rng)
-
-    for candidate, shares in model.shares {
-      var row = weighted.sum(weights.donors[..model.outside()], shares)
-      for lane in 0..lanes { row[lane] += weights.direct[candidate][lane] }
-      votes[candidate].extend(row)
-    }
-  }
-
-  votes
-}
-
-// Each job has its own stream of random numbers, so the number of cores doesn't change the result.
-const batches_per_job = 16
+// Each stream serves this many batches, so the number of cores doesn't change the result.
+const batches_per_stream = 16
 
 // Returns, for each candidate, how many of the unseen ballots they got in each resampling.
 pub fn further_votes(counted: Tally, resamples: Size, seed: Int) -> List<List<F32>> {
   model = Model.new(counted)
-  jobs = parallel.filled_by(resamples.ceil_div(batches_per_job * lanes), job => {
-    var rng = random.stream(seed, job)
-    run_batches(model, batches_per_job, edit rng)
+  jobs = parallel.filled_by(resamples.ceil_div(batches_per_stream * slots), job => {
+    var from = Streams(seed, job * streams.count), batch = Batch(model)
+    wanted = resamples - job * batches_per_stream * slots
+    List.filled_by(min(wanted.ceil_div(lanes), batches_per_stream), _ => {
+      batch.draw(model, edit from)
+      batch.votes
+    })
   })
 
   List.filled_by(counted.candidates.size, candidate => {
-    var votes = List<F32>()
-    for job in jobs { votes.extend(job[candidate]) }
-    votes.truncate(resamples)
-    votes
+    List.filled_by(resamples, at => {
+      stream = at / (batches_per_stream * lanes)
+      rows = jobs[stream / streams.count][at / lanes % batches_per_stream]
+      rows[candidate][slot_of(stream % streams.count, at % lanes)]
+    })
   })
 }
 

@@ -1,0 +1,66 @@
+// Eight streams of random numbers, which take their steps together in one vector.
+//
+// A stream serves 16 resamplings at a time, one in each of its lanes. So a batch has 128
+// resamplings, and each of them has a slot in every row of the batch.
+import random { Rng }
+
+pub const count = 8
+pub const lanes = 16
+pub const slots = count * lanes
+
+pub type Stream = Int where 0 <= it < count
+pub type Lane = Int where 0 <= it < lanes
+pub type Slot = Int where 0 <= it < slots
+
+// One step gives each stream 64 bits, which is enough for two lanes. Slots come in that order.
+pub inline fn slot_of(stream: Stream, lane: Lane) -> Slot { lane / 2 * 16 + stream * 2 + lane % 2 }
+
+// A word for each stream.
+pub type Words = [u64; count]
+
+// The states of `random`'s generator, xoshiro256**.
+pub type Streams { a: Words, b: Words, c: Words, d: Words }
+
+// Returns a seed's streams from the one numbered `first` on.
+pub fn Streams.new(seed: Int, first: Size) -> Streams {
+  zero = [u64(0); count]
+  var streams = Streams { a: zero, b: zero, c: zero, d: zero }
+  for stream in 0..count { streams.put(stream, random.stream(seed, first + stream)) }
+  streams
+}
+
+// Runs `f` with one of the streams alone.
+pub inline fn Streams.with_one(edit self, stream: Stream, f: fn(edit Rng)) {
+  var rng = Rng.from_stand_in((@a[stream], @b[stream], @c[stream], @d[stream]))
+    else panic("a generator's state stays valid")
+  f(edit rng)
+  @put(stream, rng)
+}
+
+fn Streams.put(edit self, stream: Stream, rng: Rng) {
+  (@a[stream], @b[stream], @c[stream], @d[stream]) = rng.stand_in()
+}
+
+// Returns what `Rng.next` would for each stream.
+pub inline fn Streams.next(edit self) -> Words {
+  var bits = [u64(0); count]
+  for k in 0..count {
+    bits[k] = (@b[k] *% 5).rotate_left(7) *% 9
+    (c, d) = (@c[k] ^ @a[k], @d[k] ^ @b[k])
+    (@a[k], @b[k], @c[k], @d[k]) = (@a[k] ^ d, @b[k] ^ c, c ^ (@b[k] <<% 17), d.rotate_left(45))
+  }
+
+  bits
+}
+
+// Returns a number below `limit` for each of the next 16 slots.
+pub inline fn Streams.next_below(edit self, limit: u32) -> [u32; 16] {
+  bits = @next()
+  var numbers = [u32(0); 16]
+  for k in 0..count {
+    numbers[2 * k] = u32((u64(u32.wrap(bits[k])) * u64(limit)) >> 32)
+    numbers[2 * k + 1] = u32(((bits[k] >> 32) * u64(limit)) >> 32)
+  }
+
+  numbers
+}
