@@ -2,26 +2,19 @@
 //
 // Floats only ever estimate the votes that are still to come. Those are made whole and added to the
 // tallied votes, so no rounding can eat into what was seen.
-import parallel
-import sorted/numbers
 import ./districts
 import ./resample
+import ./spread { Further }
 import ./tally { Tally }
 
 // A candidate's votes so far, and at the end of the first count.
 pub data Projection { tallied: Int, low: Int, likely: Int, high: Int }
 
-// A range leaves out 1 in 40 of the resamplings at each end, and so covers 95%.
-const tail_one_in = 40
-
-// The standard deviations that leave out as much of a normal distribution.
+// The standard deviations that leave out 1 in 40 of a normal distribution at each end.
 const tail_deviations = 1.96
 
 // A range allows for a candidate winning 1 in 5 of the unopened districts' ballots unexpectedly.
 const surprise_one_in = 5
-
-// An estimate of a candidate's votes among the unseen ballots.
-data Further { low: F64, likely: F64, high: F64 }
 
 // The range reaches down to the candidate getting nothing from the `unopened` ballots, and their
 // likely share of the other unseen ones. It reaches up to their getting a fifth of the `unopened`
@@ -61,18 +54,7 @@ pub fn project(counted: Tally, resamples: Size, seed: Int) -> List<Projection> {
 fn estimate_all(counted: Tally, resamples: Size, seed: Int) -> List<Further> {
   unseen = F64(counted.unseen())
   chance = resample.chance_variance(counted)
-  parallel.map(resample.further_votes(counted, resamples, seed), votes => {
-    widen(summarize(votes), unseen, chance)
-  })
-}
-
-// The likely figure is the mean, so that the candidates' figures add up to the ballots.
-fn summarize(votes: [F32]) -> Further {
-  var sorted = votes.map(each => F64(each))
-  numbers.sort_floats(edit sorted)
-  tail = sorted.size / tail_one_in
-  likely = sorted.sum() / F64(sorted.size)
-  Further { low: sorted[tail], likely, high: sorted[sorted.size - 1 - tail] }
+  spread.further_votes(counted, resamples, seed).map(further => widen(further, unseen, chance))
 }
 
 // A resampling gives each candidate an exact share of some ballots, but real ballots fall by

@@ -20,11 +20,6 @@ test "totals too large for a float to count are still exact" {
   expect projected.map(each => each.tallied) == [4_294_967_293, 1, 0]
 }
 
-test "a range runs from the 2.5th to the 97.5th percentile" {
-  expect summarize(List.filled_by(1000, at => F32(999 - at)))
-    == Further { low: 25.0, likely: 499.5, high: 974.0 }
-}
-
 test "the likely totals add up to the ballots, apart from rounding" (count: SmallCount, seed: Int) {
   counted = count.tally()
   further = project(counted, 100, seed).sum(each => each.likely - each.tallied)

@@ -4,7 +4,6 @@
 // gives every tallied box a weight, and a candidate's further votes are then a weighted sum of
 // their shares in those boxes. A donor usually comes from the same district. Otherwise, and always
 // in an unopened district, it comes from outside, and a local favorite takes some of the votes.
-import parallel
 import random { Rng }
 import ./streams { Streams, lanes, slot_of, slots }
 import ./tally { BoxTally, Tally }
@@ -29,7 +28,7 @@ type District {
 }
 
 // The tally, laid out for resampling. A tallied box is known by its row of `shares`.
-type Model {
+pub type Model {
   shares: Shares,
   own_weights: List<F32>,  // by row: its unseen ballots that vote like its seen ones
   districts: List<District>,
@@ -45,7 +44,7 @@ fn own_weight(box: BoxTally) -> F64 { F64(box.unseen()) * reliability(box.votes(
 // The rest of its unseen ballots, which need a donor.
 pub fn unexplained_ballots(box: BoxTally) -> F64 { F64(box.unseen()) - own_weight(box) }
 
-fn Model.new(counted: Tally) -> Model {
+pub fn Model.new(counted: Tally) -> Model {
   var shares = Shares(counted.candidates.size, counted.boxes.count(box => box.is_tallied()))
   var own_weights = List.filled(shares.rows, F32(0)), tallied = 0
   var districts = List.filled(counted.districts.size, District {})
@@ -75,6 +74,8 @@ fn Model.new(counted: Tally) -> Model {
   Model { shares, own_weights, districts, district_tickets }
 }
 
+pub fn Model.candidates(self) -> Size { @shares.candidates }
+
 // The number that stands for no donor in a district's urn. It follows the tallied boxes'.
 fn Model.outside(self) -> Size { @own_weights.size }
 
@@ -82,14 +83,14 @@ fn Model.outside(self) -> Size { @own_weights.size }
 fn Model.unknown(self) -> Size { @districts.size }
 
 // Where the unseen ballots have gone, in each resampling of a batch.
-type Batch {
+pub type Batch {
   weights: List<Row>,  // by tallied box, with a last row for those that await a donor from outside
-  votes: List<Row>,    // by candidate
+  pub readonly votes: List<Row>,  // by candidate
   donors: Urn = Urn(),
   opened: Urn = Urn(),  // of districts
 }
 
-fn Batch.new(model: Model) -> Batch {
+pub fn Batch.new(model: Model) -> Batch {
   Batch {
     weights: List.filled(model.outside() + 1, zeros),
     votes: List.filled(model.shares.candidates, zeros),
@@ -100,7 +101,7 @@ fn Batch.new(model: Model) -> Batch {
 data Mood { strongest_favor: F32 = 0.0, upsets: F64 = 0.0, unknown_ballots: F32 = 0.0 }
 
 // Leaves each candidate's further votes in `votes`.
-simd fn Batch.draw(edit self, model: Model, edit from: Streams) {
+pub simd fn Batch.draw(edit self, model: Model, edit from: Streams) {
   for row, own in model.own_weights { @weights[row] = [own; slots] }
   @votes.fill(zeros)
   var moods = [Mood {}; slots]
@@ -187,30 +188,6 @@ fn scatter(ballots: F32, edit votes: [Row], slot: Size, edit rng: Rng) {
   appeals = List.filled_by(votes.size, _ => (1.0 - rng.float()).powi(4))
   total = appeals.sum()
   for candidate, appeal in appeals { votes[candidate][slot] += ballots * F32(appeal / total) }
-}
-
-// Each stream serves this many batches, so the number of cores doesn't change the result.
-const batches_per_stream = 16
-
-// Returns, for each candidate, how many of the unseen ballots they got in each resampling.
-pub fn further_votes(counted: Tally, resamples: Size, seed: Int) -> List<List<F32>> {
-  model = Model.new(counted)
-  jobs = parallel.filled_by(resamples.ceil_div(batches_per_stream * slots), job => {
-    var from = Streams(seed, job * streams.count), batch = Batch(model)
-    wanted = resamples - job * batches_per_stream * slots
-    List.filled_by(min(wanted.ceil_div(lanes), batches_per_stream), _ => {
-      batch.draw(model, edit from)
-      batch.votes
-    })
-  })
-
-  List.filled_by(counted.candidates.size, candidate => {
-    List.filled_by(resamples, at => {
-      stream = at / (batches_per_stream * lanes)
-      rows = jobs[stream / streams.count][at / lanes % batches_per_stream]
-      rows[candidate][slot_of(stream % streams.count, at % lanes)]
-    })
-  })
 }
 
 // Returns the variance in a candidate's votes that the resamplings leave out, for each unit of

@@ -1,6 +1,27 @@
 import ./fixtures { Few, SmallCount, made_up_tally, tally_of }
 import ./plain_resample
 
+// Returns, for each candidate, how many of the unseen ballots they got in each resampling.
+fn further_votes(counted: Tally, resamples: Size, seed: Int) -> List<List<F32>> {
+  model = Model(counted)
+  var votes = List.filled(model.candidates(), List.filled(resamples, F32(0))), batch = Batch(model)
+  for first in 0..resamples by 16 * slots {
+    var from = Streams(seed, first / 256)
+    for start in first..min(first + 256, resamples) by lanes {
+      batch.draw(model, edit from)
+      for stream in 0..streams.count {
+        for lane in 0..min(resamples - start - 256 * stream, lanes) {
+          for candidate, row in batch.votes {
+            votes[candidate][start + 256 * stream + lane] = row[slot_of(stream, lane)]
+          }
+        }
+      }
+    }
+  }
+
+  votes
+}
+
 fn mean(votes: [F32]) -> F64 { votes.sum(each => F64(each)) / F64(votes.size) }
 
 test "every resampling gives out each unseen ballot once" (count: SmallCount, seed: Int) {
