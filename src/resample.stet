@@ -5,6 +5,7 @@
 // their shares in those boxes. A donor usually comes from the same district. Otherwise, and always
 // in an unopened district, it comes from outside, and a local favorite takes some of the votes.
 import random { Rng }
+import ./donors { Dealer, District }
 import ./streams { Streams, lanes, slot_of, slots }
 import ./tally { BoxTally, Tally }
 import ./urn { Urn, full_tickets }
@@ -21,11 +22,6 @@ const outside_tickets = 2
 
 // The most that a local favorite can take of the ballots that get a donor from outside.
 const largest_favor = 0.6
-
-type District {
-  tickets: List<u32> = [],      // of its donors, by row
-  unexplained: List<F32> = [],  // ballots, for each box that has any
-}
 
 // The tally, laid out for resampling. A tallied box is known by its row of `shares`.
 pub type Model {
@@ -47,16 +43,16 @@ pub fn unexplained_ballots(box: BoxTally) -> F64 { F64(box.unseen()) - own_weigh
 pub fn Model.new(counted: Tally) -> Model {
   var shares = Shares(counted.candidates.size, counted.boxes.count(box => box.is_tallied()))
   var own_weights = List.filled(shares.rows, F32(0)), tallied = 0
-  var districts = List.filled(counted.districts.size, District {})
+  var districts = List.filled(counted.districts.size, District())
   for box in counted.boxes {
     edit district = districts[box.listed.district]
-    if box.unseen() > 0 { district.unexplained.push(F32(unexplained_ballots(box))) }
+    if box.unseen() > 0 { district.add_unexplained(F32(unexplained_ballots(box))) }
 
     if not box.is_tallied() { continue }
 
     (row, votes) = (shares.row_of(tallied), box.votes())
     tallied += 1
-    district.tickets.grow_by(min(votes.ceil_div(ballots_per_ticket), full_tickets), u32(row))
+    district.add_donor(u32(row), min(votes.ceil_div(ballots_per_ticket), full_tickets))
     own_weights[row] = F32(own_weight(box))
     for candidate in 0..shares.candidates {
       shares.set(candidate, row, F32(box.votes_for(candidate)) / F32(votes))
@@ -67,7 +63,7 @@ pub fn Model.new(counted: Tally) -> Model {
   var district_tickets = List<u32>()
   for at, edit district in districts {
     district_tickets.grow_by(min(district.tickets.size, full_tickets), u32(at))
-    district.tickets.grow_by(outside_tickets, u32(shares.rows))
+    district.add_donor(u32(shares.rows), outside_tickets)
   }
 
   district_tickets.grow_by(full_tickets, u32(districts.size))
@@ -86,7 +82,7 @@ fn Model.unknown(self) -> Size { @districts.size }
 pub type Batch {
   weights: List<Row>,  // by tallied box, with a last row for those that await a donor from outside
   pub readonly votes: List<Row>,  // by candidate
-  donors: Urn = Urn(),
+  dealer: Dealer = Dealer(),
   opened: Urn = Urn(),  // of districts
 }
 
@@ -118,11 +114,7 @@ pub simd fn Batch.draw(edit self, model: Model, edit from: Streams) {
 
   @opened.stock(model.district_tickets)
   for district in model.districts {
-    @donors.stock(district.tickets)
-    for ballots in district.unexplained {
-      for slot, donor in @donors.draw(edit from) { @weights[donor][slot] += ballots }
-    }
-
+    @dealer.deal(district, edit @weights, edit from)
     outsiders = replace(edit @weights[model.outside()], zeros)
     sources = @opened.draw(edit from)
     for stream in 0..streams.count {

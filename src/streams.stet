@@ -53,13 +53,18 @@ pub inline fn Streams.next(edit self) -> Words {
   bits
 }
 
+// Takes some steps whose numbers aren't needed.
+pub inline fn Streams.skip(edit self, steps: Size) {
+  for _ in 0..steps { _ = @next() }
+}
+
 // Returns a number below `limit` for each of the next 16 slots.
 pub inline fn Streams.next_below(edit self, limit: u32) -> [u32; 16] {
   bits = @next()
-  var numbers = [u32(0); 16]
+  var limits = [limit; 16], numbers = [u32(0); 16]
   for k in 0..count {
-    numbers[2 * k] = u32((u64(u32.wrap(bits[k])) * u64(limit)) >> 32)
-    numbers[2 * k + 1] = u32(((bits[k] >> 32) * u64(limit)) >> 32)
+    numbers[2 * k] = u32.wrap((u64(u32.wrap(bits[k])) * u64(limits[k])) >> 32)
+    numbers[2 * k + 1] = u32.wrap(((bits[k] >> 32) * u64(limits[k])) >> 32)
   }
 
   numbers

@@ -1,0 +1,157 @@
+// Deals out a district's unexplained ballots, a box at a time, to donors that are drawn from an
+// urn.
+import cpu/simd512
+import ./streams { Streams, slots }
+import ./urn { Urn, full_tickets }
+import ./weighted { Row }
+
+// A donor with fewer than `full_tickets`, whose tickets stop at `end`.
+data Shortfall { end: u32, missing: u16 }
+
+pub type District {
+  donors: List<u32> = [],  // their rows
+  shortfalls: List<Shortfall> = [],
+  pub readonly tickets: List<u32> = [],  // Each has its donor's row.
+  unexplained: List<F32> = [],           // ballots, for each box that has any
+}
+
+pub fn District.new() -> District { District {} }
+
+pub fn District.add_donor(edit self, row: u32, tickets: Size) {
+  require 1 <= tickets <= full_tickets
+
+  @tickets.grow_by(tickets, row)
+  @donors.push(row)
+  if tickets < full_tickets {
+    @shortfalls.push(Shortfall { end: u32(@tickets.size), missing: u16(full_tickets - tickets) })
+  }
+}
+
+pub fn District.add_unexplained(edit self, ballots: F32) { @unexplained.push(ballots) }
+
+// Up to here it's quicker to compare every draw with every donor and earlier draw, in vectors, than
+// to look each one up. It also keeps a ticket's number within 16 bits.
+const most_compared = 100
+
+// The memory that dealing works in. For each draw, it has the position of the donor in each slot,
+// both packed for later draws to copy and at a float's width.
+pub type Dealer {
+  urn: Urn = Urn(),
+  packed: List<[u16; slots]> = [],
+  draws: List<[u32; slots]> = [],
+}
+
+pub fn Dealer.new() -> Dealer { Dealer {} }
+
+// Adds each box's unexplained ballots to the weight of the donor that it draws, in each slot.
+pub simd fn Dealer.deal(edit self, district: District, edit weights: [Row], edit from: Streams) {
+  simd512.enable()
+  ballots = district.unexplained[..]
+  if district.donors is [only] {
+    from.skip(ballots.size * slots / 16)
+    add_everywhere(ballots, edit weights[only])
+  } else if 2 * district.donors.size + ballots.size <= most_compared {
+    for row in district.donors {
+      for part in 0..8 { weights[row].prefetch(16 * part) }
+    }
+
+    @packed.grow_to(ballots.size, [0; slots])
+    @draws.grow_to(ballots.size, [0; slots])
+    edit draws = @draws[..ballots.size]
+    district.draw(edit @packed[..ballots.size], edit draws, edit from)
+    for donor, row in district.donors {
+      add_where_drawn(u32(donor), draws, ballots, edit weights[row])
+    }
+  } else {
+    @urn.stock(district.tickets)
+    for each in ballots {
+      for slot, row in @urn.draw(edit from) { weights[row][slot] += each }
+    }
+  }
+}
+
+// Makes the draws that an `Urn` would.
+//
+// Tickets are renumbered as if every donor had `full_tickets`, so that dividing one gives a
+// position: a donor's, or after those an earlier draw's. None of these numbers reaches 2^16.
+inline fn District.draw(
+  self,
+  edit packed: [[u16; slots]],
+  edit draws: [[u32; slots]],
+  edit from: Streams,
+) {
+  require packed.size == draws.size
+
+  for at in 0..draws.size {
+    total = u32(@tickets.size + at * full_tickets)
+    var drawn = [[u16(0); 32]; 4], donors = [[u16(0); 32]; 4]
+    for part in 0..4 {
+      (first, second) = (from.next_below(total), from.next_below(total))
+      var both = [u32(0); 16]
+      for k in 0..16 { both[k] = first[k] | second[k] <<% 16 }
+      for k in 0..16 {
+        (drawn[part][2 * k], drawn[part][2 * k + 1]) = (u16.wrap(both[k]), u16.wrap(both[k] >> 16))
+      }
+    }
+
+    for shortfall in reverse @shortfalls {
+      end = u16(shortfall.end)
+      for part in 0..4 {
+        for k in 0..32 {
+          ticket = drawn[part][k]
+          drawn[part][k] = if ticket >= end { ticket +% shortfall.missing } else { ticket }
+        }
+      }
+    }
+
+    for part in 0..4 {
+      for k in 0..32 { donors[part][k] = drawn[part][k] / full_tickets }
+    }
+
+    var position = [u16(@donors.size); 32]
+    for earlier in packed[..at] {
+      for part in 0..4 {
+        for k in 0..32 {
+          is_copy = donors[part][k] == position[k]
+          donors[part][k] = if is_copy { earlier[32 * part + k] } else { donors[part][k] }
+        }
+      }
+
+      for k in 0..32 { position[k] = position[k] +% 1 }
+    }
+
+    for part in 0..4 {
+      for k in 0..32 { packed[at][32 * part + k] = donors[part][k] }
+      for k in 0..16 { draws[at][32 * part + k] = donors[part][2 * k] }
+      for k in 0..16 { draws[at][32 * part + 16 + k] = donors[part][2 * k + 1] }
+    }
+  }
+}
+
+inline fn add_where_drawn(donor: u32, draws: [[u32; slots]], ballots: [F32], edit row: Row) {
+  require draws.size == ballots.size
+
+  var sums = [[F32(0); 16]; 8]
+  for part in 0..8 {
+    for k in 0..16 { sums[part][k] = row[16 * part + k] }
+  }
+
+  for at, each in ballots {
+    for part in 0..8 {
+      for k in 0..16 {
+        is_drawn = draws[at][16 * part + k] == donor
+        sums[part][k] = if is_drawn { sums[part][k] + each } else { sums[part][k] }
+      }
+    }
+  }
+
+  for part in 0..8 {
+    for k in 0..16 { row[16 * part + k] = sums[part][k] }
+  }
+}
+
+inline fn add_everywhere(ballots: [F32], edit row: Row) {
+  for each in ballots {
+    for slot in 0..slots { row[slot] += each }
+  }
+}
