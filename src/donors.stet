@@ -86,7 +86,7 @@ inline fn District.draw(
     total = u32(@tickets.size + at * full_tickets)
     var drawn = [[u16(0); 32]; 4], donors = [[u16(0); 32]; 4]
     for part in 0..4 {
-      (first, second) = (from.next_below(total), from.next_below(total))
+      (first, second) = (from.next_tickets(total), from.next_tickets(total))
       var both = [u32(0); 16]
       for k in 0..16 { both[k] = first[k] | second[k] <<% 16 }
       for k in 0..16 {

@@ -154,3 +154,13 @@ pub fn further_votes(counted: Tally, resamples: Size, seed: Int) -> List<List<F3
 
   votes
 }
+
+// The same for one batch of 16 resamplings, which draws from `rng`.
+pub fn one_batch(counted: Tally, edit rng: Rng) -> List<List<F32>> {
+  model = model_of(counted)
+  (weights, direct) = model.draw(edit rng)
+  List.filled_by(direct.size, candidate => {
+    shares = model.shares[candidate]
+    List.filled_by(lanes, lane => weighted_sum(weights, shares, lane) + direct[candidate][lane])
+  })
+}

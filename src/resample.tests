@@ -1,5 +1,7 @@
+import random { Rng }
 import ./fixtures { Few, SmallCount, made_up_tally, tally_of }
 import ./plain_resample
+import ./streams { lanes, slot_of }
 
 // Returns, for each candidate, how many of the unseen ballots they got in each resampling.
 fn further_votes(counted: Tally, resamples: Size, seed: Int) -> List<List<F32>> {
@@ -83,4 +85,41 @@ test "counts of every shape are resampled just as the plain version does it" {
 
   counted = made_up_tally(3, boxes, districts, candidates)
   expect further_votes(counted, resamples, 1) == plain_resample.further_votes(counted, resamples, 1)
+}
+
+// Returns a generator that gives `bits` after `steps` other numbers, by running one backward.
+fn rigged(bits: u64, steps: Size) -> Rng {
+  var (a, b, c, d) = random.new(steps).stand_in()
+  b = (bits *% 0x8e38_e38e_38e3_8e39).rotate_right(7) *% 0xcccc_cccc_cccc_cccd
+  for _ in 0..steps {
+    (mixed, turned) = (b ^ c, d.rotate_right(45))
+    earlier = mixed ^ (mixed <<% 17) ^ (mixed <<% 34) ^ (mixed <<% 51)
+    (a, b, c, d) = (a ^ turned, earlier, b ^ earlier ^ a ^ turned, turned ^ earlier)
+  }
+
+  Rng.from_stand_in((a, b, c, d)) else panic("the state isn't all zeros")
+}
+
+// No seed is likely to give these. `below` rejects the first, the second only looks as if it might
+// be rejected, and the others may be a vote that's nobody's.
+test "the rarest random numbers are used as the plain version uses them, wherever they come" {
+  bits: u64 = each(0, 1000, 0xffff_ffff_ffff_ffff, 0xffff_0000_0000_0000)
+  counted = tally_of("1,Hill,300\n2,Quay,200\n3,Quay,200\n4,Glen,50", "2,99,50,30\n4,9,0,30")
+  model = Model(counted)
+  var batch = Batch(model), from = Streams(0, 0)
+  for first in 0..200 by streams.count {
+    for stream in 0..streams.count {
+      from.with_one(stream, (edit rng) => { rng = rigged(bits, first + stream) })
+    }
+
+    batch.draw(model, edit from)
+    for stream, next in from.next() {
+      var rng = rigged(bits, first + stream)
+      votes = batch.votes.map(row => List.filled_by(lanes, lane => row[slot_of(stream, lane)]))
+      expect votes == plain_resample.one_batch(counted, edit rng) and next == rng.next()
+    }
+  }
+
+  var last = rigged(bits, 5)
+  expect List.filled_by(6, _ => last.next())[5] == bits
 }

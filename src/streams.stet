@@ -2,6 +2,7 @@
 //
 // A stream serves 16 resamplings at a time, one in each of its lanes. So a batch has 128
 // resamplings, and each of them has a slot in every row of the batch.
+import hint
 import random { Rng }
 
 pub const count = 8
@@ -17,6 +18,23 @@ pub inline fn slot_of(stream: Stream, lane: Lane) -> Slot { lane / 2 * 16 + stre
 
 // A word for each stream.
 pub type Words = [u64; count]
+
+// A bit for each stream.
+pub type StreamSet = u16
+
+pub inline fn has(set: StreamSet, stream: Stream) -> Bool { (set >> stream) & 1 != 0 }
+
+pub inline fn set_of(is_in: fn(Stream) -> Bool) -> StreamSet {
+  var set = u16(0)
+  for stream in 0..count {
+    set |= if is_in(stream) { u16(1) << stream } else { 0 }
+  }
+
+  set
+}
+
+// Returns what `Rng.float` makes of these bits.
+pub inline fn fraction(bits: u64) -> F64 { F64(bits >> 11) * (1.0 / 9_007_199_254_740_992.0) }
 
 // The states of `random`'s generator, xoshiro256**.
 pub type Streams { a: Words, b: Words, c: Words, d: Words }
@@ -53,13 +71,68 @@ pub inline fn Streams.next(edit self) -> Words {
   bits
 }
 
+// The same, but only the streams in `set` move on.
+pub inline fn Streams.next_in(edit self, set: StreamSet) -> Words {
+  var bits = [u64(0); count]
+  for k in 0..count {
+    bits[k] = (@b[k] *% 5).rotate_left(7) *% 9
+    (c, d) = (@c[k] ^ @a[k], @d[k] ^ @b[k])
+    shifted = @b[k] <<% 17
+    @a[k] = if has(set, k) { @a[k] ^ d } else { @a[k] }
+    @b[k] = if has(set, k) { @b[k] ^ c } else { @b[k] }
+    @c[k] = if has(set, k) { c ^ shifted } else { @c[k] }
+    @d[k] = if has(set, k) { d.rotate_left(45) } else { @d[k] }
+  }
+
+  bits
+}
+
+// For each stream in `set`, finishes a call of `Rng.below` that has just drawn `bits`.
+pub inline fn Streams.below(
+  edit self,
+  bits: Words,
+  limits: [u32; count],
+  set: StreamSet,
+) -> [u32; count] {
+  var products = [u64(0); count], numbers = [u32(0); count]  // without their low 32 bits
+  for k in 0..count {
+    limit = u64(limits[k])
+    products[k] = (bits[k] >> 32) *% limit +% ((u64(u32.wrap(bits[k])) *% limit) >> 32)
+  }
+
+  for k in 0..count { numbers[k] = u32.wrap(products[k] >> 32) }
+  unsure = set & set_of(k => products[k] & 0xffff_ffff == 0)
+  if unsure == 0 { return numbers }
+  hint.cold_path()
+  @draw_again(bits, limits, unsure, numbers)
+}
+
+// A few values of the bits are rejected, since they'd make some numbers likelier than others.
+fn Streams.draw_again(
+  edit self,
+  bits: Words,
+  limits: [u32; count],
+  unsure: StreamSet,
+  take numbers: [u32; count],
+) -> [u32; count] {
+  hint.no_inline()
+  for k in 0..count {
+    limit = u64(limits[k])
+    if has(unsure, k) and bits[k] *% limit < (0 -% limit) % limit {
+      @with_one(k, (edit rng) => { numbers[k] = u32(rng.below(limits[k])) })
+    }
+  }
+
+  numbers
+}
+
 // Takes some steps whose numbers aren't needed.
 pub inline fn Streams.skip(edit self, steps: Size) {
   for _ in 0..steps { _ = @next() }
 }
 
 // Returns a number below `limit` for each of the next 16 slots.
-pub inline fn Streams.next_below(edit self, limit: u32) -> [u32; 16] {
+pub inline fn Streams.next_tickets(edit self, limit: u32) -> [u32; 16] {
   bits = @next()
   var limits = [limit; 16], numbers = [u32(0); 16]
   for k in 0..count {

@@ -31,7 +31,7 @@ pub simd fn Urn.draw(edit self, edit from: Streams) -> [u32; slots] {
   total = u32(@stocked + @draws * full_tickets)
   var choices = [u32(0); slots]
   for part in 0..slots / 16 {
-    var entries = from.next_below(total)
+    var entries = from.next_tickets(total)
     for k in 0..16 {
       // This only wraps for a stocked ticket, which doesn't use it.
       earlier = stocked +% (entries[k] -% stocked) / full_tickets *% slots +% u32(16 * part + k)
