@@ -1,65 +1,204 @@
 // What the two input files have in common. Both are CSV, typed in a hurry, with a heading row.
+//
+// A file is read a row at a time. Most rows are just split at their commas, and one with a quote or
+// a stray CR is left to the csv library.
 import csv
+import masks
 import unicode
 
 // A mistake in an input file.
 pub data Mistake { line: Int, message: Text }
 
-// A line of a file, with the spaces around each cell removed.
-pub data Row { line: Int, cells: List<Text> }
+// A file that's being read, and its latest row.
+pub type Grid {
+  text: Str,
+  pub readonly headings: List<Text> = [],
+  heading_line: Int = 1,
+  at: Size = 0,  // where the next row starts
+  next_line: Int = 1,
+  pub readonly line: Int = 1,
+  cells: Size = 0,
+  edges: List<Size> = [],   // Cell n of a simple row runs from edge n to just before edge n + 1.
+  quoted: List<Text> = [],  // the cells of any other row
+}
 
-// Every row has a cell for each heading.
-pub data Grid { heading: Row, rows: List<Row> }
-
-pub fn Row.mistake(self, message: Str) -> Mistake { Mistake { line: @line, message } }
-
-// Reads a file, leaving out the rows that have nothing in them.
-pub fn read_grid(text: Str) -> Grid {
-  var reader = csv.reader(text, ','), rows = List<Row>()
-  while reader.next() catch e { fail Mistake { line: e.line, message: "{e.kind.message()}" } } {
-    cells: List<Text> = reader.row.map(cell => copy unicode.trim(cell))
-    if cells.any(cell => not cell.is_empty()) { rows.push(Row { line: reader.line, cells }) }
+// Passes `parse` a grid that's at its heading row. If the file isn't a table at all, that's the
+// mistake to report, wherever it is.
+pub fn read<T: Owned>(text: Str, parse: fn(edit Grid) -> T fails Mistake) -> T {
+  {
+    var grid = Grid.at_heading(text)
+    parse(edit grid)
+  } catch mistake {
+    check_table(text)
+    fail mistake
   }
+}
 
-  if rows.is_empty() {
+fn check_table(text: Str) {
+  var any_rows = Grid { text }
+  while any_rows.next_filled() {}
+  var even_rows = Grid.at_heading(text)
+  while even_rows.next() {}
+}
+
+fn Grid.at_heading(text: Str) -> Grid {
+  var grid = Grid { text }
+  if not grid.next_filled() {
     fail Mistake { line: 1, message: "the heading row is missing" }
   }
 
-  heading = rows.remove(0)
+  grid.headings = List.filled_by(grid.cells, column => copy grid.cell(column))
+  grid.heading_line = grid.line
   var keys = Set<Text>()
-  for name in heading.cells {
+  for name in grid.headings {
     if not name.is_empty() and not keys.add(unicode.name_key(name)) {
-      fail heading.mistake("two columns are headed \"{name}\"")
+      fail grid.mistake("two columns are headed \"{name}\"")
     }
   }
 
-  for row in rows {
-    if row.cells.size != heading.cells.size {
-      fail row.mistake("expected {heading.cells.size.with_noun("cell")}, found {row.cells.size}")
+  grid
+}
+
+// Moves to the next row, which has a cell for each heading. Returns false at the end.
+pub fn Grid.next(edit self) -> Bool {
+  if not @next_filled() { return false }
+  if @cells != @headings.size {
+    fail @mistake("expected {@headings.size.with_noun("cell")}, found {@cells}")
+  }
+
+  true
+}
+
+// Passes over the rows that have nothing in them.
+fn Grid.next_filled(edit self) -> Bool {
+  while @at < @text.size {
+    @line = @next_line
+    if not @split_simple_row() { @read_quoted_row() }
+    for column in 0..@cells {
+      if not @cell(column).is_empty() { return true }
     }
   }
 
-  Grid { heading, rows }
+  false
+}
+
+const byte_order_mark = "\u{feff}"
+
+// Returns false, without moving on, if the row isn't a simple one.
+simd fn Grid.split_simple_row(edit self) -> Bool {
+  bytes = @text.bytes
+  var at = if @at == 0 and @text.starts_with(byte_order_mark) { byte_order_mark.size } else { @at }
+  var found: Size = 1, stop: Int = 64
+  @edges.grow_to(1, 0)
+  @edges[0] = at
+  while stop == 64 {
+    var block = [u8('\n'); 64]
+    if at + 64 <= bytes.size {
+      for k in 0..64 { block[k] = bytes[at + k] }
+    } else {
+      block[..bytes.size - at].copy_from(bytes[at..])
+    }
+
+    stops = masks.bitmask_x64(k => (block[k] == '\n') | (block[k] == '\r') | (block[k] == '"'))
+    var commas = masks.bitmask_x64(k => block[k] == ',') & (stops -% 1) & ~stops
+    @edges.grow_to(found + 65, 0)
+    while commas != 0 {
+      @edges[found] = at + masks.first_set_bit(commas) + 1
+      found += 1
+      commas = masks.clear_first_set_bit(commas)
+    }
+
+    stop = stops.trailing_zeros()
+    at += stop
+  }
+
+  ending = match bytes[at..] {
+    [] => 0
+    ['\n', ..] => 1
+    ['\r', '\n', ..] => 2
+    else => return false
+  }
+
+  @edges[found] = at + 1
+  (@cells, @at) = (found, at + ending)
+  @next_line += 1
+  @quoted.clear()
+  true
+}
+
+fn Grid.read_quoted_row(edit self) {
+  // The library is given the LF before the row, so that only the file's start can have a mark.
+  (start, lines_before) = if @at == 0 { (0, 0) } else { (@at - 1, @line - 2) }
+  var is_in_quotes = false
+  for byte in @text.bytes[@at..] {
+    @at += 1
+    if byte == '"' { is_in_quotes = not is_in_quotes }
+    if byte != '\n' { continue }
+    @next_line += 1
+    if not is_in_quotes { break }
+  }
+
+  var reader = csv.reader(@text[start..@at], ',')
+  has_row = reader.next() catch e {
+    fail Mistake { line: lines_before + e.line, message: "{e.kind.message()}" }
+  }
+
+  @quoted = if has_row { reader.row } else { [] }
+  @cells = @quoted.size
+}
+
+pub fn Grid.mistake(self, message: Str) -> Mistake { Mistake { line: @line, message } }
+
+pub fn Grid.heading_mistake(self, message: Str) -> Mistake {
+  Mistake { line: @heading_line, message }
 }
 
 // `key` is the heading in lower case.
-pub fn Grid.find_column(self, key: Str) -> Int? {
-  @heading.cells.find_where(name => unicode.name_key(name) == key)
-}
-
 pub fn Grid.column(self, key: Str) -> Int {
-  @find_column(key) else fail @heading.mistake("there's no \"{key}\" column")
+  @headings.find_where(name => unicode.name_key(name) == key)
+    else fail @heading_mistake("there's no \"{key}\" column")
 }
 
-pub fn Grid.filled_cell(self, row: Row, column: Int) -> Text {
-  cell = row.cells[column]
-  if cell.is_empty() { fail row.mistake("\"{@heading.cells[column]}\" is blank") }
+// Returns a cell of the row, without the spaces around it.
+pub fn Grid.cell(self, column: Int) -> Str {
+  unicode.trim(
+    if @quoted.is_empty() {
+      @text[@edges[column]..@edges[column + 1] - 1]
+    } else {
+      @quoted[column][..]
+    }
+  )
+}
+
+pub fn Grid.filled_cell(self, column: Int) -> Str {
+  cell = @cell(column)
+  if cell.is_empty() { fail @mistake("\"{@headings[column]}\" is blank") }
   cell
 }
 
 // Reads a number of ballots.
-pub fn Grid.count(self, row: Row, column: Int) -> u32 {
-  cell = @filled_cell(row, column)
+pub fn Grid.count(self, column: Int) -> u32 {
+  cell = @filled_cell(column)
   if cell.parse_digits(10) is some(number) and u32.of(number) is some(count) { return count }
-  fail row.mistake("\"{@heading.cells[column]}\" is \"{cell}\", which isn't a number of ballots")
+  fail @mistake("\"{@headings[column]}\" is \"{cell}\", which isn't a number of ballots")
+}
+
+// The same, but a blank cell is 0.
+pub inline fn Grid.count_or_zero(self, column: Int) -> u32 {
+  if @quoted.is_empty()
+      and short_count(@text.bytes, @edges[column], @edges[column + 1] - 1) is some(count) {
+    return count
+  }
+
+  if @cell(column).is_empty() { 0 } else { @count(column) }
+}
+
+// Reads up to four digits at once, with no branch on how many there are.
+inline fn short_count(bytes: [u8], start: Size, end: Int) -> u32? {
+  size = end - start
+  if not (0 <= size <= 4 and start + 4 <= bytes.size) { return none }
+  digits = u32.wrap(u64(bytes.load_le32(start) ^ 0x3030_3030) << (32 - 8 * size))
+  if (digits | (digits +% 0x7676_7676)) & 0x8080_8080 != 0 { return none }
+  pairs = (digits *% 10 +% (digits >> 8)) & 0x00ff_00ff
+  (pairs & 0xff) * 100 + (pairs >> 16)
 }

@@ -1,7 +1,19 @@
+// Returns each row's line and cells.
+fn read_grid(text: Str) -> List<(Int, List<Text>)> {
+  read(text, (edit grid) => {
+    var rows = List<(Int, List<Text>)>()
+    while grid.next() {
+      rows.push((grid.line, List.filled_by(grid.cells, at => copy grid.cell(at))))
+    }
+
+    rows
+  })
+}
+
 test "a spreadsheet's export is read" {
-  grid = read_grid("\u{feff}Box, Name\r\n\r\n,\r\n 1 ,\"Ó Sé, Ann\"\r\n")
-  expect grid.rows == [Row { line: 4, cells: ["1", "Ó Sé, Ann"] }]
-  expect grid.column("box") == 0 and grid.column("name") == 1
+  text = "\u{feff}Box, Name\r\n\r\n,\r\n 1 ,\"Ó Sé, Ann\"\r\n"
+  expect read_grid(text) == [(4, ["1", "Ó Sé, Ann"])]
+  expect read(text, (edit grid) => (grid.column("box"), grid.column("name"))) == (0, 1)
 }
 
 test "a file that isn't a table is refused, with the line at fault" {
@@ -12,7 +24,22 @@ test "a file that isn't a table is refused, with the line at fault" {
 }
 
 test "only a whole number is a number of ballots" {
-  grid =
-    read_grid("n\n{each("-1", "1.5", "1O", "\"1,000\"", "4294967296", "99999999999999999999")}")
-  expect grid.count(grid.rows[0], 0) fails Mistake { line: 2, .. }
+  cell = each("-1", "1.5", "1O", "\"1,000\"", "4294967296", "99999999999999999999")
+  var grid = Grid.at_heading("n\n{cell}\n\n\n")
+  expect grid.next()
+  expect grid.count(0) fails Mistake { line: 2, .. }
+  expect grid.count_or_zero(0) fails Mistake { line: 2, .. }
+}
+
+test "a short cell is read at once exactly if it's all digits" {
+  for size in 1..=4 {
+    for at in 0..size {
+      for byte in 0..256 {
+        var bytes = copy "9079,,,,".bytes
+        bytes[at] = u8(byte)
+        expect short_count(bytes, 0, size).map(count => Int(count))
+          == bytes[..size].parse_digits(10).map(count => Int(count))
+      }
+    }
+  }
 }

@@ -1,6 +1,6 @@
 // The volunteers' tally sheets, as they were handed in. A box may have any number of them.
 import unicode
-import ./input { Grid, Row }
+import ./input { Grid }
 import ./register { Register }
 
 // `box` is a position in the register, and `votes` has a number for each candidate.
@@ -25,47 +25,53 @@ table column_for(key: Str) -> Column {
 // Reads a file with a row for each sheet. Every heading that `column_for` doesn't know is the name
 // of a candidate.
 pub fn parse(text: Str, register: Register) -> Sheets {
-  grid = input.read_grid(text)
+  input.read(text, (edit grid) => parse_grid(edit grid, register))
+}
+
+fn parse_grid(edit grid: Grid, register: Register) -> Sheets {
   box_column = grid.column("box")
-  columns = grid.heading.cells.map(name => column_for(unicode.name_key(name)))
+  columns = grid.headings.map(name => column_for(unicode.name_key(name)))
   if columns.count(column => column is :spoiled) > 1 {
-    fail grid.heading.mistake("two columns are for spoiled ballots")
+    fail grid.heading_mistake("two columns are for spoiled ballots")
   }
 
   var candidates = List<Text>()
-  for at, name in grid.heading.cells {
+  for at, name in grid.headings {
     if columns[at] is :candidate { candidates.push(name) }
   }
 
   if candidates.is_empty() {
-    fail grid.heading.mistake("no column is headed with a candidate")
+    fail grid.heading_mistake("no column is headed with a candidate")
   }
 
-  rows = grid.rows.map(row => {
-    name = grid.filled_cell(row, box_column)
-    box = register.find(name) else fail row.mistake("box \"{name}\" isn't in the list of boxes")
-    parse_sheet(grid, columns, row, box)
-  })
+  var rows = List<Sheet>()
+  while grid.next() {
+    name = grid.filled_cell(box_column)
+    box = register.find(name) else fail grid.mistake("box \"{name}\" isn't in the list of boxes")
+    rows.push(parse_sheet(grid, columns, candidates.size, box))
+  }
 
   Sheets { candidates, rows }
 }
 
-fn parse_sheet(grid: Grid, columns: [Column], row: Row, box: Size) -> Sheet {
-  var sheet = Sheet { line: row.line, box, votes: [] }, total: u32? = none
+fn parse_sheet(grid: Grid, columns: [Column], candidates: Size, box: Size) -> Sheet {
+  var sheet = Sheet { line: grid.line, box, votes: [] }, total: u32? = none
+  sheet.votes.reserve(candidates)
   for at, column in columns {
-    is_blank = row.cells[at].is_empty()
     match column {
-      :candidate => sheet.votes.push(if is_blank { 0 } else { grid.count(row, at) })
-      :spoiled => if not is_blank { sheet.spoiled = grid.count(row, at) }
-      :total => if not is_blank { total = grid.count(row, at) }
-      :unnamed => if not is_blank { fail row.mistake("column {at + 1} has no heading") }
+      :candidate => sheet.votes.push(grid.count_or_zero(at))
+      :spoiled => sheet.spoiled = grid.count_or_zero(at)
+      :total => if not grid.cell(at).is_empty() { total = grid.count(at) }
+      :unnamed => if not grid.cell(at).is_empty() {
+        fail grid.mistake("column {at + 1} has no heading")
+      }
       :box | :volunteer => {}
     }
   }
 
   // Volunteers differ on whether a total includes the spoiled ballots.
   if total is some(stated) and stated != sheet.votes.sum() and stated != sheet.noted() {
-    fail row.mistake("the total is {stated}, but the votes add up to {sheet.votes.sum()}")
+    fail grid.mistake("the total is {stated}, but the votes add up to {sheet.votes.sum()}")
   }
 
   sheet

@@ -1,4 +1,6 @@
+import random
 import ./input { Mistake }
+import ./plain_input { PlainSheet }
 
 fn read(text: Str) -> Sheets {
   parse(text, register.parse("box,district,ballots\n1,Quay,100\n2a,Hill,100"))
@@ -43,5 +45,84 @@ test "the headings have to make sense" {
   expect read("box,A,spoiled,spoilt") fails Mistake {
     line: 1,
     message: "two columns are for spoiled ballots",
+  }
+}
+
+const oddities: List<Text> = [
+  ",",
+  "\n",
+  "\r\n",
+  "\r",
+  "\"",
+  "\"\"",
+  ",\"a\nb\"",
+  "\"7\"",
+  " ",
+  "\t",
+  "\u{b}",
+  "\u{a0}",
+  "\u{feff}",
+  "\n,,\n",
+  "0",
+  "12345",
+  "x",
+  "É",
+  "\u{212a}",
+  "+",
+  "\n\u{feff}\"",
+  "                                                             ",
+]
+
+// Puts some oddities in, or takes characters out.
+fn damaged(text: Str, edit rng: random.Rng) -> Text {
+  var pieces = text.char_list().map(char => "{char}")
+  for _ in 0..rng.below(3) {
+    at = rng.below(pieces.size)
+    if rng.chance(0.2) { pieces[at] = "" } else { pieces[at] += oddities[rng.below(oddities.size)] }
+  }
+
+  pieces.join("")
+}
+
+fn fast_reading(
+  boxes: Str,
+  rows: Str,
+) -> (List<Text>, List<register.BallotBox>, List<Text>, List<PlainSheet>) {
+  listed = register.parse(boxes)
+  handed_in = parse(rows, listed)
+  found = handed_in.rows.map(sheet => PlainSheet {
+    line: sheet.line,
+    box: sheet.box,
+    votes: sheet.votes,
+    spoiled: sheet.spoiled,
+  })
+
+  (listed.districts, listed.boxes, handed_in.candidates, found)
+}
+
+fn plain_reading(
+  boxes: Str,
+  rows: Str,
+) -> (List<Text>, List<register.BallotBox>, List<Text>, List<PlainSheet>) {
+  listed = plain_input.parse_boxes(boxes)
+  (candidates, found) = plain_input.parse_sheets(rows, listed)
+  (listed.districts, listed.boxes, candidates, found)
+}
+
+test "damaged files are read, or refused, just as the plain readers do it" (seed: Int) {
+  boxes = "\u{feff}box,District,ballots\r\n1,Quay,100\r\n\r\nK2,\"Dún, Mór\",70000\n3,QUAY,5"
+  rows =
+    "Box,\"Ó Sé, Ann\",B,spoiled,total,\n1,60,7,1,68,\nk2,1234,,,,\n\"3\",0,00009,2,,\n1,4,5,,,"
+  var rng = random.new(seed)
+  for _ in 0..20 {
+    odd_boxes: Text = if rng.chance(0.4) { damaged(boxes, edit rng) } else { boxes }
+    odd_rows = damaged(rows, edit rng)
+    expected = plain_reading(odd_boxes, odd_rows) catch mistake {
+      expect fast_reading(odd_boxes, odd_rows) fails Mistake { line, message }
+        and (line, message) == (mistake.line, mistake.message)
+      continue
+    }
+
+    expect fast_reading(odd_boxes, odd_rows) == expected
   }
 }
