@@ -3,8 +3,8 @@ import ./sheets { Sheet }
 import ./tally { Tally }
 
 pub type Doubt =
-  | overfull(kept: Sheet)  // It has more ballots than were listed for its box.
-  | disputed(kept: Sheet, other: Sheet)
+  | overfull(kept: Frozen<Sheet>)  // It has more ballots than were listed for its box.
+  | disputed(kept: Frozen<Sheet>, other: Frozen<Sheet>)
 
 // Two careful people differ by a few ballots.
 const tolerated_percent = 2
@@ -17,7 +17,7 @@ fn disputes(other: Sheet, kept: Sheet) -> Bool {
 }
 
 // `sheets` is all that were handed in for this tally.
-pub fn find(counted: Tally, sheets: [Sheet]) -> List<Doubt> {
+pub fn find(counted: Tally, sheets: [Frozen<Sheet>]) -> List<Doubt> {
   var doubts = List<Doubt>()
   for sheet in sheets {
     box = counted.boxes[sheet.box]
@@ -26,7 +26,7 @@ pub fn find(counted: Tally, sheets: [Sheet]) -> List<Doubt> {
       doubts.push(:overfull(kept))
     }
 
-    if disputes(sheet, kept) { doubts.push(:disputed(kept, sheet)) }
+    if sheet.line != kept.line and disputes(sheet, kept) { doubts.push(:disputed(kept, sheet)) }
   }
 
   doubts

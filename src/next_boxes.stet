@@ -35,16 +35,24 @@ pub fn choose(counted: Tally, wanted: Size) -> List<Size> {
     if box.unseen() > 0 { waiting.push(at) }
   }
 
-  var chosen = List<Size>()
+  var gains = waiting.map(at => gain(counted.boxes[at], districts)), chosen = List<Size>()
   while chosen.size < wanted {
-    best = waiting.find_max_by(at => {
-      districts[counted.boxes[at].listed.district].doubt_removed(counted.boxes[at])
-    }) else break
-
+    best = gains.find_max_by(each => each) else break
+    _ = gains.remove(best)
     box = counted.boxes[waiting[best]]
-    districts[box.listed.district] = districts[box.listed.district].after_tallying(box)
     chosen.push(waiting.remove(best))
+
+    // A pick only changes what the other boxes of its own district are worth.
+    districts[box.listed.district] = districts[box.listed.district].after_tallying(box)
+    for place, at in waiting {
+      other = counted.boxes[at]
+      if other.listed.district == box.listed.district { gains[place] = gain(other, districts) }
+    }
   }
 
   chosen
+}
+
+fn gain(box: BoxTally, districts: [District]) -> F64 {
+  districts[box.listed.district].doubt_removed(box)
 }

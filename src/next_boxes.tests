@@ -1,4 +1,4 @@
-import ./fixtures { Few, SmallCount, tally_of }
+import ./fixtures { Few, SmallCount, made_up_tally, tally_of }
 
 fn names(boxes: Str, rows: Str, wanted: Size) -> List<Text> {
   counted = tally_of(boxes, rows)
@@ -25,4 +25,25 @@ test "the picks are different boxes, each with unseen ballots" (count: SmallCoun
   chosen = choose(counted, wanted)
   expect chosen.size == min(wanted, counted.boxes.count(box => box.unseen() > 0))
   expect Set.of(chosen).size == chosen.size and chosen.all(at => counted.boxes[at].unseen() > 0)
+}
+
+test "the picks are those that scoring every box afresh would make" (seed: Int, wanted: Few) {
+  counted = made_up_tally(seed, 40, 6, 3)
+  var districts = List.filled(counted.districts.size, District {}), picks = List<Size>()
+  for box in counted.boxes {
+    districts[box.listed.district].unexplained += unexplained_ballots(box)
+    districts[box.listed.district].evidence += reliability(box.votes())
+  }
+
+  for _ in 0..wanted {
+    left = List
+      .filled_by(40, at => Size(at))
+      .filter(at => counted.boxes[at].unseen() > 0 and not picks.has(at))
+    best = left.max_by(at => gain(counted.boxes[at], districts)) else break
+    edit district = districts[counted.boxes[best].listed.district]
+    district = district.after_tallying(counted.boxes[best])
+    picks.push(best)
+  }
+
+  expect choose(counted, wanted) == picks
 }

@@ -47,7 +47,7 @@ fn model_of(counted: Tally) -> Model {
     district.tickets.grow_by(min(votes.ceil_div(10), 16), model.own_weights.size)
     model.own_weights.push(F32(own))
     for candidate, edit shares in model.shares {
-      shares.push(F32(box.votes_for(candidate)) / F32(votes))
+      shares.push(F32(box.sheet?.votes.get(candidate) else 0) / F32(votes))
     }
   }
 

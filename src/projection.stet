@@ -44,9 +44,10 @@ pub fn project(counted: Tally, resamples: Size, seed: Int) -> List<Projection> {
 
   unseen = counted.unseen()
   unopened = districts.unopened_ballots(counted)
+  tallied = counted.totals()
   estimates = estimate_all(counted, resamples, seed)
   List.filled_by(counted.candidates.size, candidate => {
-    resampled = add_to_tallied(counted.votes_for(candidate), estimates[candidate], unseen)
+    resampled = add_to_tallied(tallied[candidate], estimates[candidate], unseen)
     widen_for_unopened(resampled, unseen, unopened)
   })
 }

@@ -10,7 +10,7 @@ import ./sheets { Sheet }
 import ./tally { Tally }
 
 // `sheets` is all that were handed in for this tally, and `next` is how many boxes to suggest.
-pub fn write(counted: Tally, sheets: [Sheet], projected: [Projection], next: Size) -> Text {
+pub fn write(counted: Tally, sheets: [Frozen<Sheet>], projected: [Projection], next: Size) -> Text {
   sections = [
     summary(counted, sheets.size),
     candidate_table(counted, projected),

@@ -43,15 +43,14 @@ pub fn Model.new(counted: Tally) -> Model {
     edit district = districts[box.listed.district]
     if box.unseen() > 0 { district.add_unexplained(F32(unexplained_ballots(box))) }
 
-    if not box.is_tallied() { continue }
+    some(sheet) = box.sheet else continue
+    if sheet.valid == 0 { continue }
 
-    (row, votes) = (shares.row_of(tallied), box.votes())
+    (row, votes) = (shares.row_of(tallied), sheet.valid)
     tallied += 1
     district.add_donor(u32(row), min(votes.ceil_div(ballots_per_ticket), full_tickets))
     own_weights[row] = F32(own_weight(box))
-    for candidate in 0..shares.candidates {
-      shares.set(candidate, row, F32(box.votes_for(candidate)) / F32(votes))
-    }
+    for candidate, own in sheet.votes { shares.set(candidate, row, F32(own) / F32(votes)) }
   }
 
   for edit district in districts {

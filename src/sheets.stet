@@ -4,12 +4,27 @@ import ./input { Grid }
 import ./register { Register }
 
 // `box` is a position in the register, and `votes` has a number for each candidate.
-pub data Sheet { line: Int, box: Size, votes: List<u32>, spoiled: u32 = 0 }
+pub type Sheet {
+  pub readonly line: Int,
+  pub readonly box: Size,
+  pub readonly votes: List<u32>,
+  pub readonly spoiled: u32,
+  pub readonly valid: Size,  // the sum of the votes
+}
+  claim @valid == @votes.sum()
 
-pub data Sheets { candidates: List<Text>, rows: List<Sheet> }
+pub Sheet is Equal
+
+pub fn Sheet.new(line: Int, box: Size, take votes: List<u32>, spoiled: u32 = 0) -> Sheet {
+  valid = votes.sum()
+  Sheet { line, box, votes, spoiled, valid }
+}
+
+// The rows are frozen so that a tally can share them.
+pub data Sheets { candidates: List<Text>, rows: List<Frozen<Sheet>> }
 
 // The number of ballots that the volunteer saw.
-pub fn Sheet.noted(self) -> Int { @votes.sum() + @spoiled }
+pub fn Sheet.noted(self) -> Int { @valid + @spoiled }
 
 type Column = box | volunteer | spoiled | total | unnamed | candidate
 
@@ -44,23 +59,23 @@ fn parse_grid(edit grid: Grid, register: Register) -> Sheets {
     fail grid.heading_mistake("no column is headed with a candidate")
   }
 
-  var rows = List<Sheet>()
+  var rows = List<Frozen<Sheet>>()
   while grid.next() {
     name = grid.filled_cell(box_column)
     box = register.find(name) else fail grid.mistake("box \"{name}\" isn't in the list of boxes")
-    rows.push(parse_sheet(grid, columns, candidates.size, box))
+    rows.push(Frozen.of(parse_sheet(grid, columns, candidates.size, box)))
   }
 
   Sheets { candidates, rows }
 }
 
 fn parse_sheet(grid: Grid, columns: [Column], candidates: Size, box: Size) -> Sheet {
-  var sheet = Sheet { line: grid.line, box, votes: [] }, total: u32? = none
-  sheet.votes.reserve(candidates)
+  var votes = List<u32>(), spoiled = u32(0), total: u32? = none
+  votes.reserve(candidates)
   for at, column in columns {
     match column {
-      :candidate => sheet.votes.push(grid.count_or_zero(at))
-      :spoiled => sheet.spoiled = grid.count_or_zero(at)
+      :candidate => votes.push(grid.count_or_zero(at))
+      :spoiled => spoiled = grid.count_or_zero(at)
       :total => if not grid.cell(at).is_empty() { total = grid.count(at) }
       :unnamed => if not grid.cell(at).is_empty() {
         fail grid.mistake("column {at + 1} has no heading")
@@ -69,9 +84,11 @@ fn parse_sheet(grid: Grid, columns: [Column], candidates: Size, box: Size) -> Sh
     }
   }
 
+  sheet = Sheet(grid.line, box, votes, spoiled)
+
   // Volunteers differ on whether a total includes the spoiled ballots.
-  if total is some(stated) and stated != sheet.votes.sum() and stated != sheet.noted() {
-    fail grid.mistake("the total is {stated}, but the votes add up to {sheet.votes.sum()}")
+  if total is some(stated) and stated != sheet.valid and stated != sheet.noted() {
+    fail grid.mistake("the total is {stated}, but the votes add up to {sheet.valid}")
   }
 
   sheet

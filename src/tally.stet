@@ -3,7 +3,7 @@ import ./register { BallotBox, Register }
 import ./sheets { Sheet, Sheets }
 
 // A box, with the one sheet that counts for it.
-pub data BoxTally { listed: BallotBox, sheet: Sheet? }
+pub data BoxTally { listed: BallotBox, sheet: Frozen<Sheet>? }
 
 pub type Tally {
   pub readonly candidates: List<Text>,
@@ -41,18 +41,18 @@ pub fn reconcile(register: Register, handed_in: Sheets) -> Tally {
   Tally { candidates: handed_in.candidates, districts: register.districts, boxes }
 }
 
-pub fn BoxTally.votes_for(self, candidate: Size) -> u32 {
-  if @sheet is some(sheet) { sheet.votes[candidate] } else { 0 }
-}
-
 pub fn BoxTally.is_tallied(self) -> Bool {
   @sheet is some(sheet) and sheet.votes.any(votes => votes > 0)
 }
 
 // The ballots on its sheet, without the spoiled ones.
-pub fn BoxTally.votes(self) -> Int { @sheet?.votes.sum() else 0 }
+pub fn BoxTally.votes(self) -> Int {
+  if @sheet is some(sheet) { sheet.valid } else { 0 }
+}
 
-pub fn BoxTally.seen(self) -> Int { @sheet?.noted() else 0 }
+pub fn BoxTally.seen(self) -> Int {
+  if @sheet is some(sheet) { sheet.noted() } else { 0 }
+}
 
 // The ballots that nobody saw. A sheet with more ballots than were listed leaves none.
 pub fn BoxTally.unseen(self) -> Size { max(@listed.ballots - @seen(), 0) }
@@ -62,10 +62,18 @@ pub spec fn sum_of_sheets(counted: Tally, candidate: Int) -> Int {
   counted.boxes.sum(box => box.sheet?.votes.get(candidate) else 0)
 }
 
-pub fn Tally.votes_for(self, candidate: Size) -> Size {
-  claim result == sum_of_sheets(self, candidate)
+// Returns each candidate's tallied votes.
+pub simd fn Tally.totals(self) -> List<Size> {
+  tested claim result.size == @candidates.size
+  tested claim every candidate, total in result { total == sum_of_sheets(self, candidate) }
 
-  @boxes.sum(box => box.votes_for(candidate))
+  var totals = List<Size>.filled(@candidates.size, 0)
+  for box in @boxes {
+    some(sheet) = box.sheet else continue
+    for candidate, edit total in totals { total += sheet.votes[candidate] }
+  }
+
+  totals
 }
 
 pub fn Tally.unseen(self) -> Size { @boxes.sum(box => box.unseen()) }

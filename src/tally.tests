@@ -1,7 +1,5 @@
 import ./fixtures { SmallCount, tally_of }
 
-fn Tally.totals(self) -> List<Int> { List.filled_by(@candidates.size, at => @votes_for(at)) }
-
 test "the fullest sheet counts, whichever came first" {
   counted = tally_of("1,Quay,100", each("1,50,30,5\n1,52,20,0", "1,52,20,0\n1,50,30,5"))
   expect counted.totals() == [50, 30, 5] and counted.unseen() == 15
