@@ -11,6 +11,7 @@ data Shortfall { end: u32, missing: u16 }
 pub type District {
   donors: List<u32> = [],  // their rows
   shortfalls: List<Shortfall> = [],
+  last_tickets: Size = full_tickets,
   pub readonly tickets: List<u32> = [],  // Each has its donor's row.
   unexplained: List<F32> = [],           // ballots, for each box that has any
 }
@@ -20,11 +21,16 @@ pub fn District.new() -> District { District {} }
 pub fn District.add_donor(edit self, row: u32, tickets: Size) {
   require 1 <= tickets <= full_tickets
 
+  if @last_tickets < full_tickets {
+    @shortfalls.push(Shortfall {
+      end: u32(@tickets.size),
+      missing: u16(full_tickets - @last_tickets),
+    })
+  }
+
   @tickets.grow_by(tickets, row)
   @donors.push(row)
-  if tickets < full_tickets {
-    @shortfalls.push(Shortfall { end: u32(@tickets.size), missing: u16(full_tickets - tickets) })
-  }
+  @last_tickets = tickets
 }
 
 pub fn District.add_unexplained(edit self, ballots: F32) { @unexplained.push(ballots) }
@@ -51,21 +57,18 @@ pub simd fn Dealer.deal(edit self, district: District, edit weights: [Row], edit
     from.skip(ballots.size * slots / 16)
     add_everywhere(ballots, edit weights[only])
   } else if 2 * district.donors.size + ballots.size <= most_compared {
-    for row in district.donors {
-      for part in 0..8 { weights[row].prefetch(16 * part) }
-    }
-
     @packed.grow_to(ballots.size, [0; slots])
     @draws.grow_to(ballots.size, [0; slots])
     edit draws = @draws[..ballots.size]
-    district.draw(edit @packed[..ballots.size], edit draws, edit from)
+    district.draw(weights, edit @packed[..ballots.size], edit draws, edit from)
     for donor, row in district.donors {
       add_where_drawn(u32(donor), draws, ballots, edit weights[row])
     }
   } else {
     @urn.stock(district.tickets)
     for each in ballots {
-      for slot, row in @urn.draw(edit from) { weights[row][slot] += each }
+      @urn.draw(edit from)
+      for slot, row in @urn.latest() { weights[row][slot] += each }
     }
   }
 }
@@ -76,24 +79,23 @@ pub simd fn Dealer.deal(edit self, district: District, edit weights: [Row], edit
 // position: a donor's, or after those an earlier draw's. None of these numbers reaches 2^16.
 inline fn District.draw(
   self,
+  weights: [Row],
   edit packed: [[u16; slots]],
   edit draws: [[u32; slots]],
   edit from: Streams,
 ) {
   require packed.size == draws.size
 
+  var totals = [u64(@tickets.size); 8]
+  renumbered = u16((@donors.size - 1) * full_tickets + @last_tickets)
   for at in 0..draws.size {
-    total = u32(@tickets.size + at * full_tickets)
-    var drawn = [[u16(0); 32]; 4], donors = [[u16(0); 32]; 4]
-    for part in 0..4 {
-      (first, second) = (from.next_tickets(total), from.next_tickets(total))
-      var both = [u32(0); 16]
-      for k in 0..16 { both[k] = first[k] | second[k] <<% 16 }
-      for k in 0..16 {
-        (drawn[part][2 * k], drawn[part][2 * k + 1]) = (u16.wrap(both[k]), u16.wrap(both[k] >> 16))
-      }
+    if at < @donors.size {  // Its row is wanted next, and this work leaves the cache idle.
+      for part in 0..8 { weights[@donors[at]].prefetch(16 * part) }
     }
 
+    var drawn = [[u16(0); 32]; 4], donors = [[u16(0); 32]; 4]
+    for part in 0..4 { drawn[part] = from.next_short_tickets(totals) }
+    for k in 0..8 { totals[k] = totals[k] +% full_tickets }
     for shortfall in reverse @shortfalls {
       end = u16(shortfall.end)
       for part in 0..4 {
@@ -108,16 +110,16 @@ inline fn District.draw(
       for k in 0..32 { donors[part][k] = drawn[part][k] / full_tickets }
     }
 
-    var position = [u16(@donors.size); 32]
+    var start = [renumbered; 32]
     for earlier in packed[..at] {
       for part in 0..4 {
         for k in 0..32 {
-          is_copy = donors[part][k] == position[k]
+          is_copy = drawn[part][k] >= start[k]
           donors[part][k] = if is_copy { earlier[32 * part + k] } else { donors[part][k] }
         }
       }
 
-      for k in 0..32 { position[k] = position[k] +% 1 }
+      for k in 0..32 { start[k] = start[k] +% full_tickets }
     }
 
     for part in 0..4 {

@@ -15,7 +15,8 @@ test "every way of dealing gives what drawing from an urn does" (
   dealer.deal(district, edit dealt, edit from)
   plain_urn.stock(district.tickets)
   for ballots in district.unexplained {
-    for slot, row in plain_urn.draw(edit plain_from) { plain[row][slot] += ballots }
+    plain_urn.draw(edit plain_from)
+    for slot, row in plain_urn.latest() { plain[row][slot] += ballots }
   }
 
   expect dealt == plain and from.next() == plain_from.next()

@@ -101,22 +101,24 @@ pub simd fn Outsiders.place(
 ) {
   simd512.enable()
   edit waiting = weights[waiting_row(shares)]
-  @moves.line_up(waiting, @opened.draw(edit from), @upsets, sources)
+  @opened.draw(edit from)
+  @moves.line_up(waiting, @opened.latest(), @upsets, sources)
   @moves.draw(sources, shares, edit from)
   @moves.split(waiting, @strongest_favors, sources)
   for slot in 0..slots { waiting[slot] = 0.0 }
-  @moves.find_favorites(sources.favorites, shares)
-  @moves.make(edit weights, edit votes)
+  @moves.make_all(sources.favorites, shares, edit weights, edit votes)
 }
 
 // Gives each stream's filled lanes their turns, two turns at a time.
 simd fn Moves.line_up(
   edit self,
   waiting: Row,
-  drawn: [u32; slots],
+  drawn: [u32],
   upsets: [F64; slots],
   sources: Sources,
 ) {
+  require drawn.size == slots
+
   hint.no_inline()
   simd512.enable()
   simd.enable_gathers()
@@ -227,30 +229,37 @@ simd fn Moves.split(edit self, waiting: Row, strongest_favors: Row, sources: Sou
   }
 }
 
-simd fn Moves.find_favorites(edit self, among: Favorites, shares: Shares) {
+// A district's moves are all in different slots, so they can be made in any order.
+simd fn Moves.make_all(
+  self,
+  among: Favorites,
+  shares: Shares,
+  edit weights: [Row],
+  edit votes: [Row],
+) {
   hint.no_inline()
   simd512.enable()
-  for_each_move(@loyal, move => {
-    @favorites[move] = among.find(shares, @donors[move], @votes[move])
-  })
-}
-
-simd fn Moves.make(self, edit weights: [Row], edit votes: [Row]) {
-  hint.no_inline()
-  for_each_move(@made, move => {
-    slot = @places[move]
-    votes[@favorites[move]][slot] += @favors[move]
-    weights[@donors[move]][slot] += @rests[move]
-  })
-}
-
-inline fn for_each_move(take set: [u64; 2], f: fn(Slot)) {
   for half in 0..2 {
-    var left = set[half]
-    while left != 0 {
-      f(64 * half + masks.first_set_bit(left))
-      left = masks.clear_first_set_bit(left)
-    }
+    for_each_move(half, @loyal[half], move => {
+      @make(move, among.find(shares, @donors[move], @votes[move]), edit weights, edit votes)
+    })
+
+    for_each_move(half, @made[half] & ~@loyal[half], move => {
+      @make(move, @favorites[move], edit weights, edit votes)
+    })
+  }
+}
+
+inline fn Moves.make(self, move: Slot, favorite: u32, edit weights: [Row], edit votes: [Row]) {
+  slot = @places[move]
+  weights[@donors[move]][slot] += @rests[move]
+  votes[favorite][slot] += @favors[move]
+}
+
+inline fn for_each_move(half: Int, take set: u64, f: fn(Slot)) {
+  while set != 0 {
+    f(64 * half + masks.first_set_bit(set))
+    set = masks.clear_first_set_bit(set)
   }
 }
 

@@ -73,7 +73,9 @@ pub type Batch {
 
 pub fn Batch.new(model: Model) -> Batch {
   Batch {
-    weights: List.filled(unknown_row(model.shares) + 1, zeros),
+    weights: List.filled_by(unknown_row(model.shares) + 1, row => {
+      [model.own_weights.get(row) else 0.0; slots]
+    }),
     votes: List.filled(model.shares.candidates, zeros),
   }
 }
@@ -81,10 +83,6 @@ pub fn Batch.new(model: Model) -> Batch {
 // Leaves each candidate's further votes in `votes`.
 pub simd fn Batch.draw(edit self, model: Model, edit from: Streams) {
   simd512.enable()
-  for row, own in model.own_weights {
-    for slot in 0..slots { @weights[row][slot] = own }
-  }
-
   @votes.fill(zeros)
   @outsiders.begin(model.sources, edit from)
   for district in model.districts {
@@ -94,7 +92,7 @@ pub simd fn Batch.draw(edit self, model: Model, edit from: Streams) {
 
   unknown = replace(edit @weights[unknown_row(model.shares)], zeros)
   outsiders.scatter(unknown, edit @votes, edit from)
-  model.shares.add_sums(@weights[..model.shares.rows], edit @votes)
+  model.shares.add_sums(edit @weights[..model.shares.rows], model.own_weights, edit @votes)
 }
 
 // Returns the variance in a candidate's votes that the resamplings leave out, for each unit of

@@ -97,7 +97,7 @@ pub inline fn Streams.below(
   var products = [u64(0); count], numbers = [u32(0); count]  // without their low 32 bits
   for k in 0..count {
     limit = u64(limits[k])
-    products[k] = (bits[k] >> 32) *% limit +% ((u64(u32.wrap(bits[k])) *% limit) >> 32)
+    products[k] = (bits[k] >> 32) *% limit +% ((low_half(bits[k]) *% limit) >> 32)
   }
 
   for k in 0..count { numbers[k] = u32.wrap(products[k] >> 32) }
@@ -134,11 +134,38 @@ pub inline fn Streams.skip(edit self, steps: Size) {
 // Returns a number below `limit` for each of the next 16 slots.
 pub inline fn Streams.next_tickets(edit self, limit: u32) -> [u32; 16] {
   bits = @next()
-  var limits = [limit; 16], numbers = [u32(0); 16]
+  var fractions = [u32(0); 16], tickets = [u32(0); 16]
   for k in 0..count {
-    numbers[2 * k] = u32.wrap((u64(u32.wrap(bits[k])) * u64(limits[k])) >> 32)
-    numbers[2 * k + 1] = u32.wrap(((bits[k] >> 32) * u64(limits[k])) >> 32)
+    (fractions[2 * k], fractions[2 * k + 1]) = (u32.wrap(bits[k]), u32(bits[k] >> 32))
   }
 
-  numbers
+  for k in 0..16 { tickets[k] = u32((u64(fractions[k]) * u64(limit)) >> 32) }
+  tickets
+}
+
+// The same for 32 slots and a limit below 2^16, with those of the second step in the odd places.
+// Their limit is raised by 16 bits, which puts each product's ticket where it's wanted.
+pub inline fn Streams.next_short_tickets(edit self, limits: Words) -> [u16; 32] {
+  (first, second) = (@next(), @next())
+  var words = [u64(0); count], tickets = [u16(0); 32]
+  for k in 0..count {
+    (limit, raised) = (low_half(limits[k]), low_half(limits[k] <<% 16))
+    low = join(low_half(first[k]) *% limit, low_half(second[k]) *% raised, 48)
+    high = join((first[k] >> 32) *% limit, (second[k] >> 32) *% raised, 48)
+    words[k] = join(low >> 32, high, 32)
+  }
+
+  for k in 0..count {
+    for part in 0..4 { tickets[4 * k + part] = u16.wrap(words[k] >> (16 * part)) }
+  }
+
+  tickets
+}
+
+inline fn low_half(word: u64) -> u64 { u64(u32.wrap(word)) }
+
+// Takes the lowest `bits` from one word, and the rest from the other.
+inline fn join(low: u64, high: u64, bits: Int) -> u64 {
+  mask = (u64(1) << bits) - 1
+  low & mask | high & ~mask
 }

@@ -18,30 +18,47 @@ pub fn Urn.new() -> Urn { Urn {} }
 
 // Starts again with just these tickets.
 pub fn Urn.stock(edit self, tickets: [u32]) {
-  @tickets.clear()
-  @tickets.extend(tickets)
+  @tickets.grow_to(tickets.size, 0)
+  @tickets[..tickets.size].copy_from(tickets)
   (@stocked, @draws) = (tickets.size, 0)
 }
 
 // Draws once in each slot.
-pub simd fn Urn.draw(edit self, edit from: Streams) -> [u32; slots] {
+pub simd fn Urn.draw(edit self, edit from: Streams) {
   simd512.enable()
   simd.enable_gathers()
-  stocked = u32(@stocked)
-  total = u32(@stocked + @draws * full_tickets)
-  var choices = [u32(0); slots]
+  (stocked, total) = (u32(@stocked), u32(@stocked + @draws * full_tickets))
+  end = @stocked + @draws * slots
+  @tickets.grow_to(end + slots, 0)
+  draw_from(@tickets[..end], stocked, total, edit @tickets[end..], edit from)
+  @draws += 1
+}
+
+// Returns the last draw's choice in each slot.
+pub fn Urn.latest(self) -> [u32] {
+  claim result.size == slots
+
+  @tickets[@stocked + (@draws - 1) * slots..][..slots]
+}
+
+inline fn draw_from(
+  tickets: [u32],
+  stocked: u32,
+  total: u32,
+  edit choices: [u32],
+  edit from: Streams,
+) {
+  require choices.size >= slots
+
   for part in 0..slots / 16 {
-    var entries = from.next_tickets(total)
+    var entries = from.next_tickets(total), found = [u32(0); 16]
     for k in 0..16 {
       // This only wraps for a stocked ticket, which doesn't use it.
       earlier = stocked +% (entries[k] -% stocked) / full_tickets *% slots +% u32(16 * part + k)
       entries[k] = if entries[k] < stocked { entries[k] } else { earlier }
     }
 
-    for k in 0..16 { choices[16 * part + k] = @tickets[entries[k]] }
+    for k in 0..16 { found[k] = tickets[entries[k]] }
+    for k in 0..16 { choices[16 * part + k] = found[k] }
   }
-
-  @tickets.extend(choices)
-  @draws += 1
-  choices
 }

@@ -6,7 +6,8 @@ test "every split of four draws is equally likely" {
     urn.stock(List.filled_by(2 * full_tickets, at => u32(at / full_tickets)))
     var ones = [0; slots]
     for _ in 0..4 {
-      for slot, choice in urn.draw(edit from) { ones[slot] += choice }
+      urn.draw(edit from)
+      for slot, choice in urn.latest() { ones[slot] += choice }
     }
 
     for count in ones { splits[count] += 1 }
@@ -19,8 +20,8 @@ test "one lane's draws don't sway another's" {
   var urn = Urn(), from = Streams(1, 0), agreed = 0
   for _ in 0..1000 {
     urn.stock([0, 1])
-    for _ in 0..4 { _ = urn.draw(edit from) }
-    choices = urn.draw(edit from)
+    for _ in 0..5 { urn.draw(edit from) }
+    choices = urn.latest()
     agreed += Int(choices[0] == choices[1])
   }
 

@@ -2,6 +2,7 @@
 //
 // A total is made of four sums, which take turns at the boxes. Floats round differently in any
 // other order, so the boxes are given rows that put each sum's own side by side.
+import hint
 import cpu/simd512
 import ./streams { slots }
 
@@ -45,9 +46,10 @@ pub fn Shares.set(edit self, candidate: Size, row: Size, share: F32) {
   @tiles[candidate / tile * @rows + row][candidate % tile] = share
 }
 
-// Adds each candidate's sum of `weights[row] * share` to their row of `votes`.
-pub simd fn Shares.add_sums(self, weights: [Row], edit votes: [Row]) {
-  require weights.size == @rows, votes.size == @candidates
+// Adds each candidate's sum of `weights[row] * share` to their row of `votes`. Each row of weights
+// is then filled with its `refills`, since that's cheapest while it's in the cache.
+pub simd fn Shares.add_sums(self, edit weights: [Row], refills: [F32], edit votes: [Row]) {
+  require weights.size == @rows, refills.size == @rows, votes.size == @candidates
 
   simd512.enable()
   tiles = @candidates.ceil_div(tile)
@@ -59,6 +61,10 @@ pub simd fn Shares.add_sums(self, weights: [Row], edit votes: [Row]) {
       for at in 0..tiles {
         shares = @tiles[at * @rows + start..at * @rows + end]
         add_products(weights[start..end], shares, edit sums[turn * tiles + at])
+      }
+
+      for row in start..end {
+        for slot in 0..slots { weights[row][slot] = refills[row] }
       }
     }
   }
@@ -75,6 +81,7 @@ simd fn add_products(weights: [Row], shares: [[F32; tile]], edit sums: [Row; til
   require weights.size == shares.size
 
   simd512.enable()
+  hint.no_inline()
   var kept = [[F32(0); 16]; tile * 8]
   for which in 0..tile {
     for part in 0..8 {

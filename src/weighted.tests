@@ -24,7 +24,8 @@ fn sum(weights: [Row], shares: [F32]) -> Row {
   }
 
   var votes = List.filled(5, zeros)
-  table.add_sums(rows, edit votes)
+  table.add_sums(edit rows, shares, edit votes)
+  expect rows == shares.map(share => [share; slots])
   expect votes[..4].all(row => row == zeros)
   votes[4]
 }
