@@ -184,13 +184,35 @@ pub fn Grid.count(self, column: Int) -> u32 {
 }
 
 // The same, but a blank cell is 0.
-pub inline fn Grid.count_or_zero(self, column: Int) -> u32 {
-  if @quoted.is_empty()
-      and short_count(@text.bytes, @edges[column], @edges[column + 1] - 1) is some(count) {
-    return count
+pub fn Grid.count_or_zero(self, column: Int) -> u32 {
+  if @cell(column).is_empty() { 0 } else { @count(column) }
+}
+
+// Does that for a run of cells, from the column `first` on.
+pub fn Grid.read_counts(self, first: Size, edit counts: [u32]) {
+  var done: Size = 0
+  if @quoted.is_empty() {
+    done = short_counts(@text.bytes, @edges[first..=first + counts.size], edit counts)
   }
 
-  if @cell(column).is_empty() { 0 } else { @count(column) }
+  for at in done..counts.size { counts[at] = @count_or_zero(first + at) }
+}
+
+// Returns how many cells it read, before one that wasn't just a short number.
+fn short_counts(bytes: [u8], edges: [Size], edit counts: [u32]) -> Size {
+  require edges.size == counts.size + 1
+
+  for at in 0..counts.size {
+    counts[at] = short_count(bytes, edges[at], edges[at + 1] - 1) else return at
+  }
+
+  counts.size
+}
+
+// Returns at least the number of rows that are left.
+pub fn Grid.most_rows(self) -> Size {
+  rest = @text.bytes[@at..]
+  min(rest.count(byte => byte == '\n'), rest.size / @headings.size) + 1
 }
 
 // Reads up to four digits at once, with no branch on how many there are.

@@ -28,7 +28,8 @@ test "only a whole number is a number of ballots" {
   var grid = Grid.at_heading("n\n{cell}\n\n\n")
   expect grid.next()
   expect grid.count(0) fails Mistake { line: 2, .. }
-  expect grid.count_or_zero(0) fails Mistake { line: 2, .. }
+  var counts = [u32(0)]
+  expect grid.read_counts(0, edit counts) fails Mistake { line: 2, .. }
 }
 
 test "a short cell is read at once exactly if it's all digits" {

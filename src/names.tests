@@ -3,3 +3,13 @@ test "a name's key is the library's" (name: Text, ascii: List<u8>) {
     expect with_key(each_name, key => key == unicode.name_key(each_name).bytes)
   }
 }
+
+test "names are numbered as a Map would number their keys" (numbers: List<u16>) {
+  var names = Names(), plain = Map<Text, Size>()
+  for number in numbers + List.filled_by(100, at => u16(at * 7)) {
+    name = "{["box", "BOX", "Dún", "DÚN", ""][number % 5]}{number / 5 % 200}"
+    key = unicode.name_key(name)
+    expect names.find(name) == plain.get(key).map(position => Size(position))
+    expect names.add(name) == plain.get_or_insert(key, plain.size)
+  }
+}

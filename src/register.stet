@@ -21,6 +21,7 @@ fn parse_grid(edit grid: Grid) -> Register {
 
   var districts = List<Text>(), district_names = Names()
   var boxes = List<BallotBox>(), box_names = Names()
+  boxes.reserve(grid.most_rows())
   while grid.next() {
     name = grid.filled_cell(name_column)
     if box_names.add(name) != boxes.size { fail grid.mistake("box \"{name}\" is listed twice") }

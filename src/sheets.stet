@@ -60,21 +60,42 @@ fn parse_grid(edit grid: Grid, register: Register) -> Sheets {
   }
 
   var rows = List<Frozen<Sheet>>()
+  rows.reserve(grid.most_rows())
+  runs = runs_of(columns)
   while grid.next() {
     name = grid.filled_cell(box_column)
     box = register.find(name) else fail grid.mistake("box \"{name}\" isn't in the list of boxes")
-    rows.push(Frozen.of(parse_sheet(grid, columns, candidates.size, box)))
+    rows.push(Frozen.of(parse_sheet(grid, runs, candidates.size, box)))
   }
 
   Sheets { candidates, rows }
 }
 
-fn parse_sheet(grid: Grid, columns: [Column], candidates: Size, box: Size) -> Sheet {
-  var votes = List<u32>(), spoiled = u32(0), total: u32? = none
-  votes.reserve(candidates)
+// Candidates' columns that are side by side are read together. Any other run has one column.
+data Run { column: Column, first: Size, size: Size = 1 }
+
+fn runs_of(columns: [Column]) -> List<Run> {
+  var runs = List<Run>()
   for at, column in columns {
-    match column {
-      :candidate => votes.push(grid.count_or_zero(at))
+    if column is :candidate and at > 0 and columns[at - 1] is :candidate {
+      runs[runs.size - 1].size += 1
+    } else {
+      runs.push(Run { column, first: at })
+    }
+  }
+
+  runs
+}
+
+fn parse_sheet(grid: Grid, runs: [Run], candidates: Size, box: Size) -> Sheet {
+  var votes = List.filled(candidates, u32(0)), filled = 0, spoiled = u32(0), total: u32? = none
+  for run in runs {
+    at = run.first
+    match run.column {
+      :candidate => {
+        grid.read_counts(at, edit votes[filled..filled + run.size])
+        filled += run.size
+      }
       :spoiled => spoiled = grid.count_or_zero(at)
       :total => if not grid.cell(at).is_empty() { total = grid.count(at) }
       :unnamed => if not grid.cell(at).is_empty() {

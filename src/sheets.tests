@@ -111,8 +111,7 @@ fn plain_reading(
 
 test "damaged files are read, or refused, just as the plain readers do it" (seed: Int) {
   boxes = "\u{feff}box,District,ballots\r\n1,Quay,100\r\n\r\nK2,\"Dún, Mór\",70000\n3,QUAY,5"
-  rows =
-    "Box,\"Ó Sé, Ann\",B,spoiled,total,\n1,60,7,1,68,\nk2,1234,,,,\n\"3\",0,00009,2,,\n1,4,5,,,"
+  rows = "Box,\"Ó Sé, Ann\",B,spoiled,C,total,\n1,60,7,1,2,70,\nk2,1234,,,,,\n\"3\",0,00009,2,1,,\n1,4,5,,10203,,"
   var rng = random.new(seed)
   for _ in 0..20 {
     odd_boxes: Text = if rng.chance(0.4) { damaged(boxes, edit rng) } else { boxes }
