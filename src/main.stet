@@ -1,6 +1,7 @@
 // The command: reads the files, and prints the report.
 import cli
 import io
+import parallel
 import system
 import ./input
 import ./projection
@@ -37,8 +38,12 @@ fn run(options: Options) {
   listed = load(options.boxes, text => register.parse(text))
   handed_in = load(options.sheets, text => sheets.parse(text, listed))
   counted = tally.reconcile(listed, handed_in)
-  projected = projection.project(counted, options.resamples, options.seed)
-  text = report.write(counted, handed_in.rows, projected, options.next)
+  (projected, around) = parallel.both_complete(
+    () => projection.project(counted, options.resamples, options.seed),
+    () => report.surround(counted, handed_in.rows, options.next),
+  )
+
+  text = report.write(counted, projected, around)
   io.with_stdout(add => add(text)) catch e {
     fail Failure { exit_code: 3, message: "the report is incomplete: {e}" }
   }

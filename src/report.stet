@@ -1,7 +1,7 @@
 // Lays out what the command prints.
 import printf
 import unicode
-import ./districts
+import ./districts { Coverage }
 import ./doubts { Doubt }
 import ./next_boxes
 import ./placings { Placing }
@@ -9,21 +9,33 @@ import ./projection { Projection }
 import ./sheets { Sheet }
 import ./tally { Tally }
 
+// The sections that come before and after the projection's, and don't depend on it.
+pub type Surround { summary: Text, details: List<Text> }
+
 // `sheets` is all that were handed in for this tally, and `next` is how many boxes to suggest.
-pub fn write(counted: Tally, sheets: [Frozen<Sheet>], projected: [Projection], next: Size) -> Text {
-  sections = [
-    summary(counted, sheets.size),
+pub fn surround(counted: Tally, sheets: [Frozen<Sheet>], next: Size) -> Surround {
+  coverage = districts.coverage(counted)
+  to_check = doubts.find(counted, sheets).map(doubt => describe(doubt, counted))
+  Surround {
+    summary: summary(counted, sheets.size),
+    details: [
+      district_table(counted, coverage),
+      bullets("Tally next:", next_box_lines(counted, coverage, next)),
+      bullets("Check these sheets:", to_check),
+    ],
+  }
+}
+
+pub fn write(counted: Tally, projected: [Projection], take around: Surround) -> Text {
+  var sections: List<Text> = [
+    around.summary,
     candidate_table(counted, projected),
     bullets("Placings:", placing_lines(counted, projected)),
-    district_table(counted),
-    bullets("Tally next:", next_box_lines(counted, next)),
-    bullets(
-      "Check these sheets:",
-      doubts.find(counted, sheets).map(doubt => describe(doubt, counted)),
-    ),
   ]
 
-  sections.filter(section => not section.is_empty()).join("\n")
+  sections.append(around.details)
+  sections.retain(section => not section.is_empty())
+  sections.join("\n")
 }
 
 // Returns nothing at all if there are no items.
@@ -108,9 +120,9 @@ fn percent(part: Int, whole: Int, rounding: Round) -> Text {
   "{tenths / 10}.{tenths % 10}"
 }
 
-fn district_table(counted: Tally) -> Text {
+fn district_table(counted: Tally, coverage: [Coverage]) -> Text {
   var rows: List<List<Text>> = [["District", "Boxes", "Seen", "Unseen"]]
-  for district, covered in districts.coverage(counted) {
+  for district, covered in coverage {
     var row: List<Text> = [
       counted.districts[district],
       "{covered.tallied_boxes} of {covered.boxes}",
@@ -124,8 +136,7 @@ fn district_table(counted: Tally) -> Text {
   unicode.format_table(rows, [:left, :right, :right, :right])
 }
 
-fn next_box_lines(counted: Tally, wanted: Size) -> List<Text> {
-  coverage = districts.coverage(counted)
+fn next_box_lines(counted: Tally, coverage: [Coverage], wanted: Size) -> List<Text> {
   next_boxes.choose(counted, wanted).map(at => {
     box = counted.boxes[at]
     district = box.listed.district
