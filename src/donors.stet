@@ -8,12 +8,14 @@ import ./weighted { Row }
 // A donor with fewer than `full_tickets`, whose tickets stop at `end`.
 data Shortfall { end: u32, missing: u16 }
 
+// A tallied box, or the ballots that wait for one from outside.
+data Donor { row: u32, tickets: u8 }
+
 pub type District {
-  donors: List<u32> = [],  // their rows
-  shortfalls: List<Shortfall> = [],
-  last_tickets: Size = full_tickets,
-  pub readonly tickets: List<u32> = [],  // Each has its donor's row.
-  unexplained: List<F32> = [],           // ballots, for each box that has any
+  donors: List<Donor> = [],
+  shortfalls: List<Shortfall> = [],  // of all but the last donor
+  pub readonly tickets: Size = 0,
+  unexplained: List<F32> = [],  // ballots, for each box that has any
 }
 
 pub fn District.new() -> District { District {} }
@@ -21,16 +23,17 @@ pub fn District.new() -> District { District {} }
 pub fn District.add_donor(edit self, row: u32, tickets: Size) {
   require 1 <= tickets <= full_tickets
 
-  if @last_tickets < full_tickets {
-    @shortfalls.push(Shortfall {
-      end: u32(@tickets.size),
-      missing: u16(full_tickets - @last_tickets),
-    })
+  if @donors.last() is some(last) and last.tickets < full_tickets {
+    @shortfalls.push(Shortfall { end: u32(@tickets), missing: full_tickets - last.tickets })
   }
 
-  @tickets.grow_by(tickets, row)
-  @donors.push(row)
-  @last_tickets = tickets
+  @donors.push(Donor { row, tickets: u8(tickets) })
+  @tickets += tickets
+}
+
+// Adds each ticket's donor to `rows`.
+pub fn District.list_tickets(self, edit rows: List<u32>) {
+  for donor in @donors { rows.grow_by(donor.tickets, donor.row) }
 }
 
 pub fn District.add_unexplained(edit self, ballots: F32) { @unexplained.push(ballots) }
@@ -43,6 +46,7 @@ const most_compared = 100
 // both packed for later draws to copy and at a float's width.
 pub type Dealer {
   urn: Urn = Urn(),
+  tickets: List<u32> = [],
   packed: List<[u16; slots]> = [],
   draws: List<[u32; slots]> = [],
 }
@@ -55,17 +59,19 @@ pub simd fn Dealer.deal(edit self, district: District, edit weights: [Row], edit
   ballots = district.unexplained[..]
   if district.donors is [only] {
     from.skip(ballots.size * slots / 16)
-    add_everywhere(ballots, edit weights[only])
+    add_everywhere(ballots, edit weights[only.row])
   } else if 2 * district.donors.size + ballots.size <= most_compared {
     @packed.grow_to(ballots.size, [0; slots])
     @draws.grow_to(ballots.size, [0; slots])
     edit draws = @draws[..ballots.size]
     district.draw(weights, edit @packed[..ballots.size], edit draws, edit from)
-    for donor, row in district.donors {
-      add_where_drawn(u32(donor), draws, ballots, edit weights[row])
+    for at, donor in district.donors {
+      add_where_drawn(u32(at), draws, ballots, edit weights[donor.row])
     }
   } else {
-    @urn.stock(district.tickets)
+    @tickets.clear()
+    district.list_tickets(edit @tickets)
+    @urn.stock(@tickets, ballots.size)
     for each in ballots {
       @urn.draw(edit from)
       for slot, row in @urn.latest() { weights[row][slot] += each }
@@ -86,11 +92,11 @@ inline fn District.draw(
 ) {
   require packed.size == draws.size
 
-  var totals = [u64(@tickets.size); 8]
-  renumbered = u16((@donors.size - 1) * full_tickets + @last_tickets)
+  var totals = [u64(@tickets); 8]
+  renumbered = u16((@donors.size - 1) * full_tickets + @donors[@donors.size - 1].tickets)
   for at in 0..draws.size {
     if at < @donors.size {  // Its row is wanted next, and this work leaves the cache idle.
-      for part in 0..8 { weights[@donors[at]].prefetch(16 * part) }
+      for part in 0..8 { weights[@donors[at].row].prefetch(16 * part) }
     }
 
     var drawn = [[u16(0); 32]; 4], donors = [[u16(0); 32]; 4]

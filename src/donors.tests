@@ -13,7 +13,9 @@ test "every way of dealing gives what drawing from an urn does" (
   var dealt = List.filled_by(donors + 1, row => [F32(row) / 3.0; slots]), plain = copy dealt
   var from = Streams(seed, 0), plain_from = Streams(seed, 0), dealer = Dealer(), plain_urn = Urn()
   dealer.deal(district, edit dealt, edit from)
-  plain_urn.stock(district.tickets)
+  var tickets = List<u32>()
+  district.list_tickets(edit tickets)
+  plain_urn.stock(tickets, district.unexplained.size)
   for ballots in district.unexplained {
     plain_urn.draw(edit plain_from)
     for slot, row in plain_urn.latest() { plain[row][slot] += ballots }

@@ -7,6 +7,7 @@ import hint
 import masks
 import cpu/simd
 import cpu/simd512
+import ./donors { District }
 import ./favorites { Favorites }
 import ./streams { Slot, StreamSet, Streams, count, fraction, lanes, slot_of, slots }
 import ./urn { Urn }
@@ -33,15 +34,16 @@ pub fn waiting_row(shares: Shares) -> Size { shares.rows }
 pub fn unknown_row(shares: Shares) -> Size { shares.rows + 1 }
 
 // The unknown place is source 0, though it's stocked last.
-pub fn Sources.new(shares: Shares, districts: [[u32]]) -> Sources {
+pub fn Sources.new(shares: Shares, districts: [District]) -> Sources {
   var sources = Sources { tickets: [u32(unknown_row(shares))], favorites: Favorites(shares) }
-  for tickets in districts {
+  sources.tickets.reserve(districts.sum(district => district.tickets))
+  for district in districts {
     // However many boxes a district has tallied, it's only one example of what a district is like.
-    own = min(tickets.size - outside_tickets, urn.full_tickets)
+    own = min(district.tickets - outside_tickets, urn.full_tickets)
     sources.source_tickets.grow_by(own, u32(sources.starts.size))
     sources.starts.push(u32(sources.tickets.size))
-    sources.sizes.push(u32(tickets.size))
-    sources.tickets.extend(tickets)
+    sources.sizes.push(u32(district.tickets))
+    district.list_tickets(edit sources.tickets)
   }
 
   sources.source_tickets.grow_by(urn.full_tickets, 0)
@@ -79,7 +81,7 @@ pub fn Outsiders.new() -> Outsiders { Outsiders {} }
 
 // Call this at the start of each batch.
 pub simd fn Outsiders.begin(edit self, sources: Sources, edit from: Streams) {
-  @opened.stock(sources.source_tickets)
+  @opened.stock(sources.source_tickets, sources.starts.size - 1)
   for lane in 0..lanes {
     (favors, upsets) = (from.next(), from.next())
     for stream in 0..count {

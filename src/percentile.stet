@@ -7,6 +7,9 @@ import masks
 import cpu/simd512
 import sorted/numbers
 
+// Until then, the window is narrowed each time that the count of numbers doubles.
+const most_between_narrowings = 50_000
+
 pub type Search {
   rank: Size,    // counted from 0
   total: Size,   // how many numbers there will be
@@ -41,7 +44,7 @@ pub simd fn Search.add(edit self, found: [u32; 64], wanted: u64) {
   }
 
   @seen += wanted.count_ones()
-  if @seen > 2 * @narrowed_at { @narrow() }
+  if @seen - @narrowed_at > min(@narrowed_at, most_between_narrowings) { @narrow() }
 }
 
 // Call this when all of the numbers have been added.
@@ -55,16 +58,22 @@ fn Search.narrow(edit self) {
   expected = F64(@seen) * F64(@rank) / F64(@total)
   reach = @caution * (expected.sqrt() + 1.0)
   numbers.sort_u32s(edit @window.between)
-  var narrower = Window {
-    low: @window.at_rank((expected - reach).to_int_clamped(-1, @seen)) else @window.low,
-    high: @window.at_rank((expected + reach).to_int_clamped(0, @seen)) else @window.high,
-    under: @window.under,
+  low = @window.at_rank((expected - reach).to_int_clamped(-1, @seen)) else @window.low
+  high = @window.at_rank((expected + reach).to_int_clamped(0, @seen)) else @window.high
+  @window.narrow(low, high)
+}
+
+fn Window.narrow(edit self, low: u32, high: u32) {
+  var narrower = Window { low, high, under: @under }
+  narrower.add(@low, @at_low)
+  narrower.add(@high, @at_high)
+  var kept = replace(edit @between, [])
+  for number in kept {
+    if not (low < number < high) { narrower.add(number, 1) }
   }
 
-  narrower.add(@window.low, @window.at_low)
-  for number in @window.between { narrower.add(number, 1) }
-  narrower.add(@window.high, @window.at_high)
-  @window = narrower
+  kept.retain(number => low < number < high)
+  self = Window { ..narrower, between: kept }
 }
 
 inline fn Window.add(edit self, number: u32, times: Size) {

@@ -57,7 +57,7 @@ pub fn Model.new(counted: Tally) -> Model {
     district.add_donor(u32(waiting_row(shares)), outside_tickets)
   }
 
-  sources = Sources(shares, districts.map(district => district.tickets[..]))
+  sources = Sources(shares, districts)
   Model { shares, own_weights, districts, sources }
 }
 

@@ -16,9 +16,9 @@ pub type Urn { tickets: List<u32> = [], stocked: Size = 0, draws: Size = 0 }
 
 pub fn Urn.new() -> Urn { Urn {} }
 
-// Starts again with just these tickets.
-pub fn Urn.stock(edit self, tickets: [u32]) {
-  @tickets.grow_to(tickets.size, 0)
+// Starts again with just these tickets, and room for that many draws.
+pub fn Urn.stock(edit self, tickets: [u32], most_draws: Size) {
+  @tickets.grow_to(tickets.size + most_draws * slots, 0)
   @tickets[..tickets.size].copy_from(tickets)
   (@stocked, @draws) = (tickets.size, 0)
 }
@@ -29,7 +29,6 @@ pub simd fn Urn.draw(edit self, edit from: Streams) {
   simd.enable_gathers()
   (stocked, total) = (u32(@stocked), u32(@stocked + @draws * full_tickets))
   end = @stocked + @draws * slots
-  @tickets.grow_to(end + slots, 0)
   draw_from(@tickets[..end], stocked, total, edit @tickets[end..], edit from)
   @draws += 1
 }

@@ -3,7 +3,7 @@
 test "every split of four draws is equally likely" {
   var urn = Urn(), from = Streams(1, 0), splits = [0; 5]
   for _ in 0..10_000 / slots {
-    urn.stock(List.filled_by(2 * full_tickets, at => u32(at / full_tickets)))
+    urn.stock(List.filled_by(2 * full_tickets, at => u32(at / full_tickets)), 4)
     var ones = [0; slots]
     for _ in 0..4 {
       urn.draw(edit from)
@@ -19,7 +19,7 @@ test "every split of four draws is equally likely" {
 test "one lane's draws don't sway another's" {
   var urn = Urn(), from = Streams(1, 0), agreed = 0
   for _ in 0..1000 {
-    urn.stock([0, 1])
+    urn.stock([0, 1], 5)
     for _ in 0..5 { urn.draw(edit from) }
     choices = urn.latest()
     agreed += Int(choices[0] == choices[1])
