@@ -61,6 +61,7 @@ pub type Outsiders {
 // One district's moves, by turn and then by stream. A move takes one slot's waiting ballots.
 type Moves {
   turns: Turns = 0,
+  is_full: Bool = false,     // Every slot has a move, as in an unopened district.
   made: [u64; 2] = [0; 2],   // the set of those that have any ballots
   loyal: [u64; 2] = [0; 2],  // and of those whose favorite is still to be found from `votes`
   places: [u32; slots] = [0; slots],
@@ -125,6 +126,7 @@ simd fn Moves.line_up(
   simd512.enable()
   simd.enable_gathers()
   filled = filled_lanes(waiting)
+  is_full = streams.set_of(k => filled[k] != 0xffff) == 0
   var left = [u32(0); 16], first: Size = 0, made = [u64(0); 2]
   for k in 0..16 {
     left[k] = if k < 8 { filled[k & 7] } else { without_lowest(filled[k & 7]) }
@@ -134,28 +136,46 @@ simd fn Moves.line_up(
     active = masks.bitmask_x16(k => left[k] != 0)
     if active == 0 { break }
 
-    var at = [u32(0); 16], source = [u32(0); 16]
+    var at = [u32(0); 16]
     for k in 0..16 {
       lane = u32(left[k].trailing_zeros()) & 15  // A stream that has finished gets lane 0.
       at[k] = (lane >> 1 << 4 | u32(2 * (k & 7)) | lane & 1) & 127
       left[k] = without_lowest(without_lowest(left[k]))
     }
 
-    for k in 0..16 { source[k] = drawn[at[k]] }
+    source = look_up(drawn, at, first, is_full)
     for k in 0..16 { @places[first + k] = at[k] }
     for k in 0..16 { @sizes[first + k] = sources.sizes[source[k]] }
     for k in 0..16 { @tickets[first + k] = sources.starts[source[k]] }
-    for k in 0..16 { @upsets[first + k] = upsets[at[k]] }
+    chances = look_up(upsets, at, first, is_full)
+    for k in 0..16 { @upsets[first + k] = chances[k] }
     made[first / 64] |= u64(active) << (first % 64)
     first += 16
   }
 
   @made = made
+  @is_full = is_full
   @turns = if made[1] != 0 {
     8 + made[1].bit_width().ceil_div(8)
   } else {
     made[0].bit_width().ceil_div(8)
   }
+}
+
+// Returns the items at the slots `at`, which are those of the moves from `first` on. If every slot
+// has a move they're side by side, and a shuffle is quicker than a gather.
+inline fn look_up<T: Plain>(row: [T], at: [u32; 16], first: Size, is_full: Bool) -> [T; 16] {
+  require row.size == slots, first + 16 <= slots
+
+  var found = [row[0]; 16], pair = [row[0]; 16]
+  if is_full {
+    for k in 0..16 { pair[k] = row[first + k] }
+    for k in 0..16 { found[k] = pair[2 * (k % 8) + k / 8] }
+  } else {
+    for k in 0..16 { found[k] = row[at[k] & 127] }
+  }
+
+  found
 }
 
 inline fn without_lowest(bits: u32) -> u32 { bits & (bits -% 1) }
@@ -216,16 +236,16 @@ simd fn Moves.split(edit self, waiting: Row, strongest_favors: Row, sources: Sou
   for pair in 0..(@turns + 1) / 2 {
     first = 16 * pair
     var at = [u32(0); 16], tickets = [u32(0); 16]
-    var ballots = [F32(0); 16], favors = [F32(0); 16], roots = [F32(0); 16]
+    var favors = [F32(0); 16], roots = [F32(0); 16]
     for k in 0..16 {
       (at[k], tickets[k]) = (@places[first + k] & 127, @tickets[first + k])
     }
 
     for k in 0..16 { @donors[first + k] = sources.tickets[tickets[k]] }
     for k in 0..16 { roots[k] = F32(fraction(@strengths[first + k]).sqrt()) }
-    for k in 0..16 { ballots[k] = waiting[at[k]] }
-    for k in 0..16 { favors[k] = strongest_favors[at[k]] }
-    for k in 0..16 { favors[k] = ballots[k] * favors[k] * roots[k] }
+    ballots = look_up(waiting, at, first, @is_full)
+    strongest = look_up(strongest_favors, at, first, @is_full)
+    for k in 0..16 { favors[k] = ballots[k] * strongest[k] * roots[k] }
     for k in 0..16 { @favors[first + k] = favors[k] }
     for k in 0..16 { @rests[first + k] = ballots[k] - favors[k] }
   }
