@@ -64,8 +64,8 @@ pub spec fn sum_of_sheets(counted: Tally, candidate: Int) -> Int {
 
 // Returns each candidate's tallied votes.
 pub simd fn Tally.totals(self) -> List<Size> {
-  tested claim result.size == @candidates.size
-  tested claim every candidate, total in result { total == sum_of_sheets(self, candidate) }
+  claim result.size == @candidates.size
+  claim every candidate, total in result { total == sum_of_sheets(self, candidate) }
 
   var totals = List<Size>.filled(@candidates.size, 0)
   for box in @boxes {
