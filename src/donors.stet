@@ -81,8 +81,8 @@ pub simd fn Dealer.deal(edit self, district: District, edit weights: [Row], edit
 
 // Makes the draws that an `Urn` would.
 //
-// Tickets are renumbered as if every donor had `full_tickets`, so that dividing one gives a
-// position: a donor's, or after those an earlier draw's. None of these numbers reaches 2^16.
+// Tickets are renumbered as if every donor had `full_tickets`, so that dividing one gives its
+// donor's position. Those from `renumbered` on were added by earlier draws.
 inline fn District.draw(
   self,
   weights: [Row],
@@ -93,7 +93,7 @@ inline fn District.draw(
   require packed.size == draws.size
 
   var totals = [u64(@tickets); 8]
-  renumbered = u16((@donors.size - 1) * full_tickets + @donors[@donors.size - 1].tickets)
+  renumbered = (@donors.size - 1) * full_tickets + @donors[@donors.size - 1].tickets
   for at in 0..draws.size {
     if at < @donors.size {  // Its row is wanted next, and this work leaves the cache idle.
       for part in 0..8 { weights[@donors[at].row].prefetch(16 * part) }
@@ -101,13 +101,13 @@ inline fn District.draw(
 
     var drawn = [[u16(0); 32]; 4], donors = [[u16(0); 32]; 4]
     for part in 0..4 { drawn[part] = from.next_short_tickets(totals) }
-    for k in 0..8 { totals[k] = totals[k] +% full_tickets }
+    for k in 0..8 { totals[k] = totals[k] + full_tickets }
     for shortfall in reverse @shortfalls {
       end = u16(shortfall.end)
       for part in 0..4 {
         for k in 0..32 {
           ticket = drawn[part][k]
-          drawn[part][k] = if ticket >= end { ticket +% shortfall.missing } else { ticket }
+          drawn[part][k] = if ticket >= end { ticket + shortfall.missing } else { ticket }
         }
       }
     }
@@ -116,16 +116,14 @@ inline fn District.draw(
       for k in 0..32 { donors[part][k] = drawn[part][k] / full_tickets }
     }
 
-    var start = [renumbered; 32]
-    for earlier in packed[..at] {
+    for before, earlier in packed[..at] {
+      start = u16(renumbered + before * full_tickets)
       for part in 0..4 {
         for k in 0..32 {
-          is_copy = drawn[part][k] >= start[k]
+          is_copy = drawn[part][k] >= start
           donors[part][k] = if is_copy { earlier[32 * part + k] } else { donors[part][k] }
         }
       }
-
-      for k in 0..32 { start[k] = start[k] +% full_tickets }
     }
 
     for part in 0..4 {

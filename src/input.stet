@@ -221,6 +221,6 @@ inline fn short_count(bytes: [u8], start: Size, end: Int) -> u32? {
   if not (0 <= size <= 4 and start + 4 <= bytes.size) { return none }
   digits = u32.wrap(u64(bytes.load_le32(start) ^ 0x3030_3030) << (32 - 8 * size))
   if (digits | (digits +% 0x7676_7676)) & 0x8080_8080 != 0 { return none }
-  pairs = (digits *% 10 +% (digits >> 8)) & 0x00ff_00ff
+  pairs = (digits * 10 + (digits >> 8)) & 0x00ff_00ff
   (pairs & 0xff) * 100 + (pairs >> 16)
 }

@@ -129,7 +129,7 @@ simd fn Moves.line_up(
   is_full = streams.set_of(k => filled[k] != 0xffff) == 0
   var left = [u32(0); 16], first: Size = 0, made = [u64(0); 2]
   for k in 0..16 {
-    left[k] = if k < 8 { filled[k & 7] } else { without_lowest(filled[k & 7]) }
+    left[k] = if k < 8 { filled[k % 8] } else { without_lowest(filled[k % 8]) }
   }
 
   while first < slots {
@@ -139,7 +139,7 @@ simd fn Moves.line_up(
     var at = [u32(0); 16]
     for k in 0..16 {
       lane = u32(left[k].trailing_zeros()) & 15  // A stream that has finished gets lane 0.
-      at[k] = (lane >> 1 << 4 | u32(2 * (k & 7)) | lane & 1) & 127
+      at[k] = lane >> 1 << 4 | u32(2 * (k % 8)) | lane & 1  // `slot_of`, in 32 bits
       left[k] = without_lowest(without_lowest(left[k]))
     }
 
@@ -172,7 +172,7 @@ inline fn look_up<T: Plain>(row: [T], at: [u32; 16], first: Size, is_full: Bool)
     for k in 0..16 { pair[k] = row[first + k] }
     for k in 0..16 { found[k] = pair[2 * (k % 8) + k / 8] }
   } else {
-    for k in 0..16 { found[k] = row[at[k] & 127] }
+    for k in 0..16 { found[k] = row[at[k]] }
   }
 
   found
@@ -202,11 +202,11 @@ simd fn Moves.draw(edit self, sources: Sources, shares: Shares, edit from: Strea
         picks[k] = if streams.has(picking, k) { picked[k] } else { picks[k] }
       }
 
-      picking &= streams.set_of(k => picked[k] +% outside_tickets >= sizes[k])
+      picking &= streams.set_of(k => u64(picked[k]) + outside_tickets >= sizes[k])
       if picking == 0 { break }
     }
 
-    for k in 0..count { @tickets[first + k] = @tickets[first + k] +% picks[k] }
+    for k in 0..count { @tickets[first + k] = @tickets[first + k] + picks[k] }
     (strength, upset, vote) = (from.next_in(active), from.next_in(known), from.next_in(active))
 
     // With the chance `upsets`, the favorite is anyone at all. Otherwise it's whoever got a random
@@ -238,7 +238,7 @@ simd fn Moves.split(edit self, waiting: Row, strongest_favors: Row, sources: Sou
     var at = [u32(0); 16], tickets = [u32(0); 16]
     var favors = [F32(0); 16], roots = [F32(0); 16]
     for k in 0..16 {
-      (at[k], tickets[k]) = (@places[first + k] & 127, @tickets[first + k])
+      (at[k], tickets[k]) = (@places[first + k], @tickets[first + k])
     }
 
     for k in 0..16 { @donors[first + k] = sources.tickets[tickets[k]] }
@@ -294,7 +294,7 @@ inline fn filled_lanes(row: Row) -> [u32; count] {
     }
   }
 
-  for k in 0..count { filled[k] = bits[2 * k] | bits[2 * k + 1] <<% 1 }
+  for k in 0..count { filled[k] = bits[2 * k] | bits[2 * k + 1] << 1 }
   filled
 }
 

@@ -97,7 +97,7 @@ pub inline fn Streams.below(
   var products = [u64(0); count], numbers = [u32(0); count]  // without their low 32 bits
   for k in 0..count {
     limit = u64(limits[k])
-    products[k] = (bits[k] >> 32) *% limit +% ((low_half(bits[k]) *% limit) >> 32)
+    products[k] = (bits[k] >> 32) * limit + ((low_half(bits[k]) * limit) >> 32)
   }
 
   for k in 0..count { numbers[k] = u32.wrap(products[k] >> 32) }
@@ -149,9 +149,9 @@ pub inline fn Streams.next_short_tickets(edit self, limits: Words) -> [u16; 32] 
   (first, second) = (@next(), @next())
   var words = [u64(0); count], tickets = [u16(0); 32]
   for k in 0..count {
-    (limit, raised) = (low_half(limits[k]), low_half(limits[k] <<% 16))
-    low = join(low_half(first[k]) *% limit, low_half(second[k]) *% raised, 48)
-    high = join((first[k] >> 32) *% limit, (second[k] >> 32) *% raised, 48)
+    (limit, raised) = (low_half(limits[k]), low_half(limits[k] << 16))
+    low = join(low_half(first[k]) * limit, low_half(second[k]) * raised, 48)
+    high = join((first[k] >> 32) * limit, (second[k] >> 32) * raised, 48)
     words[k] = join(low >> 32, high, 32)
   }
 
