@@ -59,7 +59,7 @@ Both are UTF-8 CSV with a heading row, and their columns can come in any order.
 In each resampling, a box's unseen ballots vote partly like its own sheet, and otherwise like a
 tallied box that's drawn from its district. An unopened district borrows a box from another one, or
 is unlike anywhere yet seen, which is likelier when few districts are open. It also gets a local
-favorite, who may be anyone. The totals are then SIMD weighted sums over the boxes, 16 resamplings
+favorite, who may be anyone. The totals are then SIMD weighted sums over the boxes, 128 resamplings
 at a time. A range is the middle 95% of them, widened for the luck of single ballots.
 
 Boxes tend to arrive an area at a time, and the files don't say which districts are neighbors, so
@@ -77,7 +77,19 @@ Ranges aim at 95% before this widening, and the rule has its limits. A bigger su
 fall outside a range, so a called placing is likely and not certain. And listing many tiny districts
 keeps the ranges wide for longer, since each is unopened until one of its own boxes is tallied.
 
-On four cores, the example takes about 5 ms, and 7,000 boxes with 30 candidates about 0.2 s.
+## Speed
+These were measured on four cores with AVX-512. With only AVX2, the larger runs take up to twice as
+long. `slow/european.sh tmp/tally` times the European count, and checks its reports.
+
+| Count | Resamples | Time | Memory |
+|-|-|-|-|
+| The example | 10,000 | 2 ms | 3 MB |
+| European: 2,500 boxes, half tallied, and 27 candidates | 10,000 | 19 ms | 7.5 MB |
+| The same | 1,000,000 | 1.2 s | 8.3 MB |
+| 7,000 boxes and 30 candidates | 10,000 | 52 ms | 15 MB |
+
+A core works through 2,048 resamplings together, so on four cores, asking for fewer than the default
+saves little time. Each core needs about half a kilobyte for each tallied box and each district.
 
 ## What's proved
 - Each box counts once. What counts for it is one of its own sheets, unaltered, and none is fuller.
@@ -91,8 +103,11 @@ On four cores, the example takes about 5 ms, and 7,000 boxes with 30 candidates 
   finishes inside their range, everyone finishes in the places given for them.
 
 ## What's only tested
-- Reading the files, and printing the report, including how uncertain placings are grouped.
-- The resampling, and the SIMD sums, which are compared with a plain loop.
+- Reading the files, which is compared with a plain reader on damaged ones.
+- Printing the report, including how uncertain placings are grouped.
+- The resampling and the SIMD sums, which are compared with a plain version, bit for bit.
+- The ends and the mean of the resamplings, which are compared with those of a plain sort. The mean
+  is added up in another order, so its 16th digit or so may differ.
 - That a range that's too narrow is widened no further than the rule says.
 - That the ranges are about the right width. Over made-up counts in five kinds of constituency, one
   with home areas of many districts, at least 93% of them hold the true total, and at least 99% of

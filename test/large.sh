@@ -38,5 +38,6 @@ awk '{ split($4, range, "-"); if (!($2 <= range[1] && range[1] <= $3 && $3 <= ra
 test "$(grep -c ' UNOPENED$' report)" = 200
 grep -q '^Set aside 3,500 duplicate sheets' report
 
-# The threads may finish in any order.
+# The threads may finish in any order, and there may be any number of them.
 "$PROGRAM" boxes.csv sheets.csv | cmp - report
+STET_CORES=1 "$PROGRAM" boxes.csv sheets.csv | cmp - report
