@@ -2,7 +2,6 @@
 //
 // The answer is the candidate at whom a fraction runs out, as their shares are taken from it in
 // turn. That's nearly always clear from one vector comparison with the shares' running totals.
-import hint
 import masks
 import ./streams
 import ./weighted { Shares }
@@ -53,7 +52,6 @@ inline fn find_in_block(totals: [u16; block], bits: u64, margin: u32) -> u32? {
 }
 
 simd fn Favorites.find_further(self, shares: Shares, row: Size, bits: u64) -> u32 {
-  hint.no_inline()
   var at = row, first = u32(0)
   while at + shares.rows < @totals.size and @totals[at][block - 1] < Int(bits >> 48) - @margin {
     (at, first) = (at + shares.rows, first + block)

@@ -3,7 +3,6 @@
 // They vote like a box from an opened district, or like nowhere yet seen, and a local favorite
 // takes some of them. A stream goes through the lanes that have such ballots in order, and how many
 // numbers it uses for one depends on what they are. So the streams take one lane each at a time.
-import hint
 import masks
 import cpu/simd
 import cpu/simd512
@@ -122,7 +121,6 @@ simd fn Moves.line_up(
 ) {
   require drawn.size == slots
 
-  hint.no_inline()
   simd512.enable()
   simd.enable_gathers()
   filled = filled_lanes(waiting)
@@ -182,7 +180,6 @@ inline fn without_lowest(bits: u32) -> u32 { bits & (bits -% 1) }
 
 // Takes each move's random numbers.
 simd fn Moves.draw(edit self, sources: Sources, shares: Shares, edit from: Streams) {
-  hint.no_inline()
   simd512.enable()
   doubtful = sources.favorites.doubtful_from()
   candidates = [u32(shares.candidates); count]
@@ -219,7 +216,6 @@ simd fn Moves.draw(edit self, sources: Sources, shares: Shares, edit from: Strea
     for k in 0..count { @votes[first + k] = vote[k] }
     unsure = loyal & streams.set_of(k => vote[k] >= doubtful)
     if unsure != 0 {
-      hint.cold_path()
       @settle(first, unsure, sources, shares, edit from)
       loyal &= ~unsure
     }
@@ -230,7 +226,6 @@ simd fn Moves.draw(edit self, sources: Sources, shares: Shares, edit from: Strea
 
 // Splits each move's ballots between its favorite and its donor.
 simd fn Moves.split(edit self, waiting: Row, strongest_favors: Row, sources: Sources) {
-  hint.no_inline()
   simd512.enable()
   simd.enable_gathers()
   for pair in 0..(@turns + 1) / 2 {
@@ -259,7 +254,6 @@ simd fn Moves.make_all(
   edit weights: [Row],
   edit votes: [Row],
 ) {
-  hint.no_inline()
   simd512.enable()
   for half in 0..2 {
     for_each_move(half, @loyal[half], move => {
@@ -307,7 +301,6 @@ fn Moves.settle(
   shares: Shares,
   edit from: Streams,
 ) {
-  hint.no_inline()
   for stream in 0..count {
     if not streams.has(unsure, stream) { continue }
     move = first + stream

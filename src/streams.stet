@@ -2,7 +2,6 @@
 //
 // A stream serves 16 resamplings at a time, one in each of its lanes. So a batch has 128
 // resamplings, and each of them has a slot in every row of the batch.
-import hint
 import random { Rng }
 
 pub const count = 8
@@ -103,7 +102,6 @@ pub inline fn Streams.below(
   for k in 0..count { numbers[k] = u32.wrap(products[k] >> 32) }
   unsure = set & set_of(k => products[k] & 0xffff_ffff == 0)
   if unsure == 0 { return numbers }
-  hint.cold_path()
   @draw_again(bits, limits, unsure, numbers)
 }
 
@@ -115,7 +113,6 @@ fn Streams.draw_again(
   unsure: StreamSet,
   take numbers: [u32; count],
 ) -> [u32; count] {
-  hint.no_inline()
   for k in 0..count {
     limit = u64(limits[k])
     if has(unsure, k) and bits[k] *% limit < (0 -% limit) % limit {

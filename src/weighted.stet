@@ -2,7 +2,6 @@
 //
 // A total is made of four sums, which take turns at the boxes. Floats round differently in any
 // other order, so the boxes are given rows that put each sum's own side by side.
-import hint
 import cpu/simd512
 import ./streams { slots }
 
@@ -81,7 +80,6 @@ simd fn add_products(weights: [Row], shares: [[F32; tile]], edit sums: [Row; til
   require weights.size == shares.size
 
   simd512.enable()
-  hint.no_inline()
   var kept = [[F32(0); 16]; tile * 8]
   for which in 0..tile {
     for part in 0..8 {
