@@ -13,7 +13,7 @@ pub spec fn has_tallied_box(counted: Tally, district: Int) -> Bool {
 // The ballots that nobody has seen, in the districts that have no tallied box.
 pub spec fn unseen_in_unopened(counted: Tally) -> Int {
   counted.boxes.sum(box => {
-    if has_tallied_box(counted, box.listed.district) { 0 } else { box.unseen() }
+    if has_tallied_box(counted, box.listed.district) { 0 } else { tally.unseen_in_box(box) }
   })
 }
 

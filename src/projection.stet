@@ -34,12 +34,16 @@ pub fn project(counted: Tally, resamples: Size, seed: Int) -> List<Projection> {
 
   // Nobody loses a vote that was seen, or gains more than there are left.
   claim every each in result {
-    each.tallied <= each.low <= each.likely <= each.high <= each.tallied + counted.unseen()
+    each.tallied
+      <= each.low
+      <= each.likely
+      <= each.high
+      <= each.tallied + tally.unseen_ballots(counted)
   }
 
   // However many districts are open, and however alike they are, the rest may vote differently.
   claim every each in result {
-    allows_for_unopened(each, counted.unseen(), districts.unseen_in_unopened(counted))
+    allows_for_unopened(each, tally.unseen_ballots(counted), districts.unseen_in_unopened(counted))
   }
 
   unseen = counted.unseen()

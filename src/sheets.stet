@@ -24,7 +24,13 @@ pub fn Sheet.new(line: Int, box: Size, take votes: List<u32>, spoiled: u32 = 0) 
 pub data Sheets { candidates: List<Text>, rows: List<Frozen<Sheet>> }
 
 // The number of ballots that the volunteer saw.
-pub fn Sheet.noted(self) -> Int { @valid + @spoiled }
+pub spec fn Sheet.ballots(self) -> Int { @votes.sum() + @spoiled }
+
+pub fn Sheet.noted(self) -> Int {
+  claim result == @ballots()
+
+  @valid + @spoiled
+}
 
 type Column = box | volunteer | spoiled | total | unnamed | candidate
 

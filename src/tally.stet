@@ -11,6 +11,15 @@ pub type Tally {
   pub readonly boxes: List<BoxTally>,
 }
 
+// `kept` is one of the sheets, and no later one for its box has as many ballots.
+spec fn is_last_of_its_size(kept: Sheet, rows: [Frozen<Sheet>]) -> Bool {
+  any at, sheet in rows {
+    sheet == kept and every later in at + 1..rows.size {
+      rows[later].box != kept.box or rows[later].ballots() < kept.ballots()
+    }
+  }
+}
+
 // Keeps the fullest sheet for each box, and of equals the last, which may be a correction. Taking
 // each candidate's best figure instead would count a ballot twice if two people read it
 // differently.
@@ -29,7 +38,12 @@ pub fn reconcile(register: Register, handed_in: Sheets) -> Tally {
   claim every sheet in handed_in.rows {
     sheet.box < result.boxes.size
       and result.boxes[sheet.box].sheet is some(kept)
-      and kept.votes.sum() + kept.spoiled >= sheet.votes.sum() + sheet.spoiled
+      and kept.ballots() >= sheet.ballots()
+  }
+
+  // Of equally full sheets, the last counts: every one that's handed in after it is shorter.
+  claim every box in result.boxes {
+    if box.sheet is some(kept) { is_last_of_its_size(kept, handed_in.rows) }
   }
 
   var boxes = register.boxes.map(listed => BoxTally { listed, sheet: none })
@@ -55,7 +69,16 @@ pub fn BoxTally.seen(self) -> Int {
 }
 
 // The ballots that nobody saw. A sheet with more ballots than were listed leaves none.
-pub fn BoxTally.unseen(self) -> Size { max(@listed.ballots - @seen(), 0) }
+pub spec fn unseen_in_box(box: BoxTally) -> Int {
+  some(sheet) = box.sheet else return box.listed.ballots
+  if sheet.ballots() > box.listed.ballots { 0 } else { box.listed.ballots - sheet.ballots() }
+}
+
+pub fn BoxTally.unseen(self) -> Size {
+  claim result == unseen_in_box(self)
+
+  max(@listed.ballots - @seen(), 0)
+}
 
 // A candidate's votes on the sheets that count, taking each box once.
 pub spec fn sum_of_sheets(counted: Tally, candidate: Int) -> Int {
@@ -76,4 +99,21 @@ pub simd fn Tally.totals(self) -> List<Size> {
   totals
 }
 
-pub fn Tally.unseen(self) -> Size { @boxes.sum(box => box.unseen()) }
+// One box's extra ballots don't make up for those that were missed in another.
+pub spec fn unseen_ballots(counted: Tally) -> Int { counted.boxes.sum(box => unseen_in_box(box)) }
+
+pub fn Tally.unseen(self) -> Size {
+  claim result == unseen_ballots(self)
+
+  @boxes.sum(box => box.unseen())
+}
+
+// No listed ballot is forgotten, and none is both seen and unseen unless a sheet is overfull.
+pub proof fn ballots_are_accounted_for(counted: Tally) {
+  spec listed = counted.boxes.sum(box => Int(box.listed.ballots))
+  spec seen = counted.boxes.sum(box => box.sheet?.ballots() else 0)
+  claim seen + unseen_ballots(counted) >= listed
+  claim if every box in counted.boxes { (box.sheet?.ballots() else 0) <= box.listed.ballots } {
+    seen + unseen_ballots(counted) == listed
+  }
+}
