@@ -33,6 +33,14 @@ pub fn coverage(counted: Tally) -> List<Coverage> {
     covered.is_unopened() == not has_tallied_box(counted, district)
   }
 
+  // A district's figures are those of its own boxes.
+  claim every district, covered in result {
+    covered.boxes == counted.boxes.count(box => box.listed.district == district)
+      and covered.unseen == counted.boxes.sum(box => {
+        if box.listed.district == district { tally.unseen_in_box(box) } else { 0 }
+      })
+  }
+
   var districts = List.filled(counted.districts.size, Coverage {})
   for at, box in counted.boxes {
     invariant every district, covered in districts {
@@ -50,8 +58,15 @@ pub fn coverage(counted: Tally) -> List<Coverage> {
   districts
 }
 
-// Returns the names of the districts that have no tallied boxes.
+// The names of the districts that have no tallied boxes, in the order that they were listed.
+pub spec fn unopened_names(counted: Tally) -> [Text] {
+  range_list(0, counted.districts.size)
+    .filter(district => not has_tallied_box(counted, district))
+    .map(district => counted.districts[district])
+}
+
 pub fn unopened(counted: Tally) -> List<Text> {
+  claim result == unopened_names(counted)
   claim every district, name in counted.districts {
     if not has_tallied_box(counted, district) { result.has(name) }
   }
