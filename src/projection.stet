@@ -24,27 +24,23 @@ spec fn allows_for_unopened(votes: Projection, unseen: Int, unopened: Int) -> Bo
     and ((votes.high - votes.likely) * 5 >= unopened or votes.high == votes.tallied + unseen)
 }
 
+// What has to be true of the figures that are printed for a tally.
+pub spec fn keeps_rules(projected: [Projection], counted: Tally) -> Bool {
+  unseen = tally.unseen_ballots(counted)
+  projected.size == counted.candidates.size and every candidate, each in projected {
+    // The tallied votes are those on the one sheet that counts for each box.
+    each.tallied == tally.sum_of_sheets(counted, candidate)
+      // Nobody loses a vote that was seen, or gains more than there are left.
+      and each.tallied <= each.low <= each.likely <= each.high <= each.tallied + unseen
+      // However many districts are open, and however alike they are, the rest may vote differently.
+      and allows_for_unopened(each, unseen, districts.unseen_in_unopened(counted))
+  }
+}
+
 // Returns a projection for each candidate.
 pub fn project(counted: Tally, resamples: Size, seed: Int) -> List<Projection> {
   require resamples > 0
-  claim result.size == counted.candidates.size
-
-  // The tallied votes are those on the one sheet that counts for each box.
-  claim every candidate, each in result { each.tallied == tally.sum_of_sheets(counted, candidate) }
-
-  // Nobody loses a vote that was seen, or gains more than there are left.
-  claim every each in result {
-    each.tallied
-      <= each.low
-      <= each.likely
-      <= each.high
-      <= each.tallied + tally.unseen_ballots(counted)
-  }
-
-  // However many districts are open, and however alike they are, the rest may vote differently.
-  claim every each in result {
-    allows_for_unopened(each, tally.unseen_ballots(counted), districts.unseen_in_unopened(counted))
-  }
+  claim keeps_rules(result, counted)
 
   unseen = counted.unseen()
   unopened = districts.unopened_ballots(counted)

@@ -4,7 +4,7 @@ import unicode
 import ./districts { Coverage }
 import ./doubts { Doubt }
 import ./next_boxes
-import ./placings { Placing }
+import ./placings { Contest, Placing }
 import ./projection { Projection }
 import ./sheets { Sheet }
 import ./tally { Tally }
@@ -27,6 +27,9 @@ pub fn surround(counted: Tally, sheets: [Frozen<Sheet>], next: Size) -> Surround
 }
 
 pub fn write(counted: Tally, projected: [Projection], take around: Surround) -> Text {
+  // Whoever made the figures that are printed, they have to keep the rules for this tally.
+  proved require projection.keeps_rules(projected, counted)
+
   var sections: List<Text> = [
     around.summary,
     candidate_table(counted, projected),
@@ -89,11 +92,30 @@ fn candidate_table(counted: Tally, projected: [Projection]) -> Text {
 }
 
 fn placing_lines(counted: Tally, projected: [Projection]) -> List<Text> {
+  proved require every each in projected { each.low <= each.likely <= each.high }
+  spec found = placings.contests(projected)
+  claim result.size == found.size
+
+  // A line says "is called for" exactly if it's about a candidate whose range overlaps no other.
+  claim every at, contest in found {
+    every candidate in contest.candidates {
+      result[at]
+        == if placings.stands_clear(projected, candidate) {
+          "{ordinal(contest.places.best)} is called for {counted.candidates[candidate]}"
+        } else {
+          "{places(contest.places)} are uncertain among {names_in(contest, counted)}"
+        }
+    }
+  }
+
   placings.contests(projected).map(contest => {
-    names = contest.candidates.map(candidate => counted.candidates[candidate]).join(", ")
     verdict = if contest.places.is_called() { "is called for" } else { "are uncertain among" }
-    "{places(contest.places)} {verdict} {names}"
+    "{places(contest.places)} {verdict} {names_in(contest, counted)}"
   })
+}
+
+fn names_in(contest: Contest, counted: Tally) -> Text {
+  contest.candidates.map(candidate => counted.candidates[candidate]).join(", ")
 }
 
 fn places(placing: Placing) -> Text {
