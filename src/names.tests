@@ -13,3 +13,12 @@ test "names are numbered as a Map would number their keys" (numbers: List<u16>) 
     expect names.add(name) == plain.get_or_insert(key, plain.size)
   }
 }
+
+test "every ASCII character gets the library's key, on both sides of the short names' limit" {
+  for byte in 0..128 {
+    for size in [0, 29, 30, 31] {
+      name = "{Char(u8(byte))}{"A".repeat(size)}{Char(u8(byte))}"
+      expect with_key(name, key => key == unicode.name_key(name).bytes)
+    }
+  }
+}
