@@ -1,6 +1,6 @@
 // The list of every ballot box in the constituency, whether or not it has been opened.
 import ./input { Grid }
-import ./names { Names }
+import ./names { Names, has_no_repeats, key_of }
 
 // `district` is a position in the register's districts.
 pub data BallotBox { name: Text, district: Size, ballots: u32 }
@@ -10,6 +10,11 @@ pub type Register {
   pub readonly boxes: List<BallotBox>,
   box_names: Names,
 }
+  // No box is listed twice, and no district is split in two by the way that it was typed.
+  claim has_no_repeats(@boxes.map(box => key_of(box.name)))
+  claim has_no_repeats(@districts.map(name => key_of(name)))
+  claim every box in @boxes { box.district < @districts.size }
+  claim @box_names.all() == @boxes.map(box => key_of(box.name))
 
 // Reads a file with the columns box, district and ballots. Any others are ignored.
 pub fn parse(text: Str) -> Register { input.read(text, (edit grid) => parse_grid(edit grid)) }
@@ -23,6 +28,9 @@ fn parse_grid(edit grid: Grid) -> Register {
   var boxes = List<BallotBox>(), box_names = Names()
   boxes.reserve(grid.most_rows())
   while grid.next() {
+    invariant box_names.all() == boxes.map(box => key_of(box.name))
+    invariant district_names.all() == districts.map(each => key_of(each))
+
     name = grid.filled_cell(name_column)
     if box_names.add(name) != boxes.size { fail grid.mistake("box \"{name}\" is listed twice") }
 
@@ -37,4 +45,9 @@ fn parse_grid(edit grid: Grid) -> Register {
 }
 
 // Returns the position of the box with this name, however it's capitalized.
-pub fn Register.find(self, name: Str) -> Size? { @box_names.find(name) }
+pub fn Register.find(self, name: Str) -> Size? {
+  claim if result is some(at) { at < @boxes.size }
+  claim every at, box in @boxes { (result == at) == (key_of(box.name) == key_of(name)) }
+
+  @box_names.find(name)
+}
