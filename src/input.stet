@@ -5,6 +5,8 @@
 import csv
 import masks
 import unicode
+import ./digits { short_count }
+import ./format { count_in, trimmed }
 
 // A mistake in an input file.
 pub data Mistake { line: Int, message: Text }
@@ -20,6 +22,24 @@ pub type Grid {
   cells: Size = 0,
   edges: List<Size> = [],   // Cell n of a simple row runs from edge n to just before edge n + 1.
   quoted: List<Text> = [],  // the cells of any other row
+}
+
+// The cells of the latest row.
+pub spec fn Grid.row(self) -> [[u8]] {
+  range_list(0, @cells).map(column => trimmed(@typed(column)))
+}
+
+spec fn Grid.typed(self, column: Int) -> [u8] {
+  if @quoted.size > 0 { return @quoted.get(column)?.bytes else [] }
+  between_edges(@text.bytes, @edges, column)
+}
+
+spec fn between_edges(bytes: [u8], edges: [Size], column: Int) -> [u8] {
+  if 0 <= column < edges.size - 1 and edges[column] <= edges[column + 1] - 1 <= bytes.size {
+    bytes[edges[column]..edges[column + 1] - 1]
+  } else {
+    []
+  }
 }
 
 // Passes `parse` a grid that's at its heading row. If the file isn't a table at all, that's the
@@ -161,6 +181,8 @@ pub fn Grid.column(self, key: Str) -> Int {
 
 // Returns a cell of the row, without the spaces around it.
 pub fn Grid.cell(self, column: Int) -> Str {
+  claim if column < @row().size { result.bytes == @row()[column] }
+
   unicode.trim(
     if @quoted.is_empty() {
       @text[@edges[column]..@edges[column + 1] - 1]
@@ -171,6 +193,10 @@ pub fn Grid.cell(self, column: Int) -> Str {
 }
 
 pub fn Grid.filled_cell(self, column: Int) -> Str {
+  claim if column < @row().size {
+    if @row()[column].size == 0 { fails } else { succeeds and result.bytes == @row()[column] }
+  }
+
   cell = @cell(column)
   if cell.is_empty() { fail @mistake("\"{@headings[column]}\" is blank") }
   cell
@@ -178,6 +204,14 @@ pub fn Grid.filled_cell(self, column: Int) -> Str {
 
 // Reads a number of ballots.
 pub fn Grid.count(self, column: Int) -> u32 {
+  claim if column < @row().size {
+    if @row()[column].parse_digits(10) is some(number) and number <= 4_294_967_295 {
+      succeeds and result == number
+    } else {
+      fails
+    }
+  }
+
   cell = @filled_cell(column)
   if cell.parse_digits(10) is some(number) and u32.of(number) is some(count) { return count }
   fail @mistake("\"{@headings[column]}\" is \"{cell}\", which isn't a number of ballots")
@@ -185,22 +219,42 @@ pub fn Grid.count(self, column: Int) -> u32 {
 
 // The same, but a blank cell is 0.
 pub fn Grid.count_or_zero(self, column: Int) -> u32 {
+  claim if succeeds and column < @row().size { count_in(@row()[column]) == Int(result) }
+
   if @cell(column).is_empty() { 0 } else { @count(column) }
 }
 
 // Does that for a run of cells, from the column `first` on.
 pub fn Grid.read_counts(self, first: Size, edit counts: [u32]) {
+  claim if succeeds and first + counts.size <= @row().size {
+    every at, count in counts { count_in(@row()[first + at]) == Int(count) }
+  }
+
   var done: Size = 0
   if @quoted.is_empty() {
     done = short_counts(@text.bytes, @edges[first..=first + counts.size], edit counts)
   }
 
+  prove every at in 0..done { count_in(trimmed(@typed(first + at))) == Int(counts[at]) } by {
+    prove @typed(first + at) == between_edges(@text.bytes, @edges[first..=first + counts.size], at)
+    digits_need_no_trimming(@typed(first + at))
+  }
+
   for at in done..counts.size { counts[at] = @count_or_zero(first + at) }
+}
+
+proof fn digits_need_no_trimming(typed: [u8]) {
+  require count_in(typed) is not none
+  claim trimmed(typed) == typed
+
+  prove every byte in typed { '0' <= byte <= '9' }
 }
 
 // Returns how many cells it read, before one that wasn't just a short number.
 fn short_counts(bytes: [u8], edges: [Size], edit counts: [u32]) -> Size {
   require edges.size == counts.size + 1
+  claim result <= counts.size
+  claim every at in 0..result { count_in(between_edges(bytes, edges, at)) == Int(counts[at]) }
 
   for at in 0..counts.size {
     counts[at] = short_count(bytes, edges[at], edges[at + 1] - 1) else return at
@@ -213,14 +267,4 @@ fn short_counts(bytes: [u8], edges: [Size], edit counts: [u32]) -> Size {
 pub fn Grid.most_rows(self) -> Size {
   rest = @text.bytes[@at..]
   min(rest.count(byte => byte == '\n'), rest.size / @headings.size) + 1
-}
-
-// Reads up to four digits at once, with no branch on how many there are.
-inline fn short_count(bytes: [u8], start: Size, end: Int) -> u32? {
-  size = end - start
-  if not (0 <= size <= 4 and start + 4 <= bytes.size) { return none }
-  digits = u32.wrap(u64(bytes.load_le32(start) ^ 0x3030_3030) << (32 - 8 * size))
-  if (digits | (digits +% 0x7676_7676)) & 0x8080_8080 != 0 { return none }
-  pairs = (digits * 10 + (digits >> 8)) & 0x00ff_00ff
-  (pairs & 0xff) * 100 + (pairs >> 16)
 }
