@@ -6,7 +6,9 @@ import csv
 import masks
 import unicode
 import ./digits { short_count }
-import ./format { count_in, trimmed }
+import ./format { count_in, is_special, trimmed }
+
+part proofs/input
 
 // A mistake in an input file.
 pub data Mistake { line: Int, message: Text }
@@ -25,9 +27,9 @@ pub type Grid {
 }
 
 // The cells of the latest row.
-pub spec fn Grid.row(self) -> [[u8]] {
-  range_list(0, @cells).map(column => trimmed(@typed(column)))
-}
+pub spec fn Grid.row(self) -> [[u8]] { @typed_row().map(cell => trimmed(cell)) }
+
+spec fn Grid.typed_row(self) -> [[u8]] { range_list(0, @cells).map(column => @typed(column)) }
 
 spec fn Grid.typed(self, column: Int) -> [u8] {
   if @quoted.size > 0 { return @quoted.get(column)?.bytes else [] }
@@ -106,32 +108,57 @@ const byte_order_mark = "\u{feff}"
 
 // Returns false, without moving on, if the row isn't a simple one.
 simd fn Grid.split_simple_row(edit self) -> Bool {
+  proved require @at <= @text.size
+  claim result == format.is_simple(@text.bytes, old @at)
+  claim if result {
+    @typed_row() == format.simple_cells(@text.bytes, old @at)
+      and @at == format.row_end(@text.bytes, old @at, false)
+  } else {
+    @at == old @at
+  }
+
   bytes = @text.bytes
   var at = if @at == 0 and @text.starts_with(byte_order_mark) { byte_order_mark.size } else { @at }
+  spec start = at
   var found: Size = 1, stop: Int = 64
   @edges.grow_to(1, 0)
   @edges[0] = at
   while stop == 64 {
-    var block = [u8('\n'); 64]
-    if at + 64 <= bytes.size {
-      for k in 0..64 { block[k] = bytes[at + k] }
-    } else {
-      block[..bytes.size - at].copy_from(bytes[at..])
-    }
+    invariant start <= at <= bytes.size and 0 < found < @edges.size + Int(stop == 64)
+    invariant every before in start..at { not is_special(bytes[before]) }
+    invariant stop == 64 or at == bytes.size or is_special(bytes[at])
+    invariant marks_commas(@edges, found, bytes, start, at)
 
-    stops = masks.bitmask_x64(k => (block[k] == '\n') | (block[k] == '\r') | (block[k] == '"'))
-    var commas = masks.bitmask_x64(k => block[k] == ',') & (stops -% 1) & ~stops
+    (commas, size) = scan_block(bytes, at)
     @edges.grow_to(found + 65, 0)
-    while commas != 0 {
-      @edges[found] = at + masks.first_set_bit(commas) + 1
+    var left = commas
+    spec var from = 0
+    while left != 0 {
+      invariant 0 <= from <= size and 0 < found and found + 65 - from <= @edges.size
+      invariant every k in 0..64 { has_bit(left, k) == (k >= from and has_bit(commas, k)) }
+      invariant marks_commas(@edges, found, bytes, start, at + from)
+
+      comma = masks.first_set_bit(left)
+      prove every between in at + from..at + comma {
+        not has_bit(commas, between - at) and bytes[between] != ','
+      }
+
+      proof mark_comma(@edges, found, bytes, start, at + from, at + comma)
+      @edges[found] = at + comma + 1
       found += 1
-      commas = masks.clear_first_set_bit(commas)
+      left = masks.clear_first_set_bit(left)
+      spec from = comma + 1
     }
 
-    stop = stops.trailing_zeros()
+    prove every between in at + from..at + size {
+      not has_bit(commas, between - at) and bytes[between] != ','
+    }
+
+    stop = size
     at += stop
   }
 
+  prove at == format.next_special(bytes, start)
   ending = match bytes[at..] {
     [] => 0
     ['\n', ..] => 1
@@ -139,11 +166,52 @@ simd fn Grid.split_simple_row(edit self) -> Bool {
     else => return false
   }
 
+  proof simple_row_ends(bytes, @at, at, ending)
   @edges[found] = at + 1
+  proof edges_give_parts(@edges, found, bytes, start, at)
   (@cells, @at) = (found, at + ending)
   @next_line += 1
   @quoted.clear()
   true
+}
+
+// Returns a bit for each comma before the first LF, CR or quote, and how many bytes come before
+// that. It looks at 64 bytes at most.
+inline fn scan_block(bytes: [u8], at: Size) -> (u64, Int) {
+  proved require at <= bytes.size
+  claim 0 <= result.1 <= 64 and at + result.1 <= bytes.size
+  claim every before in at..at + result.1 { not is_special(bytes[before]) }
+  claim result.1 == 64 or at + result.1 == bytes.size or is_special(bytes[at + result.1])
+  claim every k in 0..64 {
+    has_bit(result.0, k) == (k < result.1 and bytes[at + k] == ',')
+  }
+
+  var block = [u8('\n'); 64]
+  if at + 64 <= bytes.size {
+    for k in 0..64 { block[k] = bytes[at + k] }
+  } else {
+    block[..bytes.size - at].copy_from(bytes[at..])
+  }
+
+  prove every k in 0..64 {
+    block[k] == if at + k < bytes.size { bytes[at + k] } else { '\n' }
+  }
+
+  stops = masks.bitmask_x64(k => (block[k] == '\n') | (block[k] == '\r') | (block[k] == '"'))
+  commas = masks.bitmask_x64(k => block[k] == ',')
+  size = masks.first_set_bit(stops)
+  prove every k in 0..64 { has_bit(stops, k) == is_special(block[k]) }
+  prove every before in at..at + size { not is_special(block[before - at]) }
+  (before_first(commas, stops), size)
+}
+
+// Returns the bits that come before the first of `stops`.
+inline fn before_first(bits: u64, stops: u64) -> u64 {
+  claim every k in 0..64 {
+    has_bit(result, k) == (has_bit(bits, k) and k < masks.first_set_bit(stops))
+  } by bits
+
+  bits & (stops -% 1) & ~stops
 }
 
 fn Grid.read_quoted_row(edit self) {
@@ -241,13 +309,6 @@ pub fn Grid.read_counts(self, first: Size, edit counts: [u32]) {
   }
 
   for at in done..counts.size { counts[at] = @count_or_zero(first + at) }
-}
-
-proof fn digits_need_no_trimming(typed: [u8]) {
-  require count_in(typed) is not none
-  claim trimmed(typed) == typed
-
-  prove every byte in typed { '0' <= byte <= '9' }
 }
 
 // Returns how many cells it read, before one that wasn't just a short number.
