@@ -1,5 +1,36 @@
 // What the text of an input file means. Only claims use this, so it's as plain as it can be.
+import csv
 import unicode
+
+// A row's cells, without the spaces around them.
+pub type Row = [[u8]]
+
+// The heading row, and then the others. Rows that have nothing in them are left out.
+pub spec fn rows_of(text: Str) -> [Row] { rows_from(text.bytes, 0) }
+
+pub spec fn rows_from(text: [u8], at: Int) -> [Row] {
+  decreases text.size - at
+
+  if not (0 <= at < text.size) { return [] }
+  row = typed_cells(text, at).map(cell => trimmed(cell))
+  rest = rows_from(text, row_end(text, at, false))
+  if every cell in row { cell.size == 0 } { rest } else { [row] + rest }
+}
+
+pub spec fn typed_cells(text: [u8], at: Int) -> [[u8]] {
+  require 0 <= at <= text.size
+
+  if is_simple(text, at) { simple_cells(text, at) } else { quoted_cells(text, at) }
+}
+
+// Any other row means what the csv library says. The LF before it keeps its first character from
+// being taken for a byte-order mark.
+pub spec fn quoted_cells(text: [u8], at: Int) -> [[u8]] {
+  require 0 <= at <= text.size
+
+  row = text[max(at - 1, 0)..row_end(text, at, false)]
+  csv.table_of(csv.without_bom(row, true), ',').first() else []
+}
 
 // Where the first cell of the row at `at` starts, which is after any byte-order mark.
 pub spec fn cells_start(text: [u8], at: Int) -> Int {

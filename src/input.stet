@@ -6,7 +6,7 @@ import csv
 import masks
 import unicode
 import ./digits { short_count }
-import ./format { count_in, is_special, trimmed }
+import ./format { Row, count_in, is_special, trimmed }
 
 part proofs/input
 
@@ -27,7 +27,12 @@ pub type Grid {
 }
 
 // The cells of the latest row.
-pub spec fn Grid.row(self) -> [[u8]] { @typed_row().map(cell => trimmed(cell)) }
+pub spec fn Grid.row(self) -> Row { @typed_row().map(cell => trimmed(cell)) }
+
+// The rows that come after it.
+pub spec fn Grid.remaining(self) -> [Row] { format.rows_from(@text.bytes, @at) }
+
+pub spec fn Grid.heading_row(self) -> Row { @headings.map(name => name.bytes) }
 
 spec fn Grid.typed_row(self) -> [[u8]] { range_list(0, @cells).map(column => @typed(column)) }
 
@@ -64,6 +69,10 @@ fn check_table(text: Str) {
 }
 
 fn Grid.at_heading(text: Str) -> Grid {
+  claim if succeeds {
+    format.rows_of(text) == [result.heading_row()] + result.remaining()
+  }
+
   var grid = Grid { text }
   if not grid.next_filled() {
     fail Mistake { line: 1, message: "the heading row is missing" }
@@ -83,6 +92,16 @@ fn Grid.at_heading(text: Str) -> Grid {
 
 // Moves to the next row, which has a cell for each heading. Returns false at the end.
 pub fn Grid.next(edit self) -> Bool {
+  claim if succeeds {
+    old @remaining() == if result { [@row()] + @remaining() } else { [] }
+  }
+
+  claim if succeeds {
+    if result { @row().size == @headings.size } else { @remaining().size == 0 }
+  }
+
+  claim @headings == old @headings
+
   if not @next_filled() { return false }
   if @cells != @headings.size {
     fail @mistake("expected {@headings.size.with_noun("cell")}, found {@cells}")
@@ -93,10 +112,22 @@ pub fn Grid.next(edit self) -> Bool {
 
 // Passes over the rows that have nothing in them.
 fn Grid.next_filled(edit self) -> Bool {
+  claim if succeeds {
+    old @remaining() == if result { [@row()] + @remaining() } else { [] }
+  }
+
+  claim if succeeds and not result { @remaining().size == 0 }
+
   while @at < @text.size {
+    invariant @remaining() == old @remaining()
+
+    spec start = @at
     @line = @next_line
     if not @split_simple_row() { @read_quoted_row() }
+    prove @typed_row() == format.typed_cells(@text.bytes, start)
     for column in 0..@cells {
+      invariant every earlier in 0..column { @row()[earlier].size == 0 }
+
       if not @cell(column).is_empty() { return true }
     }
   }
@@ -215,10 +246,20 @@ inline fn before_first(bits: u64, stops: u64) -> u64 {
 }
 
 fn Grid.read_quoted_row(edit self) {
+  proved require @at <= @text.size
+  claim if succeeds {
+    @typed_row() == format.quoted_cells(@text.bytes, old @at)
+      and @at == format.row_end(@text.bytes, old @at, false)
+  }
+
   // The library is given the LF before the row, so that only the file's start can have a mark.
   (start, lines_before) = if @at == 0 { (0, 0) } else { (@at - 1, @line - 2) }
   var is_in_quotes = false
-  for byte in @text.bytes[@at..] {
+  for done, byte in @text.bytes[@at..] {
+    invariant @at == old @at + done
+    invariant format.row_end(@text.bytes, @at, is_in_quotes)
+      == format.row_end(@text.bytes, old @at, false)
+
     @at += 1
     if byte == '"' { is_in_quotes = not is_in_quotes }
     if byte != '\n' { continue }
