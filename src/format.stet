@@ -86,3 +86,17 @@ pub spec fn trimmed(typed: [u8]) -> [u8] {
 pub spec fn count_in(cell: [u8]) -> Int? {
   if cell.size == 0 { 0 } else { cell.parse_digits(10) }
 }
+
+// Cells are cut at ASCII characters, so they're always text.
+pub spec fn as_text(cell: [u8]) -> Str {
+  if cell.size <= 1 << 48 and is_utf8(cell) { cell } else { "" }
+}
+
+// A heading in lower case.
+pub spec fn heading_key(heading: [u8]) -> [u8] { unicode.name_key(as_text(heading)).bytes }
+
+// The row's cell in the column that has this heading, or a blank if there's no such column.
+pub spec fn cell_under(key: [u8], headings: Row, row: Row) -> [u8] {
+  column = headings.find_where(heading => heading_key(heading) == key) else return []
+  row.get(column) else []
+}

@@ -284,6 +284,10 @@ pub fn Grid.heading_mistake(self, message: Str) -> Mistake {
 
 // `key` is the heading in lower case.
 pub fn Grid.column(self, key: Str) -> Int {
+  claim if succeeds {
+    @heading_row().find_where(heading => format.heading_key(heading) == key.bytes) == result
+  }
+
   @headings.find_where(name => unicode.name_key(name) == key)
     else fail @heading_mistake("there's no \"{key}\" column")
 }
