@@ -5,7 +5,7 @@
 import cores
 import parallel
 import cpu/simd512
-import ./percentile { Search }
+import ./percentile { Search, chosen, is_at_rank }
 import ./resample { Batch, Model }
 import ./streams { Streams, lanes, slot_of, slots }
 import ./tally { Tally }
@@ -131,24 +131,70 @@ simd fn sum(votes: Row, wanted: SlotSet) -> F64 {
 // The two ends of a candidate's range. Votes are never negative, so their bits are in the same
 // order as they are, and the highest votes have the lowest flipped bits.
 type Ends { low: Search, high: Search }
+  claim @high.rank == @low.rank and @high.added == flip(@low.added)
+
+spec fn flip(all: [u32]) -> [u32] { all.map(bits => ~bits) }
+
+spec fn bits_of(votes: [F32]) -> [u32] { votes.map(each => each.bits()) }
+
+proof fn flipping_keeps_choice(found: [u32], wanted: u64) {
+  claim chosen(flip(found), wanted) == flip(chosen(found, wanted))
+}
+
+// Counting up among the flipped numbers is counting down among the real ones.
+proof fn flipping_reverses_ranks(all: [u32], rank: Int, flipped: u32) {
+  require is_at_rank(flipped, rank, flip(all))
+  claim is_at_rank(~flipped, all.size - 1 - rank, all)
+
+  prove every bits: u32 { ~bits == u32.max_value() - bits } by bits
+  prove flip(all).count(each => each < flipped) == all.size - all.count(each => each <= ~flipped)
+  prove flip(all).count(each => each <= flipped) == all.size - all.count(each => each < ~flipped)
+}
+
+// `end` is the resampling that's at `rank`, when they're in the order of their bits.
+spec fn is_end(end: F64, rank: Int, all: [u32]) -> Bool {
+  any bits: u32 {
+    is_at_rank(bits, rank, all) and identical(end, F64(F32.from_bits(bits)))
+  }
+}
 
 fn Ends.new(resamples: Size, caution: F64) -> Ends {
+  claim result.low.rank == resamples / 40 and result.low.added.size == 0
+
   search = Search(resamples / tail_one_in, resamples, caution)
   Ends { low: search, high: search }
 }
 
 simd fn Ends.add(edit self, votes: Row, wanted: SlotSet) {
+  spec first = chosen(bits_of(votes[..64]), wanted[0])
+  spec second = chosen(bits_of(votes[64..]), wanted[1])
+  claim @low.added == old @low.added + first + second and @low.rank == old @low.rank
+
   simd512.enable()
   for half in 0..2 {
+    invariant @high.rank == @low.rank == old @low.rank and @high.added == flip(@low.added)
+    invariant @low.added
+      == old @low.added + (if half > 0 { first } else { [] }) + (if half > 1 { second } else { [] })
+
     var bits = [u32(0); 64], flipped = [u32(0); 64]
     for k in 0..64 { bits[k] = votes[64 * half + k].bits() }
     for k in 0..64 { flipped[k] = ~bits[k] }
+    prove bits[..] == bits_of(votes[64 * half..64 * half + 64])
+    prove flipped[..] == flip(bits)
+    proof flipping_keeps_choice(bits, wanted[half])
     @low.add(bits, wanted[half])
     @high.add(flipped, wanted[half])
   }
 }
 
 fn Ends.answer(edit self) -> (F64, F64)? {
+  // As many resamplings are left out at the top as at the bottom.
+  spec all = old @low.added
+  claim if result is some((low, high)) {
+    is_end(low, old @low.rank, all) and is_end(high, all.size - 1 - old @low.rank, all)
+  }
+
   (low, high) = (try @low.answer(), try @high.answer())
+  proof flipping_reverses_ranks(all, @low.rank, high)
   (F64(F32.from_bits(low)), F64(F32.from_bits(~high)))
 }
