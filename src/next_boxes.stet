@@ -25,18 +25,38 @@ fn District.doubt_removed(self, box: BoxTally) -> F64 {
   unexplained_ballots(box).powi(2) + @doubt() - @after_tallying(box).doubt()
 }
 
+spec fn are_unfinished(positions: [Size], counted: Tally) -> Bool {
+  every at in positions {
+    counted.boxes.get(at) is some(box) and tally.unseen_in_box(box) > 0
+  }
+}
+
 // Returns the positions of up to `wanted` boxes, best first. Each pick supposes that the earlier
 // ones get tallied, so that the volunteers aren't all sent to one district.
 pub fn choose(counted: Tally, wanted: Size) -> List<Size> {
+  // Nobody is sent to a finished box, or to the same box as someone else.
+  claim are_unfinished(result, counted) and result.all_distinct(at => at)
+  claim result.size == min(wanted, counted.boxes.count(box => tally.unseen_in_box(box) > 0))
+
   var districts = List.filled(counted.districts.size, District {}), waiting = List<Size>()
   for at, box in counted.boxes {
+    invariant are_unfinished(waiting, counted) and every earlier in waiting { earlier < at }
+    invariant waiting.all_distinct(each => each)
+    invariant waiting.size == counted.boxes[..at].count(each => tally.unseen_in_box(each) > 0)
+
     districts[box.listed.district].unexplained += unexplained_ballots(box)
     districts[box.listed.district].evidence += reliability(box.votes())
     if box.unseen() > 0 { waiting.push(at) }
   }
 
   var gains = waiting.map(at => gain(counted.boxes[at], districts)), chosen = List<Size>()
+  spec unfinished = waiting.size
   while chosen.size < wanted {
+    invariant are_unfinished(waiting, counted) and are_unfinished(chosen, counted)
+    invariant waiting.all_distinct(at => at) and chosen.all_distinct(at => at)
+    invariant every at in chosen { not waiting.has(at) }
+    invariant gains.size == waiting.size == unfinished - chosen.size and chosen.size <= wanted
+
     best = gains.find_max_by(each => each) else break
     _ = gains.remove(best)
     box = counted.boxes[waiting[best]]

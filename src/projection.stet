@@ -95,6 +95,15 @@ fn widen_for_unopened(votes: Projection, unseen: Size, unopened: Size) -> Projec
   claim result.low <= votes.low and result.high >= votes.high
   claim allows_for_unopened(result, unseen, unopened)
 
+  // An end that moves stops as soon as it reaches far enough.
+  claim if result.low < votes.low {
+    not allows_for_unopened(Projection { ..result, low: result.low + 1 }, unseen, unopened)
+  }
+
+  claim if result.high > votes.high {
+    not allows_for_unopened(Projection { ..result, high: result.high - 1 }, unseen, unopened)
+  }
+
   // A range that's wide enough is left alone, as every range is when nothing is unopened.
   claim if allows_for_unopened(votes, unseen, unopened) { result == votes }
 

@@ -14,12 +14,14 @@ pub type Surround { summary: Text, details: List<Text> }
 
 // `sheets` is all that were handed in for this tally, and `next` is how many boxes to suggest.
 pub fn surround(counted: Tally, sheets: [Frozen<Sheet>], next: Size) -> Surround {
+  claim result.summary == summary(counted, sheets.size)
+
   coverage = districts.coverage(counted)
   to_check = doubts.find(counted, sheets).map(doubt => describe(doubt, counted))
   Surround {
     summary: summary(counted, sheets.size),
     details: [
-      district_table(counted, coverage),
+      unicode.format_table(district_rows(counted, coverage), [:left, :right, :right, :right]),
       bullets("Tally next:", next_box_lines(counted, coverage, next)),
       bullets("Check these sheets:", to_check),
     ],
@@ -29,6 +31,7 @@ pub fn surround(counted: Tally, sheets: [Frozen<Sheet>], next: Size) -> Surround
 pub fn write(counted: Tally, projected: [Projection], take around: Surround) -> Text {
   // Whoever made the figures that are printed, they have to keep the rules for this tally.
   proved require projection.keeps_rules(projected, counted)
+  claim result.starts_with(around.summary)
 
   var sections: List<Text> = [
     around.summary,
@@ -51,6 +54,12 @@ fn bullets(title: Str, items: [Text]) -> Text {
 
 // The unopened districts come before any figure, so that nobody reads the figures without them.
 fn summary(counted: Tally, sheet_count: Int) -> Text {
+  claim if any district in 0..counted.districts.size {
+    not districts.has_tallied_box(counted, district)
+  } {
+    result.ends_with(unopened_line(districts.unopened(counted)))
+  }
+
   seen = counted.boxes.sum(box => box.seen())
   ballots = seen + counted.unseen()
   var text = "Tallied {counted.boxes.count(box => box.is_tallied()).with_commas()}"
@@ -63,11 +72,12 @@ fn summary(counted: Tally, sheet_count: Int) -> Text {
   }
 
   unopened = districts.unopened(counted)
-  if not unopened.is_empty() {
-    text += "UNOPENED, with no box tallied: {printf.replace_control_chars(unopened.join(", "))}\n"
-  }
-
+  if not unopened.is_empty() { text += unopened_line(unopened) }
   text
+}
+
+fn unopened_line(names: [Text]) -> Text {
+  "UNOPENED, with no box tallied: {printf.replace_control_chars(names.join(", "))}\n"
 }
 
 fn candidate_table(counted: Tally, projected: [Projection]) -> Text {
@@ -142,7 +152,20 @@ fn percent(part: Int, whole: Int, rounding: Round) -> Text {
   "{tenths / 10}.{tenths % 10}"
 }
 
-fn district_table(counted: Tally, coverage: [Coverage]) -> Text {
+fn district_rows(counted: Tally, coverage: [Coverage]) -> List<List<Text>> {
+  proved require coverage.size == counted.districts.size
+  proved require every district, covered in coverage {
+    covered.is_unopened() != districts.has_tallied_box(counted, district)
+  }
+
+  // After the headings, each district has a row, which is flagged exactly if it has no tallied box.
+  claim result.size == 1 + counted.districts.size
+  claim every district, name in counted.districts {
+    row = result[1 + district]
+    row.get(0) == name
+      and (row.get(4) == "UNOPENED") != districts.has_tallied_box(counted, district)
+  }
+
   var rows: List<List<Text>> = [["District", "Boxes", "Seen", "Unseen"]]
   for district, covered in coverage {
     var row: List<Text> = [
@@ -155,7 +178,7 @@ fn district_table(counted: Tally, coverage: [Coverage]) -> Text {
     rows.push(row)
   }
 
-  unicode.format_table(rows, [:left, :right, :right, :right])
+  rows
 }
 
 fn next_box_lines(counted: Tally, coverage: [Coverage], wanted: Size) -> List<Text> {
