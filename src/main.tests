@@ -1,5 +1,7 @@
 // These tests run the real main on a simulated machine.
+import random
 import server/scenarios { CommandResult, run_command, start_command, write_file }
+import ./audit { Count }
 
 const boxes_csv = "box,district,ballots\n1,Quay,100\n2,Quay,100\n3,Hill,300\n"
 const sheets_csv = "box,Ahern,Byrne\n1,60,30\n1,62,33\n2,70,30\n"
@@ -105,6 +107,20 @@ test "a damaged file gets a report or a message, and never a crash" (
       expect result.exit_code == if damaged.utf8() is none { 2 } else { 1 }
       expect result.stdout.is_empty() and result.stderr.starts_with("tally: ")
     }
+  })
+}
+
+test "any fair pair of files is accepted, and its report passes an audit" (seed: Int)
+    with scenarios {
+  var rng = random.new(seed)
+  count = Count.made_up(edit rng)
+  (boxes, rows) = (count.boxes_file(edit rng), count.sheets_file(edit rng))
+  with_tool(() => {
+    write_file("boxes.csv", boxes)
+    write_file("sheets.csv", rows)
+    result = run_command("boxes.csv sheets.csv --resamples 1000")
+    expect result.exit_code == 0 and result.stderr.is_empty()
+    count.check(result.stdout)
   })
 }
 

@@ -1,0 +1,219 @@
+// Checks a printed report against the count that it came from, as an observer would by hand. It
+// uses none of the program's code, so it covers what lies between the proved parts.
+import random { Rng }
+
+data Box { district: Int, ballots: Int }
+data Sheet { box: Int, votes: List<Int>, spoiled: Int }
+pub type Count { candidates: Size, boxes: List<Box>, sheets: List<Sheet> }
+
+// The numbers are small, so that ties, empty sheets and overfull boxes are common. With many
+// candidates, a row is longer than the reader takes at once.
+pub fn Count.made_up(edit rng: Rng) -> Count {
+  candidates = Size([1, 2, 3, 5, 40][rng.below(5)])
+  unit = [1, 1, 9, 5000][rng.below(4)]
+  boxes = List.filled_by(Size(1 + rng.below(12)), _ => {
+    Box { district: rng.below(4), ballots: unit * rng.below(2 * candidates + 3) }
+  })
+
+  sheets = List.filled_by(Size(rng.below(3 * boxes.size)), _ => Sheet {
+    box: rng.below(boxes.size),
+    votes: List.filled_by(candidates, at => unit * rng.below(if at == 0 { 4 } else { 2 })),
+    spoiled: rng.below(2),
+  })
+
+  Count { candidates, boxes, sheets }
+}
+
+// Any of these is a fair way to type the cell.
+fn typed(cell: Str, edit rng: Rng) -> Text {
+  match rng.below(30) {
+    0 => " {cell} "
+    1 => "\"{cell}\""
+    else => cell
+  }
+}
+
+fn file_of(rows: [List<Text>], edit rng: Rng) -> Text {
+  ending = if rng.chance(0.5) { "\n" } else { "\r\n" }
+  rows.map(row => row.map(cell => typed(cell, edit rng)).join(",")).join(ending)
+}
+
+pub fn Count.boxes_file(self, edit rng: Rng) -> Text {
+  var rows: List<List<Text>> = [["ballots", "Box", "district"]]
+  for at, box in @boxes { rows.push(["{box.ballots}", "B{at}", "Dún{box.district}"]) }
+  file_of(rows, edit rng)
+}
+
+// The other columns go anywhere among the candidates'.
+pub fn Count.sheets_file(self, edit rng: Rng) -> Text {
+  var rows = [List.filled_by(@candidates, at => "C{at}")] + @sheets.map(sheet => {
+    sheet.votes.map(votes => if votes == 0 and rng.chance(0.5) { "" } else { "{votes}" })
+  })
+
+  for heading in ["box", "spoiled", "total", "volunteer"] {
+    column = rng.below(rows[0].size + 1)
+    rows[0].insert(column, heading)
+    for at, sheet in @sheets {
+      rows[1 + at].insert(column, match heading {
+        "box" => "{if rng.chance(0.5) { "b" } else { "B" }}{sheet.box}"
+        "spoiled" => "{sheet.spoiled}"
+        "total" => "{sheet.votes.sum() + sheet.spoiled * rng.below(2)}"
+        else => "{rng.below(100)}"
+      })
+    }
+  }
+
+  file_of(rows, edit rng)
+}
+
+fn Sheet.ballots(self) -> Int { @votes.sum() + @spoiled }
+
+// The sort is stable, so this is the position of the last of the box's fullest sheets.
+fn Count.kept_at(self, box: Int) -> Int? {
+  own = List.filled_by(@sheets.size, at => at).filter(at => @sheets[at].box == box)
+  own.sorted_by(at => @sheets[at].ballots()).last()
+}
+
+// A box with no sheet has an empty one.
+fn Count.kept(self, box: Int) -> Sheet {
+  at = @kept_at(box) else return Sheet { box, votes: List.filled(@candidates, 0), spoiled: 0 }
+  @sheets[at]
+}
+
+fn Count.all_kept(self) -> List<Sheet> { List.filled_by(@boxes.size, box => @kept(box)) }
+
+fn Count.unseen_on(self, sheets: [Sheet]) -> Int {
+  sheets.sum(sheet => max(@boxes[sheet.box].ballots - sheet.ballots(), 0))
+}
+
+fn Count.kept_in(self, district: Int) -> List<Sheet> {
+  @all_kept().filter(sheet => @boxes[sheet.box].district == district)
+}
+
+fn tallied_boxes(kept: [Sheet]) -> Int { kept.count(sheet => sheet.votes.sum() > 0) }
+
+// In the order that they're first listed.
+fn Count.districts(self) -> List<Int> { Set.of(@boxes.map(box => box.district)).keys() }
+
+fn Count.unopened(self) -> List<Int> {
+  @districts().filter(district => tallied_boxes(@kept_in(district)) == 0)
+}
+
+// The lines after the first of the section that starts with `title`.
+fn section(report: Str, title: Str) -> List<Text> {
+  found = report.split_text("\n\n").first_where(each => each.starts_with(title)) else return []
+  found.lines()[1..].map(line => copy line)
+}
+
+// A percentage is read in tenths.
+fn number(printed: Str) -> Int {
+  printed.replace(",", "").replace(".", "").replace("%", "").to_int() else panic("it's a number")
+}
+
+fn ends(printed: Str) -> (Int, Int) {
+  (low, some(high)) = printed.cut('-') else panic("it's a range")
+  (number(low), number(high))
+}
+
+data Figures {
+  name: Text,
+  tallied: Int,
+  likely: Int,
+  low: Int,
+  high: Int,
+  share: Int,
+  share_ends: (Int, Int),
+  place: Text,
+}
+
+fn figures_in(report: Str) -> List<Figures> {
+  section(report, "Candidate").map(line => {
+    cells = line.words().list()
+    (low, high) = ends(cells[3])
+    Figures {
+      name: cells[0],
+      tallied: number(cells[1]),
+      likely: number(cells[2]),
+      low,
+      high,
+      share: number(cells[4]),
+      share_ends: ends(cells[5]),
+      place: cells[6..].join(" "),
+    }
+  })
+}
+
+pub fn Count.check(self, report: Str) {
+  @check_figures(figures_in(report))
+  check_calls(figures_in(report), section(report, "Placings:"))
+  @check_coverage(report)
+  expect section(report, "Check these").map(line => line_in_doubt(line)) == @doubtful_lines()
+}
+
+fn Count.check_figures(self, printed: [Figures]) {
+  kept = @all_kept()
+  unseen = @unseen_on(kept)
+  unopened = @unopened().sum(district => @unseen_on(@kept_in(district)))
+  poll = max(kept.sum(sheet => sheet.votes.sum()) + unseen, 1)
+  expect printed.size == @candidates
+  for candidate in 0..@candidates {
+    own = printed.first_where(row => row.name == "C{candidate}") else panic("everyone has a row")
+    expect own.tallied == kept.sum(sheet => sheet.votes[candidate])
+    expect own.tallied <= own.low <= own.likely <= own.high <= own.tallied + unseen
+    expect (own.low - own.tallied) * unseen <= (own.likely - own.tallied) * (unseen - unopened)
+    expect own.high >= min(own.likely + unopened.ceil_div(5), own.tallied + unseen)
+    expect own.share == (2000 * own.likely + poll) / (2 * poll)
+    expect own.share_ends == (1000 * own.low / poll, (1000 * own.high).ceil_div(poll))
+  }
+}
+
+fn check_calls(printed: [Figures], lines: [Text]) {
+  for own in printed {
+    best = 1 + printed.count(other => other.low > own.high)
+    overlapping = printed.count(other => other.low <= own.high and own.low <= other.high) - 1
+    expect own.place.split_text(" to ").map(place => number(place[..place.size - 2]))
+      == if overlapping == 0 { [best] } else { [best, best + overlapping] }
+
+    naming = lines.filter(line => line.replace(",", "").words().has(own.name))
+    expect naming.size == 1
+    if overlapping == 0 {
+      expect naming[0] == "- {own.place} is called for {own.name}"
+    } else {
+      expect naming[0].contains(" are uncertain among ") and not naming[0].contains("called")
+    }
+  }
+}
+
+fn Count.check_coverage(self, report: Str) {
+  kept = @all_kept()
+  seen = kept.sum(sheet => sheet.ballots())
+  expect report.lines()[0].words().filter(word => word[0].is_digit()).map(word => number(word))
+    == [tallied_boxes(kept), kept.size, seen, seen + @unseen_on(kept)]
+
+  names = @unopened().map(district => "Dún{district}").join(", ")
+  expect section(report, "Tallied").filter(line => line.contains("UNOPENED"))
+    == if names.is_empty() { [] } else { ["UNOPENED, with no box tallied: {names}"] }
+
+  expect section(report, "District").map(line => line.replace(",", "").words().list().join(" "))
+    == @districts().map(district => {
+      own = @kept_in(district)
+      flag = if tallied_boxes(own) == 0 { " UNOPENED" } else { "" }
+      "Dún{district} {tallied_boxes(own)} of {own.size}"
+        + " {own.sum(sheet => sheet.ballots())} {@unseen_on(own)}{flag}"
+    })
+}
+
+// Reads "- Box B1: line 3 …".
+fn line_in_doubt(printed: Str) -> Int { number(printed.words().list()[4]) }
+
+fn Count.doubtful_lines(self) -> List<Int> {
+  var lines = List<Int>()
+  for at, sheet in @sheets {
+    kept = @kept(sheet.box)
+    lacking = List.filled_by(@candidates, each => max(sheet.votes[each] - kept.votes[each], 0))
+    is_overfull = @kept_at(sheet.box) == at and sheet.ballots() > @boxes[sheet.box].ballots
+    if is_overfull or lacking.sum() * 50 > kept.ballots() { lines.push(at + 2) }
+  }
+
+  lines
+}
