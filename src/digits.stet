@@ -9,11 +9,7 @@ pub inline fn short_count(bytes: [u8], start: Size, end: Int) -> u32? {
 
   size = end - start
   if not (0 <= size <= 4 and start + 4 <= bytes.size) { return none }
-  word = bytes.load_le32(start)
-  prove every at in 0..4 { byte_of(word, at) == bytes[start + at] }
-  count = try first_digits(word, size)
-  proof spelled_by_word(bytes[start..end], word, count)
-  count
+  first_digits(bytes.load_le32(start), size)
 }
 
 spec fn byte_of(word: u32, at: Int) -> Int {
@@ -25,6 +21,7 @@ spec fn byte_of(word: u32, at: Int) -> Int {
   }
 }
 
+// The word's first `size` bytes are digits, and `count` is the number that they make.
 spec fn spells(word: u32, size: Int, count: u32) -> Bool {
   (a, b, c, d) =
     (byte_of(word, 0) - '0', byte_of(word, 1) - '0', byte_of(word, 2) - '0', byte_of(word, 3) - '0')
@@ -38,17 +35,6 @@ spec fn spells(word: u32, size: Int, count: u32) -> Bool {
       and 0 <= c <= 9
       and 0 <= d <= 9
       and count == 1000 * a + 100 * b + 10 * c + d
-  }
-}
-
-proof fn spelled_by_word(cell: [u8], word: u32, count: u32) {
-  require cell.size <= 4, spells(word, cell.size, count)
-  require every at, byte in cell { byte_of(word, at) == byte }
-  claim count_in(cell) == Int(count) by {
-    prove value_of_digits(cell, 10) == count by {
-      cases cell.size
-      unfold value_of_digits(cell, 10) 5
-    }
   }
 }
 

@@ -155,9 +155,10 @@ simd fn Grid.split_simple_row(edit self) -> Bool {
   @edges.grow_to(1, 0)
   @edges[0] = at
   while stop == 64 {
-    invariant start <= at <= bytes.size and 0 < found < @edges.size + Int(stop == 64)
     invariant every before in start..at { not is_special(bytes[before]) }
     invariant stop == 64 or at == bytes.size or is_special(bytes[at])
+
+    // Each comma so far has its edge.
     invariant marks_commas(@edges, found, bytes, start, at)
 
     (commas, size) = scan_block(bytes, at)
@@ -174,22 +175,16 @@ simd fn Grid.split_simple_row(edit self) -> Bool {
         not has_bit(commas, between - at) and bytes[between] != ','
       }
 
-      proof mark_comma(@edges, found, bytes, start, at + from, at + comma)
       @edges[found] = at + comma + 1
       found += 1
       left = masks.clear_first_set_bit(left)
       spec from = comma + 1
     }
 
-    prove every between in at + from..at + size {
-      not has_bit(commas, between - at) and bytes[between] != ','
-    }
-
     stop = size
     at += stop
   }
 
-  prove at == format.next_special(bytes, start)
   ending = match bytes[at..] {
     [] => 0
     ['\n', ..] => 1
@@ -231,8 +226,6 @@ inline fn scan_block(bytes: [u8], at: Size) -> (u64, Int) {
   stops = masks.bitmask_x64(k => (block[k] == '\n') | (block[k] == '\r') | (block[k] == '"'))
   commas = masks.bitmask_x64(k => block[k] == ',')
   size = masks.first_set_bit(stops)
-  prove every k in 0..64 { has_bit(stops, k) == is_special(block[k]) }
-  prove every before in at..at + size { not is_special(block[before - at]) }
   (before_first(commas, stops), size)
 }
 
@@ -348,10 +341,7 @@ pub fn Grid.read_counts(self, first: Size, edit counts: [u32]) {
     done = short_counts(@text.bytes, @edges[first..=first + counts.size], edit counts)
   }
 
-  prove every at in 0..done { count_in(trimmed(@typed(first + at))) == Int(counts[at]) } by {
-    prove @typed(first + at) == between_edges(@text.bytes, @edges[first..=first + counts.size], at)
-    digits_need_no_trimming(@typed(first + at))
-  }
+  prove every at in 0..done { count_in(trimmed(@typed(first + at))) == Int(counts[at]) }
 
   for at in done..counts.size { counts[at] = @count_or_zero(first + at) }
 }

@@ -170,8 +170,6 @@ fn table_for(keys: Keys, size: Size) -> List<u32> {
 
   var table = List.filled(size, u32(0))
   for position in 0..keys.count() {
-    invariant table.size == size and indexes(table, keys.all()[..position])
-
     place = place_of(keys.get(position), table, keys)
     proof filling_keeps_index(table, keys.all()[..position], keys.all()[position], place)
     table[place] = u32(position + 1)

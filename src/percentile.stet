@@ -58,11 +58,11 @@ pub simd fn Search.add(edit self, found: [u32; 64], wanted: u64) {
   var left = wanted & masks.bitmask_x64(at => found[at] <= high)
   spec var from = 0
   while left != 0 {
-    invariant 0 <= from <= 64 and @window.high == high
     invariant every at in 0..64 {
       has_bit(left, at) == (at >= from and has_bit(wanted, at) and found[at] <= high)
     }
 
+    // The window stands for the numbers before `from`, even those that were too high to add.
     invariant @window.stands_for(@added + chosen(found[..from], wanted))
 
     at = masks.first_set_bit(left)
@@ -88,10 +88,6 @@ pub fn Search.answer(edit self) -> u32? {
 
   @window.sort()
   found = @window.at_rank(@rank)
-  prove if found is some(number) {
-    @added.count(each => each < number) == @window.below(number)
-      and @added.count(each => each <= number) == @window.below(number + 1)
-  }
 
   found
 }
@@ -173,13 +169,6 @@ fn Window.at_rank(self, rank: Int) -> u32? {
   claim (result is not none) == (@below(@low) <= rank < @below(@high + 1))
 
   at = rank - @under - @at_low
-  prove if 0 <= at < @between.size {
-    @between.count(each => each < @between[at])
-      <= at
-      < @between.count(each => each < @between[at] + 1)
-  } by {
-    sorted_counts(@between, at)
-  }
 
   if rank < @under or at >= @between.size + @at_high { return none }
   if at < 0 { @low } else { @between.get(at) else @high }
@@ -189,8 +178,6 @@ fn Window.at_rank(self, rank: Int) -> u32? {
 pub proof fn agrees_with_a_sort(all: [u32], sorted: [u32], rank: Int, number: u32) {
   require is_permutation(sorted, all), is_ascending(sorted), is_at_rank(number, rank, all)
   claim 0 <= rank < sorted.size and sorted[rank] == number
-
-  prove is_at_rank(number, rank, sorted)
 
   sorted_counts(sorted, rank)
 }

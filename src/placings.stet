@@ -116,11 +116,10 @@ pub fn contests(projected: [Projection]) -> List<Contest> {
     invariant 0 <= start <= above and rivals == order[start..above]
     invariant found.flat_map(contest => contest.candidates) == order[..start]
     invariant worst == worst_of_first(ranking, above)
+
+    // The rivals run from the latest place where no range reaches across.
     invariant splits_at(ranking, start)
     invariant every cut in start + 1..above + 1 { not splits_at(ranking, cut) }
-    invariant every contest in found {
-      every each in contest.candidates { is_fair_to(contest.places, projected, each) }
-    }
 
     rivals.push(candidate)
     worst = max(worst, placing(projected, candidate).worst)

@@ -145,10 +145,6 @@ proof fn flipping_keeps_choice(found: [u32], wanted: u64) {
 proof fn flipping_reverses_ranks(all: [u32], rank: Int, flipped: u32) {
   require is_at_rank(flipped, rank, flip(all))
   claim is_at_rank(~flipped, all.size - 1 - rank, all)
-
-  prove every bits: u32 { ~bits == u32.max_value() - bits } by bits
-  prove flip(all).count(each => each < flipped) == all.size - all.count(each => each <= ~flipped)
-  prove flip(all).count(each => each <= flipped) == all.size - all.count(each => each < ~flipped)
 }
 
 // `end` is the resampling that's at `rank`, when they're in the order of their bits.
@@ -172,7 +168,6 @@ simd fn Ends.add(edit self, votes: Row, wanted: SlotSet) {
 
   simd512.enable()
   for half in 0..2 {
-    invariant @high.rank == @low.rank == old @low.rank and @high.added == flip(@low.added)
     invariant @low.added
       == old @low.added + (if half > 0 { first } else { [] }) + (if half > 1 { second } else { [] })
 

@@ -16,12 +16,6 @@ spec fn is_whole_cell(bytes: [u8], start: Int, end: Int) -> Bool {
     and every at in start..end { bytes[at] != ',' }
 }
 
-proof fn mark_comma(edges: [Size], found: Int, bytes: [u8], start: Int, end: Int, comma: Int) {
-  require marks_commas(edges, found, bytes, start, end), found < edges.size
-  require is_whole_cell(bytes, end, comma), bytes.size <= 1 << 56
-  claim marks_commas(edges.with_item_at(found, comma + 1), found + 1, bytes, start, comma + 1)
-}
-
 proof fn edges_give_parts(edges: [Size], found: Int, bytes: [u8], start: Int, end: Int) {
   require marks_commas(edges, found, bytes, start, end)
   require found < edges.size, edges[found] == end + 1
@@ -31,13 +25,9 @@ proof fn edges_give_parts(edges: [Size], found: Int, bytes: [u8], start: Int, en
     == bytes[start..end].parts(',')
 
   spec last = edges[found - 1]
-  prove not bytes[last..end].has(',')
-  parts_one(bytes[last..end], ',')
   if found > 1 {
-    prove is_whole_cell(bytes, edges[found - 2], last - 1)
     edges_give_parts(edges, found - 1, bytes, start, last - 1)
     prove bytes[start..end] == bytes[start..last - 1] + [','] + bytes[last..end]
-    parts_join(bytes[start..last - 1], ',', bytes[last..end])
   }
 }
 
@@ -49,11 +39,4 @@ proof fn simple_row_ends(bytes: [u8], at: Int, stop: Int, ending: Int) {
   claim format.row_end(bytes, at, false) == stop + ending
 
   if at < stop { simple_row_ends(bytes, at + 1, stop, ending) }
-}
-
-proof fn digits_need_no_trimming(typed: [u8]) {
-  require count_in(typed) is not none
-  claim trimmed(typed) == typed
-
-  prove every byte in typed { '0' <= byte <= '9' }
 }

@@ -60,7 +60,4 @@ proof fn pass_over(window: Window, earlier: [u32], found: [u32], wanted: u64, fr
 proof fn sorted_counts(all: [u32], at: Int) {
   require is_ascending(all), 0 <= at < all.size
   claim all.count(each => each < all[at]) <= at < all.count(each => each < all[at] + 1)
-
-  prove all[at..].count(each => each < all[at]) == 0
-  prove all[..at + 1].count(each => each < all[at] + 1) == at + 1
 }

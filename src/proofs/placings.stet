@@ -48,11 +48,7 @@ proof fn worst_shows_split(ranking: [Projection], cut: Int) {
 
   worst_is_the_lowest_range(ranking, cut)
   spec lowest = lowest_of_first(ranking, cut)
-  prove reaching(ranking, lowest)
-    == reaching(ranking[..cut], lowest) + reaching(ranking[cut..], lowest)
   prove reaching(ranking[..cut], lowest) == cut
-  prove (reaching(ranking[cut..], lowest) == 0)
-    == every j in cut..ranking.size { ranking[j].high < lowest }
 }
 
 proof fn ranking_keeps_counts(projected: [Projection], order: [Size], own: Projection) {
@@ -65,8 +61,6 @@ proof fn ranking_keeps_counts(projected: [Projection], order: [Size], own: Proje
   spec all = range_list(0, projected.size)
   permutation_map(positions, all, at => projected.get(at) else own)
   prove positions.map(at => projected.get(at) else own) == ranked(projected, order)
-  prove all.map(at => projected.get(at) else own) == projected
-  prove is_permutation(ranked(projected, order), projected)
 }
 
 // A range stands clear if it's the only one that reaches it without being wholly above it.
@@ -76,13 +70,6 @@ proof fn clear_by_count(projected: [Projection], at: Int) {
   spec own = projected[at]
   claim stands_clear(projected, at)
     == (reaching(projected, own.low) == 1 + projected.count(each => each.low > own.high))
-
-  prove reaching(projected, own.low)
-    == projected.count(each => each.low > own.high) + projected.count(each => overlap(each, own))
-  prove projected.count(each => overlap(each, own))
-    == projected[..at].count(each => overlap(each, own))
-      + 1
-      + projected[at + 1..].count(each => overlap(each, own))
 }
 
 // A run between two splits, with none inside it, is a fair contest.
@@ -107,11 +94,8 @@ proof fn run_is_fair(
   spec own = ranking[at]
   ranking_keeps_counts(projected, order, own)
   prove ranking[..start].count(each => each.low > own.high) == start
-  prove ranking.count(each => each.low > own.high) >= start
   prove reaching(ranking[end..], own.low) == 0
-  prove reaching(ranking, own.low) <= end
   clear_by_count(ranking, at)
   clear_by_count(projected, order[at])
   prove if stands_clear(ranking, at) { splits_at(ranking, at) and splits_at(ranking, at + 1) }
-  prove if end == start + 1 { stands_clear(ranking, at) }
 }
