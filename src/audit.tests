@@ -147,6 +147,7 @@ pub fn Count.check(self, report: Str) {
   @check_figures(figures_in(report))
   check_calls(figures_in(report), section(report, "Placings:"))
   @check_coverage(report)
+  @check_suggestions(section(report, "Tally next:"))
   expect section(report, "Check these").map(line => line_in_doubt(line)) == @doubtful_lines()
 }
 
@@ -190,6 +191,10 @@ fn Count.check_coverage(self, report: Str) {
   expect report.lines()[0].words().filter(word => word[0].is_digit()).map(word => number(word))
     == [tallied_boxes(kept), kept.size, seen, seen + @unseen_on(kept)]
 
+  set_aside = @sheets.size - Set.of(@sheets.map(sheet => sheet.box)).size
+  expect section(report, "Tallied").filter(line => line.starts_with("Set aside"))
+    == if set_aside == 0 { [] } else { ["Set aside {set_aside.with_noun("duplicate sheet")}."] }
+
   names = @unopened().map(district => "Dún{district}").join(", ")
   expect section(report, "Tallied").filter(line => line.contains("UNOPENED"))
     == if names.is_empty() { [] } else { ["UNOPENED, with no box tallied: {names}"] }
@@ -201,6 +206,19 @@ fn Count.check_coverage(self, report: Str) {
       "Dún{district} {tallied_boxes(own)} of {own.size}"
         + " {own.sum(sheet => sheet.ballots())} {@unseen_on(own)}{flag}"
     })
+}
+
+// The order of the suggestions is a matter of judgment, but what they say of each box isn't.
+fn Count.check_suggestions(self, lines: [Text]) {
+  unfinished = @all_kept().filter(sheet => @unseen_on([sheet]) > 0).map(sheet => {
+    district = @boxes[sheet.box].district
+    "- Box B{sheet.box}, Dún{district}: {@unseen_on([sheet]).with_noun("unseen ballot")}"
+      + (if sheet.votes.sum() > 0 { ", missed by its sheet" } else { "" })
+      + (if @unopened().has(district) { ", in an unopened district" } else { "" })
+  })
+
+  expect lines.size == min(unfinished.size, 5)
+  expect unfinished.count(line => lines.has(line)) == lines.size
 }
 
 // Reads "- Box B1: line 3 …".

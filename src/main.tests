@@ -43,7 +43,7 @@ test "the whole report is printed" with scenarios {
   })
 }
 
-test "the options are obeyed, and too few resamples refused" with scenarios {
+test "the options are obeyed, and too few or too many resamples refused" with scenarios {
   with_tool(() => {
     expect not run_command("boxes.csv sheets.csv --next 1").stdout.contains("Box 1")
     for option in ["--seed 1", "--resamples 1000"] {
@@ -52,6 +52,7 @@ test "the options are obeyed, and too few resamples refused" with scenarios {
     }
 
     expect run_command("boxes.csv sheets.csv --resamples 999").exit_code == 2
+    expect run_command("boxes.csv sheets.csv --resamples 1000001").exit_code == 2
   })
 }
 

@@ -27,5 +27,11 @@ expect_text out 'UNOPENED, with no box tallied: Hill'
 expect_exit 2 "$PROGRAM" boxes.csv missing
 expect_text err 'no such file or folder'
 
+# A report that couldn't be written mustn't pass for a whole one. Not every system has /dev/full.
+if [ -c /dev/full ]; then
+  expect_exit 3 sh -c '"$PROGRAM" boxes.csv sheets.csv > /dev/full'
+  expect_text err 'the report is incomplete'
+fi
+
 expect_exit 0 "$PROGRAM" --help
 expect_text out usage
