@@ -92,26 +92,56 @@ A core works through 2,048 resamplings together, so on four cores, asking for fe
 saves little time. Each core needs about half a kilobyte for each tallied box and each district.
 
 ## What's proved
-- Each box counts once. What counts for it is one of its own sheets, unaltered, and none is fuller.
+These hold for every run that gives a report. They don't say that a run never crashes or hangs.
+
+**Reading the files.** src/format.stet says what a file's text means. A row with a quote means what
+the csv library says, and spaces and case are left to the unicode library.
+- Each row of the boxes is one box, with that name, district and number of ballots. No box is listed
+  twice, and no district is split in two by the way that it was typed.
+- Each row of the sheets is one sheet, for the box that it names. Each candidate's votes, and the
+  spoiled ballots, are the number in their own column. Only a blank row is skipped.
+
+**The tally**
+- Each box counts once. What counts for it is one of its own sheets, unaltered. None is fuller, and
+  of equally full ones it's the last.
 - A candidate's tallied total is exactly the sum of those sheets.
-- No projected figure is below the tallied total, or above that plus the unseen ballots. Working out
-  how many are unseen is only tested.
+- A box's unseen ballots are those it was listed with, less those on its sheet, spoiled ones
+  included. An overfull box has none, and doesn't reduce another's.
+- The list of unopened districts has exactly those without a tallied box, and the report's opening
+  summary ends with it. Exactly those are flagged in the rows of the districts' table.
+
+**The ranges.** The report can't be written from figures that break the first two of these.
+- No projected figure is below the tallied total, or above that plus the unseen ballots.
 - However many districts are opened, every range reaches at least as far as the rule above says. U
   is taken from exactly the districts without a tallied box.
-- Every district without a tallied box is in the list of unopened districts.
+- That widening moves an end no further than the rule needs.
+- If the search for a range's ends gives an answer, it's what a sort of all the resamplings that it
+  was given would have, 1 in 40 from each end. The order is that of the numbers' bits.
+
+**The calls**
 - A candidate's placing is called exactly when their range overlaps nobody else's. If everyone
   finishes inside their range, everyone finishes in the places given for them.
+- Each candidate is in one line under "Placings". It says "is called for" them exactly when their
+  range overlaps nobody else's, and its places take in all that they could finish in.
+- No finished box is suggested, and none twice. There are as many as were asked for, if that many
+  are unfinished.
 
 ## What's only tested
-- Reading the files, which is compared with a plain reader on damaged ones.
-- Printing the report, including how uncertain placings are grouped.
+- That a fair pair of files is accepted, and which mistake is reported in a bad one, with its line.
+  That includes a `total` that doesn't add up. A plain reader is the judge on damaged files.
+- That a short ASCII name matches the same names as it would by the unicode library.
+- That main passes each step's result to the next, and the rest of the printing: the candidates'
+  table, the shares, the counts, and how names, places and sections are laid out. src/audit.tests
+  reads back the reports of generated counts, and checks them without any of the program's code.
 - The resampling and the SIMD sums, which are compared with a plain version, bit for bit.
-- The ends and the mean of the resamplings, which are compared with those of a plain sort. The mean
-  is added up in another order, so its 16th digit or so may differ.
-- That a range that's too narrow is widened no further than the rule says.
+- That each resampling reaches the search once, that their bits are in the same order as their
+  votes, and that a search which misses is run again until it answers. The ends and the mean are
+  compared with those of a plain sort. The mean is added up in another order, so its 16th digit or
+  so may differ.
+- That the number of cores makes no difference.
 - That the ranges are about the right width. Over made-up counts in five kinds of constituency, one
   with home areas of many districts, at least 93% of them hold the true total, and at least 99% of
   calls are right. That holds for boxes opened at random or in geographic order. The eventual
   poll-topper's range is missed more often than most, up to about 1 time in 10 where home votes are
   strong. Nothing has been compared with a real count.
-- The choice of boxes to tally next, and of sheets to check.
+- Which of the unfinished boxes are best to tally next, and which sheets to check.
