@@ -81,6 +81,19 @@ test "a mistake in a file exits with 1, and a file that can't be read with 2" wi
   })
 }
 
+test "ditto marks are refused, since they'd join the rows between them" with scenarios {
+  complaint = "line 3: a quote joins this row to a later one. Is it a ditto mark?"
+  with_tool(() => {
+    write_file("bad.csv", "box,volunteer,Ahern,Byrne\n1,Mo,60,30\n2,\",10,90\n3,\",70,30\n")
+    expect run_command("boxes.csv bad.csv")
+      == CommandResult { exit_code: 1, stderr: "tally: bad.csv, {complaint}\n" }
+
+    write_file("bad.csv", "box,district,ballots\n1,Quay,100\n2,\",100\n3,Hill,300\n4,\",300\n")
+    expect run_command("bad.csv sheets.csv")
+      == CommandResult { exit_code: 1, stderr: "tally: bad.csv, {complaint}\n" }
+  })
+}
+
 test "a reader that goes away ends the tool with 141" with scenarios {
   with_tool(() => {
     process = start_command("boxes.csv sheets.csv")
