@@ -48,6 +48,67 @@ test "the headings have to make sense" {
   }
 }
 
+// Leaves a stray quote in two or three of the rows, usually in the same column.
+fn with_stray_quotes(take lines: List<List<Text>>, edit rng: random.Rng) -> Text {
+  var column = rng.below(lines[0].size)
+  for _ in 0..2 + rng.below(2) {
+    if rng.chance(0.2) { column = rng.below(lines[0].size) }
+    edit cell = lines[1 + rng.below(lines.size - 1)][column]
+    cell = match rng.below(4) {
+      0 => "\"{cell}"
+      1 => "{cell}\""
+      else => "\""
+    }
+  }
+
+  lines.map(cells => cells.join(",")).join(if rng.chance(0.5) { "\n" } else { "\r\n" })
+}
+
+// Returns a heading and `count` rows, with the columns in any order.
+fn lines_of(
+  headings: Str,
+  count: Size,
+  edit rng: random.Rng,
+  row: fn(Int) -> Text,
+) -> List<List<Text>> {
+  var order = List.filled_by(headings.count(",") + 1, at => at)
+  rng.shuffle(edit order)
+  List.filled_by(1 + count, at => {
+    line: Text = if at == 0 { headings } else { row(at) }
+    order.map(column => copy line.split(',').list()[column])
+  })
+}
+
+test "wherever quotes stray, a list of boxes is refused or has a box for each line" (seed: Int) {
+  var rng = random.new(seed)
+  for count in 2..8 {
+    lines = lines_of("box,district,ballots,station", count, edit rng, at => "{at},D{at},9,Hall")
+    listed = register.parse(with_stray_quotes(lines, edit rng)) catch _ { continue }
+    expect listed.boxes.size == count
+  }
+}
+
+test "wherever quotes stray, the sheets are refused or there's a sheet for each line" (seed: Int) {
+  var rng = random.new(seed)
+  for count in 2..8 {
+    lines = lines_of("box,volunteer,A,B", count, edit rng, at => "1,Mo,{at},7")
+    handed_in = read(with_stray_quotes(lines, edit rng)) catch _ { continue }
+    expect handed_in.rows.map(sheet => sheet.line) == List.filled_by(count, at => at + 2)
+  }
+}
+
+test "a cell that's meant to have a line break is read, in any column" {
+  name = each("\"Mo\nJo\"", "\"Ó Sé, Mo\r\nÓ Sé, Jo\"", "\"Mo\n\nJo\n\"")
+  text = each(
+    "volunteer,box,A,B\n{name},1,5,6",
+    "box,volunteer,A,B\n1,{name},5,6",
+    "box,A,B,volunteer\n1,5,6,{name}",
+    "box,{name},\"Byrne, Bob\",total\n1,5,6,11",
+  )
+
+  expect read(text).rows.map(sheet => sheet.votes) == [[5, 6]]
+}
+
 const oddities: List<Text> = [
   ",",
   "\n",
