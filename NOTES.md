@@ -22,6 +22,8 @@
   count, and so do leading zeros.
 - A sheet for an unlisted box, a box that's listed twice or a cell that isn't a count stops the run,
   with its line number. Nothing is skipped. A count is a whole number up to 4,294,967,295.
+- A quoted cell may have line breaks. But if two of its row's lines each have the commas of a whole
+  row, the run stops, since that's what ditto marks (`"`) look like.
 - A blank cell on a sheet is no votes. A `total` has to match the votes, with or without the spoiled.
 - Of a box's sheets that note equally many ballots, the last in the file counts. Sheets are never
   added or averaged, so two volunteers who each took half of a box have to enter one row.

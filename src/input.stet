@@ -247,6 +247,7 @@ fn Grid.read_quoted_row(edit self) {
 
   // The library is given the LF before the row, so that only the file's start can have a mark.
   (start, lines_before) = if @at == 0 { (0, 0) } else { (@at - 1, @line - 2) }
+  row_start = @at
   var is_in_quotes = false
   for done, byte in @text.bytes[@at..] {
     invariant @at == old @at + done
@@ -267,6 +268,15 @@ fn Grid.read_quoted_row(edit self) {
 
   @quoted = if has_row { reader.row } else { [] }
   @cells = @quoted.size
+  if joins_rows(@text[row_start..@at], @cells) {
+    fail @mistake("a quote joins this row to a later one. Is it a ditto mark?")
+  }
+}
+
+// To CSV, all that's between two ditto marks is one cell, and the row that's left has as many cells
+// as ever. What gives it away is that several of its lines have the commas of a whole row.
+fn joins_rows(row: Str, cells: Size) -> Bool {
+  row.split('\n').filter(line => line.count(",") >= max(cells - 1, 1)).size > 1
 }
 
 pub fn Grid.mistake(self, message: Str) -> Mistake { Mistake { line: @line, message } }

@@ -20,6 +20,14 @@ fn Row.mistake(self, message: Str) -> Mistake { Mistake { line: @line, message }
 fn read_grid(text: Str) -> Grid {
   var reader = csv.reader(text, ','), rows = List<Row>()
   while reader.next() catch e { fail Mistake { line: e.line, message: "{e.kind.message()}" } } {
+    typed = text.lines()[reader.line - 1..][..1 + reader.row.sum(cell => cell.count("\n"))]
+    if typed.count(line => line.has(',') and line.split(',').count() >= reader.row.size) > 1 {
+      fail Mistake {
+        line: reader.line,
+        message: "a quote joins this row to a later one. Is it a ditto mark?",
+      }
+    }
+
     cells: List<Text> = reader.row.map(cell => copy unicode.trim(cell))
     if cells.any(cell => not cell.is_empty()) { rows.push(Row { line: reader.line, cells }) }
   }
