@@ -266,7 +266,11 @@ fn Grid.read_quoted_row(edit self) {
     fail Mistake { line: lines_before + e.line, message: "{e.kind.message()}" }
   }
 
-  @quoted = if has_row { reader.row } else { [] }
+  if not has_row {
+    panic("a line with a quote or a stray CR is a row or a mistake")
+  }
+
+  @quoted = reader.row
   @cells = @quoted.size
   if joins_rows(@text[row_start..@at], @cells) {
     fail @mistake("a quote joins this row to a later one. Is it a ditto mark?")

@@ -23,6 +23,13 @@ test "a file that isn't a table is refused, with the line at fault" {
   expect read_grid("a\n1\n\"2") fails Mistake { line: 3, message: "a quote isn't closed" }
 }
 
+test "any short run of quotes, CRs and commas is read or refused" {
+  pieces = ["", "\"", "\"\"", "\r", "\n", ",", "\u{feff}"]
+  text = "{each("", "a\n")}{pieces[each(0..7)]}{pieces[each(0..7)]}{pieces[each(0..7)]}"
+  rows = read_grid(text) catch _ { return }
+  expect rows.all(row => row.1.size == 1)
+}
+
 test "only a whole number is a number of ballots" {
   cell = each("-1", "1.5", "1O", "\"1,000\"", "4294967296", "99999999999999999999")
   var grid = Grid.at_heading("n\n{cell}\n\n\n")
