@@ -42,6 +42,12 @@ pub fn project(counted: Tally, resamples: Size, seed: Int) -> List<Projection> {
   require resamples > 0
   claim keeps_rules(result, counted)
 
+  // The widening stops as soon as it's enough for the numbers that it's given, so they're exact.
+  claim before widen_for_unopened(_, all_unseen, in_unopened) {
+    all_unseen == tally.unseen_ballots(counted)
+      and in_unopened == districts.unseen_in_unopened(counted)
+  }
+
   unseen = counted.unseen()
   unopened = districts.unopened_ballots(counted)
   tallied = counted.totals()
