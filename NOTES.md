@@ -1,9 +1,22 @@
 # Notes
 
 ## Open questions about the spec
+- **Should a few ballots be enough to open a district?** One vote opens it, which ends its flag and
+  its part in the widening. List 40 districts with one box of 400 each, and tally 14 at Ahern 240,
+  Byrne 100 and Costello 60. Nothing is called. Now add a sheet of 1, 2 and 2 for each of the other
+  26. Ahern gets 6,589-8,481 and is called 1st, yet if those boxes go on as they began, is 2nd on
+  5,440. The alternative is to count a district's unseen ballots in U until some part of it, say a
+  tenth, has been seen. That would change reports with a U of 0, which the owner asked to keep.
+- **Should a home area inside one district widen the ranges?** It doesn't. Put those 40 boxes in a
+  single district and tally 8, and every placing is called, with Ahern on 9,121-9,730. The
+  alternative is the same as above. Until then, districts have to be listed finely enough.
 - **Should share ranges that overlap stop a call?** "The printed ranges" is taken to mean the ranges
   of votes. Shares are rounded outward to 0.1%, so two share ranges can touch, or overlap by 0.1%,
-  beside a call.
+  beside a call. A finished tally of 5,004, 5,002 and 4 is called, with 49.9-50.0% for both leaders.
+  The alternatives are to print more decimals, or to leave such an exact result uncalled.
+- **Should every line break in a cell be refused?** Spreadsheets write them, so they're accepted
+  unless they look like ditto marks. Two stray quotes can then still join lines, if the first is in
+  the heading row or in a row that's short of cells. Refusing them all would rule that out.
 
 ## Rules that must always hold
 1. Each box counts once, however many sheets are handed in for it.
@@ -19,7 +32,9 @@
 
 ## Other rules that a user would notice
 - Names of boxes, districts and columns match whatever their case or the spaces around them. Fadas
-  count, and so do leading zeros.
+  count, and so do leading zeros and the spaces inside a name.
+- `spoilt` is another heading for `spoiled`. The boxes' file may have other columns, which are
+  ignored.
 - A sheet for an unlisted box, a box that's listed twice or a cell that isn't a count stops the run,
   with its line number. Nothing is skipped. A count is a whole number up to 4,294,967,295.
 - A quoted cell may have line breaks. But if two of its row's lines each have the commas of a whole
@@ -36,6 +51,7 @@
 - Ranges that only touch overlap, so a tie is never called. Ranges are rounded outward.
 - An unopened district widens the ranges, but doesn't by itself stop a placing being called.
 - The likely total is the mean of the resamplings, so likely totals add up to the poll, apart from
-  rounding.
+  rounding. That includes the floats' rounding, which is a few votes in a poll of 5 million, and
+  nearly 0.1% in one of 70 million.
 - A partly tallied box can be suggested, and a finished one never is. Each suggestion supposes that
   the ones above it get tallied. They aim to narrow all the ranges, and not one particular contest.

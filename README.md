@@ -43,7 +43,7 @@ Tally next:
 `--next N` sets how many boxes are suggested, `--resamples N` takes 1,000 to 1,000,000, and
 `--seed N` picks other resamplings. The same files and options give the same report. The exit code
 is 1 for a mistake in a file, 2 for a wrong option or a file that can't be read, and 3 if the report
-couldn't be written.
+couldn't be written. A pipe that's closed early, as by `head`, gives 141.
 
 ## The two files
 Both are UTF-8 CSV with a heading row, and their columns can come in any order.
@@ -53,7 +53,8 @@ Both are UTF-8 CSV with a heading row, and their columns can come in any order.
   don't allow for errors in it.
 - **The sheets** have a row for each sheet, with a `box` column and a column for each candidate.
   `volunteer`, `spoiled` and `total` are optional, and any other heading is taken for a candidate.
-  Add a row as each sheet comes in. If a box has several, the fullest one counts.
+  Add a row as each sheet comes in. If a box has several, the fullest one counts, so mend a
+  number that's too high in its own row, and not by adding another.
 
 ## How the ranges are made
 In each resampling, a box's unseen ballots vote partly like its own sheet, and otherwise like a
@@ -76,6 +77,8 @@ stays where it is. Share ranges, places and calls follow the widened ranges.
 Ranges aim at 95% before this widening, and the rule has its limits. A bigger surprise can still
 fall outside a range, so a called placing is likely and not certain. And listing many tiny districts
 keeps the ranges wide for longer, since each is unopened until one of its own boxes is tallied.
+The other way round, a single vote opens a district, however large it is. So the rule doesn't help
+with a home area that's inside one district, or once the rest have a few ballots tallied each.
 
 ## Speed
 These were measured on four cores with AVX-512. With only AVX2, the larger runs take up to twice as
@@ -97,7 +100,7 @@ These hold for every run that gives a report. They don't say that a run never cr
 **Reading the files.** src/format.stet says what a file's text means. A row with a quote means what
 the csv library says, and spaces and case are left to the unicode library.
 - Each row of the boxes is one box, with that name, district and number of ballots. No box is listed
-  twice, and no district is split in two by the way that it was typed.
+  twice, and no district is split in two by its case or the spaces around its name.
 - Each row of the sheets is one sheet, for the box that it names. Each candidate's votes, and the
   spoiled ballots, are the number in their own column. Only a blank row is skipped.
 
@@ -129,6 +132,7 @@ the csv library says, and spaces and case are left to the unicode library.
 ## What's only tested
 - That a fair pair of files is accepted, and which mistake is reported in a bad one, with its line.
   That includes a `total` that doesn't add up. A plain reader is the judge on damaged files.
+- That stray quotes, such as ditto marks, can't join two whole rows into one.
 - That a short ASCII name matches the same names as it would by the unicode library.
 - That main passes each step's result to the next, and the rest of the printing: the candidates'
   table, the shares, the counts, and how names, places and sections are laid out. src/audit.tests
@@ -143,5 +147,7 @@ the csv library says, and spaces and case are left to the unicode library.
   with home areas of many districts, at least 93% of them hold the true total, and at least 99% of
   calls are right. That holds for boxes opened at random or in geographic order. The eventual
   poll-topper's range is missed more often than most, up to about 1 time in 10 where home votes are
-  strong. Nothing has been compared with a real count.
+  strong. Every sheet in those counts notes at least four fifths of its box. In a trial where most
+  districts had only five ballots tallied, and home areas were wide, 75% of the ranges held. Nothing
+  has been compared with a real count.
 - Which of the unfinished boxes are best to tally next, and which sheets to check.

@@ -11,7 +11,7 @@ pub type Register {
   pub readonly boxes: List<BallotBox>,
   box_names: Names,
 }
-  // No box is listed twice, and no district is split in two by the way that it was typed.
+  // No box is listed twice, and no district is split in two by case or surrounding spaces.
   claim has_no_repeats(@boxes.map(box => key_of(box.name)))
   claim has_no_repeats(@districts.map(name => key_of(name)))
   // Each box is in a district, and each district has a box.
