@@ -9,7 +9,7 @@
   tenth, has been seen. That would change reports with a U of 0, which the owner asked to keep.
 - **Should a home area inside one district widen the ranges?** It doesn't. Put those 40 boxes in a
   single district and tally 8, and every placing is called, with Ahern on 9,121-9,730. The
-  alternative is the same as above. Until then, districts have to be listed finely enough.
+  alternative is to count every untallied box in U, which would widen most reports.
 - **Should share ranges that overlap stop a call?** "The printed ranges" is taken to mean the ranges
   of votes. Shares are rounded outward to 0.1%, so two share ranges can touch, or overlap by 0.1%,
   beside a call. A finished tally of 5,004, 5,002 and 4 is called, with 49.9-50.0% for both leaders.

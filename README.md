@@ -132,7 +132,7 @@ the csv library says, and spaces and case are left to the unicode library.
 ## What's only tested
 - That a fair pair of files is accepted, and which mistake is reported in a bad one, with its line.
   That includes a `total` that doesn't add up. A plain reader is the judge on damaged files.
-- That stray quotes, such as ditto marks, can't join two whole rows into one.
+- That stray quotes, such as ditto marks, can't join two whole rows below the heading into one.
 - That a short ASCII name matches the same names as it would by the unicode library.
 - That main passes each step's result to the next, and the rest of the printing: the candidates'
   table, the shares, the counts, and how names, places and sections are laid out. src/audit.tests
