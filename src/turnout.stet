@@ -1,0 +1,43 @@
+// How many of its electors are taken to have voted, where a box's ballots aren't known.
+
+pub type Percent = Int where 0 <= it <= 100
+pub data Turnout { low: Percent, high: Percent } where low <= high
+
+// The three polls that a turnout allows for.
+pub type Poll = low | middle | high
+
+pub Turnout is Shown {
+  fn text(self) -> Text { "{@low}-{@high}" }
+}
+
+pub Turnout is FromText {
+  misfit = "must be LOW-HIGH in whole percents from 0 to 100, such as 55-65"
+
+  fn read(text: Str) -> Turnout? {
+    (first, second) = text.cut('-')
+    low = try Percent.of(try first.parse_digits(10))
+    high = try Percent.of(try (try second).parse_digits(10))
+    if low <= high { Turnout { low, high } } else { none }
+  }
+}
+
+// The low poll is rounded down, the middle one half up, and the high one up.
+pub spec fn Turnout.gives(self, ballots: Int, poll: Poll, electorate: Int) -> Bool {
+  match poll {
+    :low => 0 <= electorate * @low - 100 * ballots < 100
+    :middle => -100 <= electorate * (@low + @high) - 200 * ballots < 100
+    :high => -100 < electorate * @high - 100 * ballots <= 0
+  }
+}
+
+pub fn Turnout.ballots(self, poll: Poll, electorate: u32) -> u32 {
+  claim @gives(result, poll, electorate)
+  claim result <= electorate
+
+  electors = Int(electorate)
+  u32(match poll {
+    :low => electors * @low / 100
+    :middle => (electors * (@low + @high) + 100) / 200
+    :high => (electors * @high).ceil_div(100)
+  })
+}
