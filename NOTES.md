@@ -26,8 +26,7 @@ None.
 - `spoilt` is another heading for `spoiled`. The boxes' file may have other columns, which are
   ignored.
 - A box with neither ballots nor an electorate stops the run, with its line number. So does an
-  electorate that's neither blank nor a count, but only if some box is estimated. A bad electorate
-  is reported after any other mistake in that file.
+  electorate that's neither blank nor a count, but only if some box is estimated.
 - If a box is estimated and no turnout is given or can be worked out, the run exits with 2 and asks
   for `--turnout`. A mistake in either file is reported before that.
 - A sheet for an unlisted box, a box that's listed twice or a cell that isn't a count stops the run,

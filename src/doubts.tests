@@ -1,8 +1,8 @@
 import ./register
 
-// The one box has 100 ballots.
+// Box 1 has 100 ballots. Box 2 is estimated, with an electorate of 100.
 fn doubts_about(rows: Str) -> List<Doubt> {
-  listed = register.parse("box,district,ballots\n1,Quay,100")
+  listed = register.parse("box,district,ballots,electorate\n1,Quay,100,90\n2,Quay,,100")
   handed_in = sheets.parse("box,A,B\n{rows}", listed)
   find(tally.reconcile(listed, handed_in), handed_in.rows)
 }
@@ -19,4 +19,9 @@ test "a sheet that contradicts the one that counts is reported" {
 
 test "an overfull box is reported once" {
   expect doubts_about("1,60,41\n1,60,41") is [:overfull(kept)] and kept.line == 3
+}
+
+test "an estimated box is overfull only above its electorate" {
+  expect doubts_about("2,60,40").is_empty()
+  expect doubts_about("2,60,41") is [:overfull(kept)] and kept.line == 2
 }

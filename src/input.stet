@@ -290,13 +290,19 @@ pub fn Grid.heading_mistake(self, message: Str) -> Mistake {
 }
 
 // `key` is the heading in lower case.
+pub fn Grid.find_column(self, key: Str) -> Int? {
+  claim @heading_row().find_where(heading => format.heading_key(heading) == key.bytes) == result
+
+  @headings.find_where(name => unicode.name_key(name) == key)
+}
+
+// The same, for a column that has to be there.
 pub fn Grid.column(self, key: Str) -> Int {
   claim if succeeds {
     @heading_row().find_where(heading => format.heading_key(heading) == key.bytes) == result
   }
 
-  @headings.find_where(name => unicode.name_key(name) == key)
-    else fail @heading_mistake("there's no \"{key}\" column")
+  @find_column(key) else fail @heading_mistake("there's no \"{key}\" column")
 }
 
 // Returns a cell of the row, without the spaces around it.

@@ -37,6 +37,10 @@ fn load<T: Owned>(file: cli.File, parse: fn(Str) -> T fails input.Mistake) -> T 
 fn run(options: Options) {
   listed = load(options.boxes, text => register.parse(text))
   handed_in = load(options.sheets, text => sheets.parse(text, listed))
+  if listed.boxes.any(box => box.is_estimated()) {
+    fail Failure { exit_code: 2, message: "boxes without ballots can't be projected yet" }
+  }
+
   counted = tally.reconcile(listed, handed_in)
   (projected, around) = parallel.both_complete(
     () => projection.project(counted, options.resamples, options.seed),

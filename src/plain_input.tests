@@ -3,7 +3,7 @@
 import csv
 import unicode
 import ./input { Mistake }
-import ./register { BallotBox }
+import ./register { BallotBox, BoxSize }
 
 pub data Listing { districts: List<Text>, boxes: List<BallotBox>, positions: Map<Text, Size> }
 pub data PlainSheet { line: Int, box: Size, votes: List<u32>, spoiled: u32 = 0 }
@@ -75,17 +75,45 @@ fn Grid.count(self, row: Row, column: Int) -> u32 {
   fail row.mistake("\"{@heading.cells[column]}\" is \"{cell}\", which isn't a number of ballots")
 }
 
-// Reads a file with the columns box, district and ballots. Any others are ignored.
+// A column that's left out is blank.
+fn Grid.cell_under(self, row: Row, key: Str) -> Text {
+  if @find_column(key) is some(column) { row.cells[column] } else { "" }
+}
+
+fn Grid.electorate(self, row: Row) -> u32? {
+  u32.of(try @cell_under(row, "electorate").parse_digits(10))
+}
+
+// `so_far` is the rows up to this one.
+fn Grid.box_size(self, row: Row, so_far: [Row]) -> BoxSize {
+  if @find_column("electorate") is none { return :given(@count(row, @column("ballots")), none) }
+  is_given = not @cell_under(row, "ballots").is_empty()
+  ballots: u32? = if is_given { @count(row, @column("ballots")) } else { none }
+  if so_far.any(each => @cell_under(each, "ballots").is_empty()) {
+    for each in so_far {
+      cell = @cell_under(each, "electorate")
+      if not cell.is_empty() and @electorate(each) is none {
+        fail each.mistake("the electorate is \"{cell}\", which isn't a number of electors")
+      }
+    }
+  }
+
+  if ballots is some(count) { return :given(count, @electorate(row)) }
+  if @electorate(row) is some(electors) { return :estimated(electors) }
+  fail row.mistake("box \"{@cell_under(row, "box")}\" has neither ballots nor an electorate")
+}
+
+// Reads a file with the columns box and district, and ballots or electorate or both.
 pub fn parse_boxes(text: Str) -> Listing {
   grid = read_grid(text)
   name_column = grid.column("box")
   district_column = grid.column("district")
-  ballots_column = grid.column("ballots")
+  if grid.find_column("electorate") is none { _ = grid.column("ballots") }
   if grid.rows.is_empty() { fail grid.heading.mistake("no boxes are listed") }
 
   var districts = List<Text>(), district_positions = Map<Text, Size>()
   var boxes = List<BallotBox>(), positions = Map<Text, Size>()
-  for row in grid.rows {
+  for at, row in grid.rows {
     name = grid.filled_cell(row, name_column)
     key = unicode.name_key(name)
     if positions.has(key) { fail row.mistake("box \"{name}\" is listed twice") }
@@ -94,7 +122,7 @@ pub fn parse_boxes(text: Str) -> Listing {
     district_name = grid.filled_cell(row, district_column)
     district = district_positions.get_or_insert(unicode.name_key(district_name), districts.size)
     if district == districts.size { districts.push(district_name) }
-    boxes.push(BallotBox { name, district, ballots: grid.count(row, ballots_column) })
+    boxes.push(BallotBox { name, district, size: grid.box_size(row, grid.rows[..=at]) })
   }
 
   Listing { districts, boxes, positions }

@@ -5,13 +5,14 @@ fn listing(rows: Str) -> Register { parse("box,district,ballots\n{rows}") }
 test "boxes are grouped by district, however its name is typed" {
   register = listing("1,Dún Mór,400\n2a,Quay,0\n3, DU\u{301}N MÓR ,250")
   expect register.districts == ["Dún Mór", "Quay"]
-  expect register.boxes.map(box => (box.district, box.ballots)) == [(0, 400), (1, 0), (0, 250)]
+  expect register.boxes.map(box => (box.district, box.size))
+    == [(0, :given(400, none)), (1, :given(0, none)), (0, :given(250, none))]
   expect register.find("2A") == 1 and register.find("4") is none
 }
 
 test "columns come in any order, and others are ignored" {
   expect parse("Ballots,station,District,Box\n9,The Hall,Quay,1").boxes
-    == [BallotBox { name: "1", district: 0, ballots: 9 }]
+    == [BallotBox { name: "1", district: 0, size: :given(9, none) }]
 }
 
 test "a box can't be listed twice" {
@@ -30,4 +31,37 @@ test "an incomplete list is refused" {
   expect listing("") fails Mistake { line: 1, message: "no boxes are listed" }
   expect listing("1,,5") fails Mistake { line: 2, message: "\"district\" is blank" }
   expect listing("1,Quay,") fails Mistake { line: 2, message: "\"ballots\" is blank" }
+}
+
+fn sizes(rows: Str) -> List<BoxSize> {
+  parse("box,district,ballots,electorate\n{rows}").boxes.map(box => box.size)
+}
+
+test "a box without ballots is estimated, and given ballots stand even above the electorate" {
+  expect sizes("1,Quay,410,400\n2,Quay, ,701\n3,Quay,0,\n4,Quay,,0")
+    == [:given(410, 400), :estimated(701), :given(0, none), :estimated(0)]
+  expect parse("Electorate,box,district\n500,1,Quay").boxes[0].size == :estimated(500)
+}
+
+test "a box needs its ballots or its electorate" {
+  message = "box \"2\" has neither ballots nor an electorate"
+  expect sizes("1,Quay,5,9\n2,Quay,,") fails Mistake { line: 3, message: said } and said == message
+  expect parse("box,district,electorate\n2,Quay,") fails Mistake { line: 2, message: told }
+    and told == message
+  expect sizes("1,Quay,lots,9") fails Mistake { line: 2, .. }
+  expect parse("box,district\n1,Quay") fails Mistake {
+    line: 1,
+    message: "there's no \"ballots\" column",
+  }
+}
+
+test "a bad electorate is a mistake only if a box is estimated, whether above it or below" {
+  bad = each("unknown", "\"1,204\"", "-1", "4294967296")
+  expect sizes("1,Quay,5,{bad}\n2,Quay,6,9") == [:given(5, none), :given(6, 9)]
+  expect sizes("1,Quay,5,{bad}\n2,Quay,6,{bad}\n3,Quay,,9") fails Mistake { line: 2, .. }
+  expect sizes("1,Quay,,9\n2,Quay,6,9\n3,Quay,5,{bad}") fails Mistake { line: 4, .. }
+  expect sizes("1,Quay,,many") fails Mistake {
+    line: 2,
+    message: "the electorate is \"many\", which isn't a number of electors",
+  }
 }

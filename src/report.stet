@@ -197,8 +197,13 @@ fn describe(doubt: Doubt, counted: Tally) -> Text {
   match doubt {
     :overfull(kept) => {
       box = counted.boxes[kept.box].listed
+      limit = match box.size {
+        :given(ballots, _) => "is listed with {Int(ballots).with_commas()}"
+        :estimated(electorate) => "has an electorate of {Int(electorate).with_commas()}"
+      }
+
       "Box {box.name}: line {kept.line} has {kept.noted().with_noun("ballot")},"
-        + " but the box is listed with {Int(box.ballots).with_commas()}."
+        + " but the box {limit}."
     }
     :disputed(kept, other) => {
       box = counted.boxes[kept.box].listed

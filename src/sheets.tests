@@ -171,7 +171,13 @@ fn plain_reading(
 }
 
 test "damaged files are read, or refused, just as the plain readers do it" (seed: Int) {
-  boxes = "\u{feff}box,District,ballots\r\n1,Quay,100\r\n\r\nK2,\"Dún, Mór\",70000\n3,QUAY,5"
+  boxes = each(
+    "\u{feff}box,District,ballots\r\n1,Quay,100\r\n\r\nK2,\"Dún, Mór\",70000\n3,QUAY,5",
+    "box,district,ballots,Electorate\n1,Quay,100,150\nK2,Hill,,700\n3,Quay,5,",
+    "box,district,ballots,electorate\n1,Quay,100,?\nK2,Hill,7,700\n3,Quay,5,9",
+    "electorate,box,district\n150,1,Quay\n7,K2,Hill\n9,3,Quay",
+  )
+
   rows = "Box,\"Ó Sé, Ann\",B,spoiled,C,total,\n1,60,7,1,2,70,\nk2,1234,,,,,\n\"3\",0,00009,2,1,,\n1,4,5,,10203,,"
   var rng = random.new(seed)
   for _ in 0..20 {

@@ -2,8 +2,9 @@
 import ./register { BallotBox, Register }
 import ./sheets { Sheet, Sheets }
 
-// A box, with the one sheet that counts for it.
-pub data BoxTally { listed: BallotBox, sheet: Frozen<Sheet>? }
+// A box, with the one sheet that counts for it. It's taken to hold `ballots`, or what that sheet
+// notes if that's more. An estimated box has 0 there until it's put in a poll.
+pub data BoxTally { listed: BallotBox, ballots: u32, sheet: Frozen<Sheet>? }
 
 pub type Tally {
   pub readonly candidates: List<Text>,
@@ -27,6 +28,10 @@ pub fn reconcile(register: Register, handed_in: Sheets) -> Tally {
   // Each listed box is there once.
   claim result.boxes.size == register.boxes.size
   claim every at, box in result.boxes { box.listed == register.boxes[at] }
+  claim every box in result.boxes {
+    if box.listed.size is :given(ballots, _) { box.ballots == ballots }
+  }
+
   claim result.candidates == handed_in.candidates and result.districts == register.districts
 
   // What counts for a box is one of its own sheets, unaltered.
@@ -46,13 +51,20 @@ pub fn reconcile(register: Register, handed_in: Sheets) -> Tally {
     if box.sheet is some(kept) { is_last_of_its_size(kept, handed_in.rows) }
   }
 
-  var boxes = register.boxes.map(listed => BoxTally { listed, sheet: none })
+  var boxes = register.boxes.map(listed => {
+    BoxTally { listed, ballots: given_ballots(listed), sheet: none }
+  })
+
   for sheet in handed_in.rows {
     if boxes[sheet.box].sheet is some(kept) and kept.noted() > sheet.noted() { continue }
     boxes[sheet.box].sheet = sheet
   }
 
   Tally { candidates: handed_in.candidates, districts: register.districts, boxes }
+}
+
+fn given_ballots(listed: BallotBox) -> u32 {
+  if listed.size is :given(ballots, _) { ballots } else { 0 }
 }
 
 pub fn BoxTally.is_tallied(self) -> Bool {
@@ -70,14 +82,14 @@ pub fn BoxTally.seen(self) -> Int {
 
 // The ballots that nobody saw. A sheet with more ballots than were listed leaves none.
 pub spec fn unseen_in_box(box: BoxTally) -> Int {
-  some(sheet) = box.sheet else return box.listed.ballots
-  if sheet.ballots() > box.listed.ballots { 0 } else { box.listed.ballots - sheet.ballots() }
+  some(sheet) = box.sheet else return box.ballots
+  if sheet.ballots() > box.ballots { 0 } else { box.ballots - sheet.ballots() }
 }
 
 pub fn BoxTally.unseen(self) -> Size {
   claim result == unseen_in_box(self)
 
-  max(@listed.ballots - @seen(), 0)
+  max(@ballots - @seen(), 0)
 }
 
 // A candidate's votes on the sheets that count, taking each box once.
@@ -110,10 +122,10 @@ pub fn Tally.unseen(self) -> Size {
 
 // No listed ballot is forgotten, and none is both seen and unseen unless a sheet is overfull.
 pub proof fn ballots_are_accounted_for(counted: Tally) {
-  spec listed = counted.boxes.sum(box => Int(box.listed.ballots))
+  spec listed = counted.boxes.sum(box => Int(box.ballots))
   spec seen = counted.boxes.sum(box => box.sheet?.ballots() else 0)
   claim seen + unseen_ballots(counted) >= listed
-  claim if every box in counted.boxes { (box.sheet?.ballots() else 0) <= box.listed.ballots } {
+  claim if every box in counted.boxes { (box.sheet?.ballots() else 0) <= box.ballots } {
     seen + unseen_ballots(counted) == listed
   }
 }
