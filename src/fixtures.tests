@@ -1,14 +1,22 @@
 // Builds the tallies that tests start from.
 import random
+import ./polls { Polls }
 import ./register
 import ./sheets
 import ./tally { Tally }
+import ./turnout { Turnout }
 
 // `boxes` has rows of box, district and ballots. `rows` has rows of a box and the votes for the
 // candidates A, B and C.
 pub fn tally_of(boxes: Str, rows: Str) -> Tally {
   listed = register.parse("box,district,ballots\n{boxes}")
   tally.reconcile(listed, sheets.parse("box,A,B,C\n{rows}", listed))
+}
+
+// The same, with an electorate at the end of each box's row, and spoiled ballots on each sheet.
+pub fn polls_of(boxes: Str, rows: Str, stated: Turnout?) -> Polls {
+  listed = register.parse("box,district,ballots,electorate\n{boxes}")
+  Polls(tally.reconcile(listed, sheets.parse("box,A,B,C,spoiled\n{rows}", listed)), stated)
 }
 
 // A generated count is drawn from a few boxes and small numbers, so that duplicates and ties are

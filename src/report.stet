@@ -61,7 +61,7 @@ fn summary(counted: Tally, sheet_count: Int) -> Text {
   }
 
   seen = counted.boxes.sum(box => box.seen())
-  ballots = seen + counted.unseen()
+  ballots = counted.ballots()
   var text = "Tallied {counted.boxes.count(box => box.is_tallied()).with_commas()}"
   text += " of {counted.boxes.size.with_noun("box", "boxes")},"
   text += " and {seen.with_commas()} of {ballots.with_noun("ballot")}.\n"

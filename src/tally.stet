@@ -1,6 +1,7 @@
 // What's known for certain: one sheet for each box, and the sums of those sheets.
 import ./register { BallotBox, Register }
 import ./sheets { Sheet, Sheets }
+import ./turnout { Poll, Turnout }
 
 // A box, with the one sheet that counts for it. It's taken to hold `ballots`, or what that sheet
 // notes if that's more. An estimated box has 0 there until it's put in a poll.
@@ -67,6 +68,42 @@ fn given_ballots(listed: BallotBox) -> u32 {
   if listed.size is :given(ballots, _) { ballots } else { 0 }
 }
 
+// The two tallies differ at most in how many ballots their boxes are taken to hold.
+pub spec fn Tally.has_sheets_of(self, other: Tally) -> Bool {
+  @candidates == other.candidates
+    and @districts == other.districts
+    and @boxes.size == other.boxes.size
+    and every at, box in @boxes {
+      box.listed == other.boxes[at].listed and box.sheet == other.boxes[at].sheet
+    }
+}
+
+pub spec fn Tally.is_poll_of(self, counted: Tally, turnout: Turnout, poll: Poll) -> Bool {
+  @has_sheets_of(counted) and every box in @boxes { is_in_poll(box, turnout, poll) }
+}
+
+// Given ballots always stand. In the low poll, the volunteers have missed nothing that's estimated.
+spec fn is_in_poll(box: BoxTally, turnout: Turnout, poll: Poll) -> Bool {
+  match box.listed.size {
+    :given(ballots, _) => box.ballots == ballots
+    :estimated(_) if poll is :low and box.is_tallied() => box.ballots == 0
+    :estimated(electorate) => turnout.gives(box.ballots, poll, electorate)
+  }
+}
+
+// Returns the same tally, with each estimated box holding what it would in this poll.
+pub fn Tally.in_poll(self, turnout: Turnout, poll: Poll) -> Tally {
+  claim result.is_poll_of(self, turnout, poll)
+
+  boxes = @boxes.map(box => BoxTally { ..box, ballots: box.ballots_in(turnout, poll) })
+  Tally { candidates: @candidates, districts: @districts, boxes }
+}
+
+fn BoxTally.ballots_in(self, turnout: Turnout, poll: Poll) -> u32 {
+  :estimated(electorate) = @listed.size else return given_ballots(@listed)
+  if poll is :low and @is_tallied() { 0 } else { turnout.ballots(poll, electorate) }
+}
+
 pub fn BoxTally.is_tallied(self) -> Bool {
   @sheet is some(sheet) and sheet.votes.any(votes => votes > 0)
 }
@@ -119,6 +156,9 @@ pub fn Tally.unseen(self) -> Size {
 
   @boxes.sum(box => box.unseen())
 }
+
+// All the ballots, seen or not, with the spoiled ones.
+pub fn Tally.ballots(self) -> Int { @boxes.sum(box => box.seen()) + @unseen() }
 
 // No listed ballot is forgotten, and none is both seen and unseen unless a sheet is overfull.
 pub proof fn ballots_are_accounted_for(counted: Tally) {

@@ -1,0 +1,33 @@
+import ./fixtures { polls_of }
+
+// Returns all the ballots in the low, middle and high polls.
+fn sizes(boxes: Str, rows: Str) -> List<Int> {
+  polls = polls_of(boxes, rows, Turnout { low: 55, high: 65 })
+  estimate = polls.estimate else return [polls.middle.ballots()]
+  [estimate.low.ballots(), polls.middle.ballots(), estimate.high.ballots()]
+}
+
+test "there's one poll if every box's ballots are given" {
+  expect sizes("1,Quay,400,900\n2,Hill,50,", "1,5,0,0,0") == [450]
+}
+
+test "given ballots stand in all three polls, even above the electorate" {
+  expect sizes("1,Quay,400,300\n2,Hill,,101", "1,5,0,0,0") == [455, 461, 466]
+}
+
+test "in the low poll, a tallied box holds just what its sheet notes" {
+  expect sizes("1,Quay,,100", "1,5,0,0,2") == [7, 60, 65]
+}
+
+test "a sheet with no votes doesn't make a box tallied" {
+  expect sizes("1,Quay,,100", "1,0,0,0,2") == [55, 60, 65]
+}
+
+test "a box never holds fewer than its sheet notes, spoiled ballots included" {
+  expect sizes("1,Quay,,100", each("1,0,0,0,62", "1,30,30,0,2")) == [62, 62, 65]
+  expect sizes("1,Quay,,100", "1,4294967295,4294967295,0,1") == List.filled(3, 8_589_934_591)
+}
+
+test "an estimated box needs a turnout" {
+  expect polls_of("1,Quay,,100", "", none) fails NoTurnout {}
+}
