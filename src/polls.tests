@@ -29,5 +29,15 @@ test "a box never holds fewer than its sheet notes, spoiled ballots included" {
 }
 
 test "an estimated box needs a turnout" {
-  expect polls_of("1,Quay,,100", "", none) fails NoTurnout {}
+  expect polls_of(
+    "1,Quay,,100{each("", "\n2,Quay,50,", "\n2,Quay,50,0")}",
+    "",
+    none,
+  ) fails NoTurnout {}
+}
+
+test "unless one is stated, the turnout is that of all the boxes that have both numbers" {
+  boxes = "1,Quay,420,600\n2,Hill,185,400\n3,Postal,90,\n4,Quay,,750"
+  expect polls_of(boxes, "1,500,0,0,0\n4,9,0,0,0", none).estimate?.turnout.text() == "56-66"
+  expect polls_of(boxes, "", Turnout { low: 1, high: 2 }).estimate?.turnout.text() == "1-2"
 }

@@ -21,6 +21,30 @@ pub Turnout is FromText {
   }
 }
 
+// How far a turnout is taken to reach on either side of the one in the known boxes.
+const points_either_side = 5
+
+// `turnout` is five points either side of the rounded percent, with each end kept within 0 to 100.
+pub spec fn is_around(turnout: Turnout?, ballots: Int, electorate: Int) -> Bool {
+  if electorate <= 0 { return turnout is none }
+  percent = (200 * ballots + electorate) / (2 * electorate)
+  turnout is some(ends)
+    and ends.low == min(max(percent - 5, 0), 100)
+    and ends.high == min(percent + 5, 100)
+}
+
+// Returns the turnout that's suggested by some boxes' total ballots and total electorate.
+pub fn around(ballots: Size, electorate: Size) -> Turnout? {
+  claim is_around(result, ballots, electorate)
+
+  if electorate == 0 { return none }
+  percent = (100 * ballots + electorate / 2) / electorate
+  Turnout {
+    low: (percent - points_either_side).clamp(0, 100),
+    high: (percent + points_either_side).clamp(0, 100),
+  }
+}
+
 // The low poll is rounded down, the middle one half up, and the high one up.
 pub spec fn Turnout.gives(self, ballots: Int, poll: Poll, electorate: Int) -> Bool {
   match poll {

@@ -24,3 +24,15 @@ test "the polls are rounded down, half up and up" {
   expect in_each_poll(49, 50, 1) == [0, 0, 1]
   expect in_each_poll(0, 100, 4_294_967_295) == [0, 2_147_483_648, 4_294_967_295]
 }
+
+test "the known boxes' turnout is rounded half up, and reaches five points either side" {
+  expect around(605, 1000)?.text() == "56-66"
+  expect around(604, 1000)?.text() == "55-65"
+  expect around(2, 3)?.text() == "62-72"
+  expect around(5, 0) is none
+}
+
+test "each end is kept within 0 to 100" {
+  expect [0, 3, 97, 103, 250].map(ballots => around(Size(ballots), 100)?.text() else "")
+    == ["0-5", "0-8", "92-100", "98-100", "100-100"]
+}
