@@ -3,8 +3,9 @@ import cli
 import io
 import parallel
 import system
+import ./figures
 import ./input
-import ./projection
+import ./polls { Polls }
 import ./register
 import ./report
 import ./sheets
@@ -41,13 +42,16 @@ fn run(options: Options) {
     fail Failure { exit_code: 2, message: "boxes without ballots can't be projected yet" }
   }
 
-  counted = tally.reconcile(listed, handed_in)
+  possible = Polls(tally.reconcile(listed, handed_in), none) catch _ {
+    fail Failure { exit_code: 2, message: "there's no turnout" }
+  }
+
   (projected, around) = parallel.both_complete(
-    () => projection.project(counted, options.resamples, options.seed),
-    () => report.surround(counted, handed_in.rows, options.next),
+    () => figures.project(possible, options.resamples, options.seed),
+    () => report.surround(possible.middle, handed_in.rows, options.next),
   )
 
-  text = report.write(counted, projected, around)
+  text = report.write(possible, projected, around)
   io.with_stdout(add => add(text)) catch e {
     fail Failure { exit_code: 3, message: "the report is incomplete: {e}" }
   }

@@ -21,17 +21,18 @@ const surprise_one_in = 5
 // more than is likely, or else every unseen ballot.
 spec fn allows_for_unopened(votes: Projection, unseen: Int, unopened: Int) -> Bool {
   (votes.low - votes.tallied) * unseen <= (votes.likely - votes.tallied) * (unseen - unopened)
-    and ((votes.high - votes.likely) * 5 >= unopened or votes.high == votes.tallied + unseen)
+    and ((votes.high - votes.likely) * 5 >= unopened or votes.high >= votes.tallied + unseen)
 }
 
-// What has to be true of the figures that are printed for a tally.
-pub spec fn keeps_rules(projected: [Projection], counted: Tally) -> Bool {
+// What has to be true of the figures that are printed for a tally. `most_unseen` is how many
+// ballots could be left, which is more than the tally's own figure if that's partly an estimate.
+pub spec fn keeps_rules(projected: [Projection], counted: Tally, most_unseen: Int) -> Bool {
   unseen = tally.unseen_ballots(counted)
   projected.size == counted.candidates.size and every candidate, each in projected {
     // The tallied votes are those on the one sheet that counts for each box.
     each.tallied == tally.sum_of_sheets(counted, candidate)
       // Nobody loses a vote that was seen, or gains more than there are left.
-      and each.tallied <= each.low <= each.likely <= each.high <= each.tallied + unseen
+      and each.tallied <= each.low <= each.likely <= each.high <= each.tallied + most_unseen
       // However many districts are open, and however alike they are, the rest may vote differently.
       and allows_for_unopened(each, unseen, districts.unseen_in_unopened(counted))
   }
@@ -40,7 +41,7 @@ pub spec fn keeps_rules(projected: [Projection], counted: Tally) -> Bool {
 // Returns a projection for each candidate.
 pub fn project(counted: Tally, resamples: Size, seed: Int) -> List<Projection> {
   require resamples > 0
-  claim keeps_rules(result, counted)
+  claim keeps_rules(result, counted, tally.unseen_ballots(counted))
 
   // The widening stops as soon as it's enough for the numbers that it's given, so they're exact.
   claim before widen_for_unopened(_, all_unseen, in_unopened) {

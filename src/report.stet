@@ -3,8 +3,10 @@ import printf
 import unicode
 import ./districts { Coverage }
 import ./doubts { Doubt }
+import ./figures { Figures }
 import ./next_boxes
 import ./placings { Contest, Placing }
+import ./polls { Polls }
 import ./projection { Projection }
 import ./sheets { Sheet }
 import ./tally { Tally }
@@ -28,15 +30,15 @@ pub fn surround(counted: Tally, sheets: [Frozen<Sheet>], next: Size) -> Surround
   }
 }
 
-pub fn write(counted: Tally, projected: [Projection], take around: Surround) -> Text {
+pub fn write(polls: Polls, projected: Figures, take around: Surround) -> Text {
   // Whoever made the figures that are printed, they have to keep the rules for this tally.
-  proved require projection.keeps_rules(projected, counted)
+  proved require projected.keep_rules(polls)
   claim result.starts_with(around.summary)
 
   var sections: List<Text> = [
     around.summary,
-    candidate_table(counted, projected),
-    bullets("Placings:", placing_lines(counted, projected)),
+    candidate_table(polls.middle, projected),
+    bullets("Placings:", placing_lines(polls.middle, projected.votes)),
   ]
 
   sections.append(around.details)
@@ -80,21 +82,21 @@ fn unopened_line(names: [Text]) -> Text {
   "UNOPENED, with no box tallied: {printf.replace_control_chars(names.join(", "))}\n"
 }
 
-fn candidate_table(counted: Tally, projected: [Projection]) -> Text {
-  poll = projected.sum(each => each.tallied) + counted.unseen()
+fn candidate_table(counted: Tally, projected: Figures) -> Text {
   var rows: List<List<Text>> = [
     ["Candidate", "Tallied", "Likely", "Range", "Share", "Range", "Place"],
   ]
-  for candidate in placings.likely_order(projected) {
-    votes = projected[candidate]
+  for candidate in placings.likely_order(projected.votes) {
+    votes = projected.votes[candidate]
+    share = projected.shares[candidate]
     rows.push([
       counted.candidates[candidate],
       votes.tallied.with_commas(),
       votes.likely.with_commas(),
       "{votes.low.with_commas()}-{votes.high.with_commas()}",
-      "{percent(votes.likely, poll, :half_up)}%",
-      "{percent(votes.low, poll, :floor)}-{percent(votes.high, poll, :ceiling)}%",
-      places(placings.placing(projected, candidate)),
+      "{percent(share.likely)}%",
+      "{percent(share.low)}-{percent(share.high)}%",
+      places(placings.placing(projected.votes, candidate)),
     ])
   }
 
@@ -145,12 +147,7 @@ fn ordinal(place: Int) -> Text {
   "{place}{suffix}"
 }
 
-// To one decimal place.
-fn percent(part: Int, whole: Int, rounding: Round) -> Text {
-  if whole == 0 { return "0.0" }
-  tenths = part.mul_div(1000, whole, rounding) else panic("a part is no more than its whole")
-  "{tenths / 10}.{tenths % 10}"
-}
+fn percent(tenths: Int) -> Text { "{tenths / 10}.{tenths % 10}" }
 
 fn district_rows(counted: Tally, coverage: [Coverage]) -> List<List<Text>> {
   proved require coverage.size == counted.districts.size

@@ -3,7 +3,8 @@ import ./fixtures { Few, SmallCount, tally_of }
 fn report_of(boxes: Str, rows: Str) -> Text {
   counted = tally_of(boxes, rows)
   around = surround(counted, counted.boxes.filter_map(box => box.sheet), 5)
-  write(counted, projection.project(counted, 1000, 0), around)
+  known = Polls(counted, none)
+  write(known, figures.project(known, 1000, 0), around)
 }
 
 test "a finished tally calls every placing but a tie" {
@@ -39,7 +40,8 @@ test "a name can't send escapes to the terminal" {
 
 test "any count gets a report that flags its unopened districts" (count: SmallCount) {
   counted = count.tally()
-  report = write(counted, projection.project(counted, 100, 0), surround(counted, [], 5))
+  known = Polls(counted, none)
+  report = write(known, figures.project(known, 100, 0), surround(counted, [], 5))
   flagged = report.lines().filter(line => line.ends_with(" UNOPENED"))
   expect flagged.size == districts.unopened(counted).size
   for name in districts.unopened(counted) { expect flagged.any(line => line.starts_with(name)) }

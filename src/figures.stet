@@ -1,0 +1,62 @@
+// The figures that are printed for the candidates: the middle poll's, with ranges that take in
+// those of every poll.
+import ./polls { Polls }
+import ./projection { Projection }
+import ./tally { Tally }
+
+// In tenths of a percent.
+pub data Share { low: Int, likely: Int, high: Int }
+
+// Both are by candidate.
+pub data Figures { votes: List<Projection>, shares: List<Share> }
+
+// No range goes above the tallied votes plus the unseen ballots of the largest poll.
+pub spec fn Figures.keep_rules(self, polls: Polls) -> Bool {
+  largest = polls.estimate?.high else polls.middle
+  projection.keeps_rules(@votes, polls.middle, tally.unseen_ballots(largest))
+}
+
+pub fn project(polls: Polls, resamples: Size, seed: Int) -> Figures {
+  require resamples > 0
+  claim result.keep_rules(polls)
+
+  middle = in_poll(polls.middle, resamples, seed)
+  estimate = polls.estimate else return middle
+  span(in_poll(estimate.low, resamples, seed), middle, in_poll(estimate.high, resamples, seed))
+}
+
+fn in_poll(counted: Tally, resamples: Size, seed: Int) -> Figures {
+  require resamples > 0
+
+  votes = projection.project(counted, resamples, seed)
+  poll = votes.sum(each => each.tallied) + counted.unseen()
+  shares = votes.map(each => Share {
+    low: tenths(each.low, poll, :floor),
+    likely: tenths(each.likely, poll, :half_up),
+    high: tenths(each.high, poll, :ceiling),
+  })
+
+  Figures { votes, shares }
+}
+
+fn tenths(part: Int, whole: Int, rounding: Round) -> Int {
+  if whole == 0 { return 0 }
+  part.mul_div(1000, whole, rounding) else panic("a part is no more than its whole")
+}
+
+// Any of the three can have either end. A share is of its own poll, so its ends needn't come from
+// the same polls as those of the votes.
+fn span(low: Figures, middle: Figures, high: Figures) -> Figures {
+  Figures {
+    votes: List.filled_by(middle.votes.size, at => Projection {
+      ..middle.votes[at],
+      low: min(min(low.votes[at].low, middle.votes[at].low), high.votes[at].low),
+      high: max(max(low.votes[at].high, middle.votes[at].high), high.votes[at].high),
+    }),
+    shares: List.filled_by(middle.shares.size, at => Share {
+      ..middle.shares[at],
+      low: min(min(low.shares[at].low, middle.shares[at].low), high.shares[at].low),
+      high: max(max(low.shares[at].high, middle.shares[at].high), high.shares[at].high),
+    }),
+  }
+}
