@@ -5,16 +5,18 @@ import parallel
 import system
 import ./figures
 import ./input
-import ./polls { Polls }
+import ./polls { NoTurnout, Polls }
 import ./register
 import ./report
 import ./sheets
 import ./tally
+import ./turnout { Turnout }
 
 // Projects first-preference totals from partial ballot box tallies.
 data Options {
-  boxes: cli.File,  // CSV of every box, with the columns box, district and ballots
+  boxes: cli.File,  // CSV of every box, with the columns box, district, and ballots or electorate
   sheets: cli.File,  // CSV of the tally sheets, with a box column and a column for each candidate
+  turnout: Turnout?,  // the percent who voted in the boxes without ballots, such as 55-65
   next: Size = 5,  // how many boxes to suggest
   resamples: Resamples = 10_000,  // how many times to resample the boxes
   seed: Int = 0,  // the same seed and files give the same report
@@ -23,7 +25,9 @@ data Options {
 // With fewer, a range's ends rest on a handful of resamplings. More would only use up memory.
 type Resamples = Int where 1000 <= it <= 1_000_000
 
-Options is cli.Cli { boxes as "BOXES", sheets as "SHEETS" }
+Options is cli.Cli {
+  boxes as "BOXES", sheets as "SHEETS", turnout as "--turnout LOW-HIGH"
+}
 
 type Failure { exit_code: u8, message: Text }
 
@@ -38,17 +42,16 @@ fn load<T: Owned>(file: cli.File, parse: fn(Str) -> T fails input.Mistake) -> T 
 fn run(options: Options) {
   listed = load(options.boxes, text => register.parse(text))
   handed_in = load(options.sheets, text => sheets.parse(text, listed))
-  if listed.boxes.any(box => box.is_estimated()) {
-    fail Failure { exit_code: 2, message: "boxes without ballots can't be projected yet" }
-  }
-
-  possible = Polls(tally.reconcile(listed, handed_in), none) catch _ {
-    fail Failure { exit_code: 2, message: "there's no turnout" }
+  possible = Polls(tally.reconcile(listed, handed_in), options.turnout) catch NoTurnout(_) {
+    fail Failure {
+      exit_code: 2,
+      message: "no box has both ballots and electors, so give --turnout LOW-HIGH, such as 55-65",
+    }
   }
 
   (projected, around) = parallel.both_complete(
     () => figures.project(possible, options.resamples, options.seed),
-    () => report.surround(possible.middle, handed_in.rows, options.next),
+    () => report.surround(possible, handed_in.rows, options.next),
   )
 
   text = report.write(possible, projected, around)

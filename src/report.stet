@@ -6,7 +6,7 @@ import ./doubts { Doubt }
 import ./figures { Figures }
 import ./next_boxes
 import ./placings { Contest, Placing }
-import ./polls { Polls }
+import ./polls { Estimate, Polls }
 import ./projection { Projection }
 import ./sheets { Sheet }
 import ./tally { Tally }
@@ -15,13 +15,14 @@ import ./tally { Tally }
 pub type Surround { summary: Text, details: List<Text> }
 
 // `sheets` is all that were handed in for this tally, and `next` is how many boxes to suggest.
-pub fn surround(counted: Tally, sheets: [Frozen<Sheet>], next: Size) -> Surround {
-  claim result.summary == summary(counted, sheets.size)
+pub fn surround(polls: Polls, sheets: [Frozen<Sheet>], next: Size) -> Surround {
+  claim result.summary == summary(polls, sheets.size)
 
+  counted = polls.middle
   coverage = districts.coverage(counted)
   to_check = doubts.find(counted, sheets).map(doubt => describe(doubt, counted))
   Surround {
-    summary: summary(counted, sheets.size),
+    summary: summary(polls, sheets.size),
     details: [
       unicode.format_table(district_rows(counted, coverage), [:left, :right, :right, :right]),
       bullets("Tally next:", next_box_lines(counted, coverage, next)),
@@ -54,19 +55,25 @@ fn bullets(title: Str, items: [Text]) -> Text {
   text
 }
 
-// The unopened districts come before any figure, so that nobody reads the figures without them.
-fn summary(counted: Tally, sheet_count: Int) -> Text {
-  claim if any district in 0..counted.districts.size {
-    not districts.has_tallied_box(counted, district)
-  } {
-    result.ends_with(unopened_line(districts.unopened(counted)))
+// The estimate and the unopened districts come before any figure, so that nobody reads the figures
+// without them.
+fn summary(polls: Polls, sheet_count: Int) -> Text {
+  claim if any box in polls.middle.boxes { box.listed.size is :estimated(_) } {
+    polls.estimate is some(estimate)
+      and result.starts_with(progress_line(polls.middle, "about ") + estimate_line(estimate))
   }
 
-  seen = counted.boxes.sum(box => box.seen())
-  ballots = counted.ballots()
-  var text = "Tallied {counted.boxes.count(box => box.is_tallied()).with_commas()}"
-  text += " of {counted.boxes.size.with_noun("box", "boxes")},"
-  text += " and {seen.with_commas()} of {ballots.with_noun("ballot")}.\n"
+  claim if any district in 0..polls.middle.districts.size {
+    not districts.has_tallied_box(polls.middle, district)
+  } {
+    result.ends_with(unopened_line(districts.unopened(polls.middle)))
+  }
+
+  counted = polls.middle
+  var text = match polls.estimate {
+    some(estimate) => progress_line(counted, "about ") + estimate_line(estimate)
+    none => progress_line(counted, "")
+  }
 
   duplicates = sheet_count - counted.boxes.count(box => box.sheet is not none)
   if duplicates > 0 {
@@ -76,6 +83,20 @@ fn summary(counted: Tally, sheet_count: Int) -> Text {
   unopened = districts.unopened(counted)
   if not unopened.is_empty() { text += unopened_line(unopened) }
   text
+}
+
+// `hedge` goes before the number of ballots in the poll.
+fn progress_line(counted: Tally, hedge: Str) -> Text {
+  seen = counted.boxes.sum(box => box.seen())
+  "Tallied {counted.boxes.count(box => box.is_tallied()).with_commas()}"
+    + " of {counted.boxes.size.with_noun("box", "boxes")},"
+    + " and {seen.with_commas()} of {hedge}{counted.ballots().with_noun("ballot")}.\n"
+}
+
+fn estimate_line(estimate: Estimate) -> Text {
+  boxes = estimate.low.boxes.count(box => box.listed.is_estimated())
+  "Estimated {boxes.with_noun("box", "boxes")} at {estimate.turnout}% turnout, so the poll is"
+    + " {estimate.low.ballots().with_commas()} to {estimate.high.ballots().with_commas()}.\n"
 }
 
 fn unopened_line(names: [Text]) -> Text {
@@ -183,6 +204,7 @@ fn next_box_lines(counted: Tally, coverage: [Coverage], wanted: Size) -> List<Te
     box = counted.boxes[at]
     district = box.listed.district
     var line = "Box {box.listed.name}, {counted.districts[district]}: "
+    if box.listed.is_estimated() { line += "about " }
     line += box.unseen().with_noun("unseen ballot")
     if box.is_tallied() { line += ", missed by its sheet" }
     if coverage[district].is_unopened() { line += ", in an unopened district" }
