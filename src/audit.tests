@@ -235,3 +235,120 @@ fn Count.doubtful_lines(self) -> List<Int> {
 
   lines
 }
+
+// A count whose boxes are listed with an electorate, their ballots or both.
+data Listing { ballots: Int?, electorate: Int? }
+pub type Estimated { count: Count, listings: List<Listing>, stated: (Int, Int)? }
+
+// The last box is always estimated. An electorate may be below its box's ballots or its sheet's.
+pub fn Estimated.made_up(edit rng: Rng) -> Estimated {
+  count = Count.made_up(edit rng)
+  listings = List.filled_by(count.boxes.size, at => {
+    ballots = count.boxes[at].ballots
+    electorate = rng.below(4 * ballots + 3)
+    match if at == count.boxes.size - 1 { 0 } else { rng.below(4) } {
+      0 | 1 => Listing { ballots: none, electorate }
+      2 => Listing { ballots, electorate }
+      else => Listing { ballots, electorate: none }
+    }
+  })
+
+  (one, other) = (rng.below(101), rng.below(101))
+  stated: (Int, Int)? = if rng.chance(0.5) { (min(one, other), max(one, other)) } else { none }
+  Estimated { count, listings, stated }
+}
+
+pub fn Estimated.option(self) -> Text {
+  if @stated is some((low, high)) { "--turnout {low}-{high}" } else { "" }
+}
+
+pub fn Estimated.boxes_file(self, edit rng: Rng) -> Text {
+  var rows: List<List<Text>> = [["ballots", "Box", "Electorate", "district"]]
+  for at, listing in @listings {
+    cells = [listing.ballots, listing.electorate].map(cell => cell.map(n => "{n}") else "")
+    rows.push([cells[0], "B{at}", cells[1], "Dún{@count.boxes[at].district}"])
+  }
+
+  file_of(rows, edit rng)
+}
+
+pub fn Estimated.sheets_file(self, edit rng: Rng) -> Text { @count.sheets_file(edit rng) }
+
+fn rounded(top: Int, bottom: Int) -> Int { top / bottom + Int(2 * (top % bottom) >= bottom) }
+
+fn Estimated.turnout(self) -> (Int, Int)? {
+  if @stated is not none { return @stated }
+  both = @listings.filter_map(listing => (try listing.ballots, try listing.electorate))
+  electorate = both.sum(numbers => numbers.1)
+  if electorate == 0 { return none }
+  percent = rounded(100 * both.sum(numbers => numbers.0), electorate)
+  ((percent - 5).clamp(0, 100), (percent + 5).clamp(0, 100))
+}
+
+// The same count, with `guess` giving each estimated box's ballots from its electorate and sheet.
+fn Estimated.filled_in(self, guess: fn(Int, Sheet) -> Int) -> Count {
+  boxes = List.filled_by(@listings.size, at => {
+    listing = @listings[at]
+    ballots = listing.ballots
+      else guess(listing.electorate else panic("a box has one number"), @count.kept(at))
+    Box { ..@count.boxes[at], ballots }
+  })
+
+  Count { ..@count, boxes }
+}
+
+// Returns the low, middle and high polls, as counts in which every box's ballots are given.
+pub fn Estimated.polls(self) -> List<Count>? {
+  (low, high) = try @turnout()
+  [
+    @filled_in((electors, sheet) => {
+      max(if sheet.votes.sum() > 0 { 0 } else { electors * low / 100 }, sheet.ballots())
+    }),
+    @filled_in((electors, sheet) => max(rounded(electors * (low + high), 200), sheet.ballots())),
+    @filled_in((electors, sheet) => max((electors * high + 99) / 100, sheet.ballots())),
+  ]
+}
+
+// `plain` has the reports of the three `polls`.
+pub fn Estimated.check(self, report: Str, polls: [Count], plain: [Text]) {
+  (low, high) = @turnout() else panic("there's no report without a turnout")
+  sizes = polls.map(poll => {
+    poll.all_kept().sum(sheet => sheet.ballots()) + poll.unseen_on(poll.all_kept())
+  })
+
+  (progress, _) = plain[1].cut_text(" of {sizes[1].with_noun("ballot")}.\n")
+  expect report.starts_with("{progress} of about {sizes[1].with_noun("ballot")}.\n")
+  estimated = @listings.count(listing => listing.ballots is none).with_noun("box", "boxes")
+  expect section(report, "Tallied")
+    == [
+      "Estimated {estimated} at {low}-{high}% turnout,"
+        + " so the poll is {sizes[0].with_commas()} to {sizes[2].with_commas()}.",
+    ] + section(plain[1], "Tallied")
+
+  check_spans(figures_in(report), plain, polls[2].unseen_on(polls[2].all_kept()))
+  check_calls(figures_in(report), section(report, "Placings:"))
+  expect section(report, "District") == section(plain[1], "District")
+  expect section(report, "Tally next:") == section(plain[1], "Tally next:").map(line => {
+    box = number(line.words().list()[2][1..])
+    if @listings[box].ballots is none { line.replace(": ", ": about ") } else { line }
+  })
+
+  expect section(report, "Check these").map(line => line_in_doubt(line))
+    == @filled_in((electors, _) => electors).doubtful_lines()
+}
+
+fn check_spans(printed: [Figures], plain: [Text], most_unseen: Int) {
+  by_poll = plain.map(report => figures_in(report))
+  expect printed.size == by_poll[1].size
+  for at, own in printed {
+    three = by_poll.flat_map(rows => rows.filter(row => row.name == own.name))
+    middle = by_poll[1][at]
+    expect (own.name, own.likely, own.share) == (middle.name, middle.likely, middle.share)
+    expect three.all(row => row.tallied == own.tallied)
+    expect own.tallied <= own.low and own.high <= own.tallied + most_unseen
+    expect three.map(row => row.low).min() == own.low
+    expect three.map(row => row.high).max() == own.high
+    expect three.map(row => row.share_ends.0).min() == own.share_ends.0
+    expect three.map(row => row.share_ends.1).max() == own.share_ends.1
+  }
+}

@@ -1,7 +1,7 @@
 // These tests run the real main on a simulated machine.
 import random
 import server/scenarios { CommandResult, run_command, start_command, write_file }
-import ./audit { Count }
+import ./audit { Count, Estimated }
 
 const boxes_csv = "box,district,ballots\n1,Quay,100\n2,Quay,100\n3,Hill,300\n"
 const sheets_csv = "box,Ahern,Byrne\n1,60,30\n1,62,33\n2,70,30\n"
@@ -561,5 +561,24 @@ test "a wrong turnout is refused, even if no box is estimated" with scenarios {
       expect result.exit_code == 2 and result.stdout.is_empty()
       expect result.stderr.contains("--turnout")
     }
+  })
+}
+
+test "a report with estimated boxes is made from the reports of its three polls" (seed: Int)
+    with scenarios {
+  var rng = random.new(seed)
+  count = Estimated.made_up(edit rng)
+  rows = count.sheets_file(edit rng)
+  options = "--resamples 1000 --seed {rng.below(1000)}"
+  with_tool(() => {
+    result = run_on(count.boxes_file(edit rng), rows, "{options} {count.option()}")
+    some(three) = count.polls() else {
+      expect result.exit_code == 2 and result.stderr.contains("--turnout")
+      return
+    }
+
+    expect result.exit_code == 0 and result.stderr.is_empty()
+    plain = three.map(poll => run_on(poll.boxes_file(edit rng), rows, options).stdout)
+    count.check(result.stdout, three, plain)
   })
 }
