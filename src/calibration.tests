@@ -1,11 +1,14 @@
 // Tries the ranges on made-up elections, whose true results are known. The elections are made in a
 // way that has nothing in common with the resampling.
 import random { Rng }
+import ./figures
 import ./placings
+import ./polls { Polls }
 import ./projection
 import ./register
 import ./sheets
 import ./tally { Tally }
+import ./turnout { Turnout }
 
 // `pull` is the most that a candidate's appeal is multiplied by in their home area. That's their
 // home district, and `reach` more on each side of it.
@@ -54,7 +57,11 @@ fn hold_election(place: Constituency, edit rng: Rng) -> Election {
 
 fn Election.tally(self, place: Constituency, opened: [Int]) -> Tally {
   boxes = List.filled_by(@ballots.size, box => "{box},{box / place.boxes_each},{@ballots[box]}")
-  listed = register.parse("box,district,ballots\n{boxes.join("\n")}")
+  @tally_from("box,district,ballots\n{boxes.join("\n")}", place, opened)
+}
+
+fn Election.tally_from(self, boxes: Str, place: Constituency, opened: [Int]) -> Tally {
+  listed = register.parse(boxes)
   names = List.filled_by(place.candidates, at => "c{at}").join(",")
   rows = opened.map(box => @sheets[box]).join("\n")
   tally.reconcile(listed, sheets.parse("box,{names}\n{rows}", listed))
@@ -112,4 +119,31 @@ test "over a count, at least 93% of the ranges hold the true total, and 99% of c
 test "with a third of the boxes tallied from all over, ranges average under 4 points wide" {
   third = score(:rural, :shuffled, 33)
   expect third.width * 100 < third.poll * 4
+}
+
+// The overall turnout is about 56 to 64%, and a box's is up to 8 points from that.
+test "with only electorates and 90% of the boxes tallied, at least 93% of the ranges hold" {
+  set_time_limit(120s)
+  place = each(Constituency.all)
+  var rng = random.new(90), ranges = 0, covered = 0
+  for seed in 0..20 {
+    election = hold_election(place, edit rng)
+    overall = 56 + rng.below(9)
+    boxes = List.filled_by(election.ballots.size, box => {
+      electorate = election.ballots[box] * 100 / (overall - 8 + rng.below(17))
+      "{box},{box / place.boxes_each},{electorate}"
+    })
+
+    var order = List.filled_by(boxes.size, box => box)
+    rng.shuffle(edit order)
+    opened = order[..order.size * 9 / 10]
+    counted = election.tally_from("box,district,electorate\n{boxes.join("\n")}", place, opened)
+    projected = figures.project(Polls(counted, Turnout { low: 55, high: 65 }), 1000, seed)
+    for candidate, votes in projected.votes {
+      ranges += 1
+      covered += Int(votes.low <= election.totals[candidate] <= votes.high)
+    }
+  }
+
+  expect covered * 100 >= ranges * 93
 }

@@ -41,3 +41,15 @@ grep -q '^Set aside 3,500 duplicate sheets' report
 # The threads may finish in any order, and there may be any number of them.
 "$PROGRAM" boxes.csv sheets.csv | cmp - report
 STET_CORES=1 "$PROGRAM" boxes.csv sheets.csv | cmp - report
+
+# With only the electorates, a turnout that centers on 70% gives the same middle poll.
+sed '1s/ballots/electorate/; s/,700$/,1000/' boxes.csv > electorates.csv
+"$PROGRAM" electorates.csv sheets.csv --turnout 65-75 > estimated
+sed -n 2p estimated | grep -q '^Estimated 7,000 boxes at 65-75% turnout, .* to 5,250,000\.$'
+
+# So the tallied and likely totals are the same, and each range is wider at both ends.
+tr -d , < estimated | grep '^c[0-9]' | paste - candidates | awk -F '\t' '{
+  split($1, wide, "[ -]+"); split($2, known, "[ -]+")
+  if (wide[1] != known[1] || wide[2] != known[2] || wide[3] != known[3]) exit 1
+  if (!(wide[2] <= wide[4] && wide[4] < known[4] && known[5] < wide[5])) exit 1
+} END { if (NR != 30) exit 1 }'
