@@ -16,17 +16,52 @@ pub spec fn Figures.keep_rules(self, polls: Polls) -> Bool {
   projection.keeps_rules(@votes, polls.middle, tally.unseen_ballots(largest))
 }
 
+// Each of these ranges reaches as far as the other figures' does, at both ends.
+spec fn Figures.take_in(self, other: Figures) -> Bool {
+  @votes.size == other.votes.size
+    and @shares.size == other.shares.size
+    and (every at, own in @votes {
+      own.low <= other.votes[at].low and other.votes[at].high <= own.high
+    })
+    and every at, own in @shares {
+      own.low <= other.shares[at].low and other.shares[at].high <= own.high
+    }
+}
+
 pub fn project(polls: Polls, resamples: Size, seed: Int) -> Figures {
   require resamples > 0
   claim result.keep_rules(polls)
 
+  // Every poll is projected, in the same way, and each range takes in what it gave.
+  claim before in_poll(_, its_resamples, its_seed) {
+    its_resamples == resamples and its_seed == seed
+  }
+
+  claim any in_poll(counted, _, _) returned own {
+    identical(counted, polls.middle)
+      and result.take_in(own)
+      and (polls.estimate is not none or result == own)
+  }
+
+  claim if polls.estimate is some(estimate) {
+    (any in_poll(counted, _, _) returned own {
+      identical(counted, estimate.low) and result.take_in(own)
+    })
+      and any in_poll(counted, _, _) returned own {
+        identical(counted, estimate.high) and result.take_in(own)
+      }
+  }
+
   middle = in_poll(polls.middle, resamples, seed)
   estimate = polls.estimate else return middle
+  proof tally.polls_are_in_order(estimate.low, polls.middle, estimate.high, estimate.turnout)
   span(in_poll(estimate.low, resamples, seed), middle, in_poll(estimate.high, resamples, seed))
 }
 
 fn in_poll(counted: Tally, resamples: Size, seed: Int) -> Figures {
   require resamples > 0
+  claim projection.keeps_rules(result.votes, counted, tally.unseen_ballots(counted))
+  claim result.shares.size == result.votes.size
 
   votes = projection.project(counted, resamples, seed)
   poll = votes.sum(each => each.tallied) + counted.unseen()

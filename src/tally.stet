@@ -84,9 +84,10 @@ pub spec fn Tally.is_poll_of(self, counted: Tally, turnout: Turnout, poll: Poll)
 
 // Given ballots always stand. In the low poll, the volunteers have missed nothing that's estimated.
 spec fn is_in_poll(box: BoxTally, turnout: Turnout, poll: Poll) -> Bool {
+  has_a_vote = box.sheet is some(sheet) and any votes in sheet.votes { votes > 0 }
   match box.listed.size {
     :given(ballots, _) => box.ballots == ballots
-    :estimated(_) if poll is :low and box.is_tallied() => box.ballots == 0
+    :estimated(_) if poll is :low and has_a_vote => box.ballots == 0
     :estimated(electorate) => turnout.gives(box.ballots, poll, electorate)
   }
 }
@@ -167,5 +168,16 @@ pub proof fn ballots_are_accounted_for(counted: Tally) {
   claim seen + unseen_ballots(counted) >= listed
   claim if every box in counted.boxes { (box.sheet?.ballots() else 0) <= box.ballots } {
     seen + unseen_ballots(counted) == listed
+  }
+}
+
+// An estimate changes no tallied total, and a larger poll has no fewer unseen ballots.
+pub proof fn polls_are_in_order(low: Tally, middle: Tally, high: Tally, turnout: Turnout) {
+  require low.is_poll_of(middle, turnout, :low), middle.is_poll_of(middle, turnout, :middle)
+  require high.is_poll_of(middle, turnout, :high)
+  claim unseen_ballots(low) <= unseen_ballots(middle) <= unseen_ballots(high)
+  claim every candidate in 0..middle.candidates.size {
+    sum_of_sheets(low, candidate) == sum_of_sheets(middle, candidate)
+      and sum_of_sheets(high, candidate) == sum_of_sheets(middle, candidate)
   }
 }
