@@ -14,7 +14,7 @@ None.
 6. A lead in one candidate's home area isn't passed off as a lead everywhere. However many districts
    have been opened, every range reaches down to the candidate getting nothing in the unopened ones,
    and up to a fifth of those ballots above their likely total, as far as rule 3 allows. README.md
-   has the formulas.
+   has the formulas. If a box is estimated, they apply to each poll by itself.
 7. A guess is never passed off as known. If any box is estimated, the report says so before any
    candidate's figure, and every range takes in that candidate's ranges from all three polls.
 8. Files that give every box's ballots get the same report, as fast, as if there were no estimating.

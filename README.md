@@ -48,13 +48,61 @@ couldn't be written. A pipe that's closed early, as by `head`, gives 141.
 ## The two files
 Both are UTF-8 CSV with a heading row, and their columns can come in any order.
 
-- **The boxes** have the columns `box`, `district` and `ballots`. List every box, opened or not.
-  Take `ballots` from the ballot paper account, or else estimate it from the turnout. The ranges
-  don't allow for errors in it.
+- **The boxes** have the columns `box` and `district`, and `ballots` or `electorate` or both. List
+  every box, opened or not. Take `ballots` from the ballot paper account. It's taken as exact, so if
+  you don't know it, don't guess: leave it blank, and give the `electorate`.
 - **The sheets** have a row for each sheet, with a `box` column and a column for each candidate.
   `volunteer`, `spoiled` and `total` are optional, and any other heading is taken for a candidate.
   Add a row as each sheet comes in. If a box has several, the fullest one counts, so mend a
   number that's too high in its own row, and not by adding another.
+
+## Working from electorates
+List each box's electorate before the count, and fill in its ballots as they become known. A box
+without ballots is *estimated*. Here box 8's account has come in, and box 9's hasn't:
+
+```text
+box,district,ballots,electorate
+8,Ballyquin,417,665
+9,Harbour,,861
+```
+
+`--turnout LOW-HIGH` gives the overall turnout of the estimated boxes, in whole percents.
+
+    tmp/tally example/electorates.csv example/sheets.csv --turnout 55-65
+
+```text
+Tallied 20 of 33 boxes, and 8,505 of about 14,618 ballots.
+Estimated 25 boxes at 55-65% turnout, so the poll is 13,820 to 15,552.
+Set aside 3 duplicate sheets.
+UNOPENED, with no box tallied: The Glens
+
+Candidate      Tallied  Likely        Range  Share       Range  Place
+Ahern            3,908   6,167  5,436-7,064  42.4%  38.6-46.1%  1st
+Byrne            1,815   3,370  2,891-4,115  23.2%  21.0-26.6%  2nd to 3rd
+Costello         1,492   2,701  2,272-3,428  18.6%  16.5-22.2%  2nd to 4th
+…
+```
+
+Once some boxes have both numbers, you can leave the option out. The turnout is then their total
+ballots over their total electorate, rounded half up, with five points either side, and within 0 to
+100. Given ballots always stand, even above the electorate. When they're all filled in, the
+electorates and the turnout are ignored.
+
+There are three possible polls. In each, an estimated box holds this much of its electorate, but
+never fewer ballots than its sheet notes, spoiled ones included:
+
+- low: LOW percent, rounded down, or once it's tallied, just what its sheet notes
+- middle: the percent midway between LOW and HIGH, rounded half up
+- high: HIGH percent, rounded up
+
+The report is the middle poll's, but each range of votes or shares runs from its lowest end in the
+three polls to its highest. Places and calls follow those ranges of votes. An estimated box's unseen
+ballots have `about` before them, and its sheet is only listed as having too many ballots if it
+notes more than the electorate.
+
+**The ranges don't allow for a turnout outside LOW-HIGH.** So if the boxes whose ballots are known
+may not be typical, give `--turnout` yourself. Nor is there a poll in which turnout is high in one
+candidate's area and low in another's.
 
 ## How the ranges are made
 In each resampling, a box's unseen ballots vote partly like its own sheet, and otherwise like a
@@ -72,7 +120,8 @@ in unopened districts. While U is above 0, every candidate's range is widened to
 - up at least to likely + U / 5, rounded up, but never above tallied + T
 
 Here likely is the printed whole number, which doesn't change. An end that already reaches further
-stays where it is. Share ranges, places and calls follow the widened ranges.
+stays where it is. Share ranges, places and calls follow the widened ranges. If a box is estimated,
+all this is done for each of the three polls.
 
 Ranges aim at 95% before this widening, and the rule has its limits. A bigger surprise can still
 fall outside a range, so a called placing is likely and not certain. And listing many tiny districts
@@ -93,14 +142,16 @@ long. `slow/european.sh tmp/tally` times the European count, and checks its repo
 
 A core works through 2,048 resamplings together, so on four cores, asking for fewer than the default
 saves little time. Each core needs about half a kilobyte for each tallied box and each district.
+With estimated boxes, there are three polls to project, which takes up to three times as long.
 
 ## What's proved
 These hold for every run that gives a report. They don't say that a run never crashes or hangs.
 
 **Reading the files.** src/format.stet says what a file's text means. A row with a quote means what
 the csv library says, and spaces and case are left to the unicode library.
-- Each row of the boxes is one box, with that name, district and number of ballots. No box is listed
-  twice, and no district is split in two by its case or the spaces around its name.
+- Each row of the boxes is one box, with that name, district, ballots and electorate. It's estimated
+  exactly if it has no ballots, and if any is, every electorate is blank or a count. No box is
+  listed twice, and no district is split in two by its case or the spaces around its name.
 - Each row of the sheets is one sheet, for the box that it names. Each candidate's votes, and the
   spoiled ballots, are the number in their own column. Only a blank row is skipped.
 
@@ -108,18 +159,29 @@ the csv library says, and spaces and case are left to the unicode library.
 - Each box counts once. What counts for it is one of its own sheets, unaltered. None is fuller, and
   of equally full ones it's the last.
 - A candidate's tallied total is exactly the sum of those sheets.
-- A box's unseen ballots are those it was listed with, less those on its sheet, spoiled ones
-  included. An overfull box has none, and doesn't reduce another's.
+- A box's unseen ballots are those it was listed with, or is estimated to hold in that poll, less
+  those on its sheet, spoiled ones included. An overfull box has none, and doesn't reduce another's.
 - The list of unopened districts has exactly those without a tallied box, and the report's opening
   summary ends with it. Exactly those are flagged in the rows of the districts' table.
 
 **The ranges.** The report can't be written from figures that break the first two of these.
-- No projected figure is below the tallied total, or above that plus the unseen ballots.
-- However many districts are opened, every range reaches at least as far as the rule above says. U
-  is taken from exactly the districts without a tallied box.
+- No projected figure is below the tallied total, or above that plus the unseen ballots. If a box is
+  estimated, those are the high poll's.
+- However many districts are opened, every range reaches at least as far as the rule above says, for
+  the middle poll if there are three. U is taken from exactly the districts without a tallied box.
 - That widening moves an end no further than the rule needs.
 - If the search for a range's ends gives an answer, it's what a sort of all the resamplings that it
   was given would have, 1 in 40 from each end. The order is that of the numbers' bits.
+
+**The estimates**
+- The turnout is the one that was given, or else the one from the boxes with both numbers, as above.
+- The three polls have the same sheets, and so the same tallied totals. In each, given ballots
+  stand, and an estimated box holds what's said above.
+- All three are projected, with the same seed and resamples, and each candidate's ranges of votes
+  and of shares take in their ranges from all three. With no estimated box, the figures are just
+  those of the one poll.
+- If any box is estimated, the report opens with the two lines that say so. Their wording, and the
+  numbers in them, are only tested.
 
 **The calls**
 - A candidate's placing is called exactly when their range overlaps nobody else's. If everyone
@@ -127,7 +189,7 @@ the csv library says, and spaces and case are left to the unicode library.
 - Each candidate is in one line under "Placings". It says "is called for" them exactly when their
   range overlaps nobody else's, and its places take in all that they could finish in.
 - No finished box is suggested, and none twice. There are as many as were asked for, if that many
-  are unfinished.
+  are unfinished. An estimated box is judged by the middle poll.
 
 ## What's only tested
 - That a fair pair of files is accepted, and which mistake is reported in a bad one, with its line.
@@ -137,6 +199,9 @@ the csv library says, and spaces and case are left to the unicode library.
 - That main passes each step's result to the next, and the rest of the printing: the candidates'
   table, the shares, the counts, and how names, places and sections are laid out. src/audit.tests
   reads back the reports of generated counts, and checks them without any of the program's code.
+- How `--turnout` is read. That a report with estimates is otherwise the middle poll's, and that its
+  ranges reach no further than the three polls' do. Generated counts are run with each poll's
+  ballots typed in, and the four reports are compared.
 - The resampling and the SIMD sums, which are compared with a plain version, bit for bit.
 - That each resampling reaches the search once, that their bits are in the same order as their
   votes, and that a search which misses is run again until it answers. The ends and the mean are
@@ -149,5 +214,6 @@ the csv library says, and spaces and case are left to the unicode library.
   poll-topper's range is missed more often than most, up to about 1 time in 10 where home votes are
   strong. Every sheet in those counts notes at least four fifths of its box. In a trial where most
   districts had only five ballots tallied, and home areas were wide, 75% of the ranges held. Nothing
-  has been compared with a real count.
+  has been compared with a real count. With only electorates, 90% of the boxes tallied and a turnout
+  inside LOW-HIGH, at least 93% of the ranges hold too.
 - Which of the unfinished boxes are best to tally next, and which sheets to check.
