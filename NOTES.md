@@ -1,24 +1,37 @@
 # Notes
 
 ## Open questions about the spec
-None.
+1. May a rounded figure pass the tallied votes, or the most that a candidate could get? The ticket
+   for `--round` would print 1,200 for a candidate with 1,219 tallied, which SPEC.md and rule 3
+   forbid. For now the figure stops at the limit, and so may not be a multiple of N.
+2. Should a placing be called if two ranges only meet once they're rounded? The ticket doesn't say.
+   For now it isn't, by rule 5, so `--round` can withdraw a call.
+3. Should rule 6 be measured from the rounded likely total? For now it isn't, since the ticket rounds
+   the range that's printed without `--round`. So a printed range can reach up to N / 2 less far from
+   the printed likely total than the formulas would suggest.
 
 ## Rules that must always hold
 1. Each box counts once, however many sheets are handed in for it.
 2. The tallied totals are exact: they're the sums of the sheets that count, to the vote. Estimates
    never change them.
 3. No part of a candidate's range is below the votes already tallied, or above those votes plus
-   every ballot that nobody has seen. If a box is estimated, those are the high poll's.
+   every ballot that nobody has seen. If a box is estimated, those are the high poll's. Rounding
+   stops at these limits, for the likely total too.
 4. A district with no tallied boxes is always flagged.
-5. No placing is called while that candidate's printed range of votes overlaps another's.
+5. No placing is called while that candidate's printed range of votes overlaps another's. With
+   `--round`, those are the rounded ranges.
 6. A lead in one candidate's home area isn't passed off as a lead everywhere. However many districts
    have been opened, every range reaches down to the candidate getting nothing in the unopened ones,
    and up to a fifth of those ballots above their likely total, as far as rule 3 allows. README.md
-   has the formulas. If a box is estimated, they apply to each poll by itself.
+   has the formulas. If a box is estimated, they apply to each poll by itself. They use the likely
+   total before `--round`.
 7. A guess is never passed off as known. If any box is estimated, the report says so before any
    candidate's figure, and every range takes in that candidate's ranges from all three polls.
 8. Files that give every box's ballots get the same report, as fast, as if there were no estimating.
    Neither their electorates nor a valid `--turnout` makes any difference.
+9. Rounding never narrows a range. Each one takes in the range that's printed without `--round`.
+10. Without `--round`, or with `--round 1`, the report is the same, and as fast, as if there were no
+    rounding.
 
 ## Other rules that a user would notice
 - Names of boxes, districts and columns match whatever their case or the spaces around them. Fadas
@@ -48,7 +61,9 @@ None.
 - An unopened district widens the ranges, but doesn't by itself stop a placing being called.
 - The likely total is the mean of the resamplings, so likely totals add up to the poll, apart from
   rounding. That includes the floats' rounding, which is a few votes in a poll of 5 million, and
-  nearly 0.1% in one of 70 million.
+  nearly 0.1% in one of 70 million. With `--round`, they needn't add up.
+- Candidates are listed by their likely totals before `--round`, under "Placings" too. So where
+  rounding stops at a limit, a candidate can show a lower likely total than the one below them.
 - A partly tallied box can be suggested, and a finished one never is. Each suggestion supposes that
   the ones above it get tallied. They aim to narrow all the ranges, and not one particular contest.
   An estimated box is finished once its sheet notes all that it holds in the middle poll.
