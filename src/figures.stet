@@ -2,6 +2,7 @@
 // those of every poll.
 import ./polls { Polls }
 import ./projection { Projection }
+import ./rounding { Step }
 import ./tally { Tally }
 
 // In tenths of a percent.
@@ -58,6 +59,12 @@ pub fn project(polls: Polls, resamples: Size, seed: Int) -> Figures {
   span(in_poll(estimate.low, resamples, seed), middle, in_poll(estimate.high, resamples, seed))
 }
 
+// Rounds each range of votes outward, as far as the largest poll allows.
+pub fn Figures.with_rounded_ranges(self, polls: Polls, step: Step) -> Figures {
+  most_unseen = polls.estimate?.high.unseen() else polls.middle.unseen()
+  Figures { ..self, votes: @votes.map(each => rounding.outward(each, step, most_unseen)) }
+}
+
 fn in_poll(counted: Tally, resamples: Size, seed: Int) -> Figures {
   require resamples > 0
   claim projection.keeps_rules(result.votes, counted, tally.unseen_ballots(counted))
@@ -74,9 +81,9 @@ fn in_poll(counted: Tally, resamples: Size, seed: Int) -> Figures {
   Figures { votes, shares }
 }
 
-fn tenths(part: Int, whole: Int, rounding: Round) -> Int {
+fn tenths(part: Int, whole: Int, direction: Round) -> Int {
   if whole == 0 { return 0 }
-  part.mul_div(1000, whole, rounding) else panic("a part is no more than its whole")
+  part.mul_div(1000, whole, direction) else panic("a part is no more than its whole")
 }
 
 // Any of the three can have either end. A share is of its own poll, so its ends needn't come from

@@ -8,6 +8,7 @@ import ./input
 import ./polls { NoTurnout, Polls }
 import ./register
 import ./report
+import ./rounding { Step }
 import ./sheets
 import ./tally
 import ./turnout { Turnout }
@@ -17,6 +18,7 @@ data Options {
   boxes: cli.File,  // CSV of every box, with the columns box, district, and ballots or electorate
   sheets: cli.File,  // CSV of the tally sheets, with a box column and a column for each candidate
   turnout: Turnout?,  // the percent who voted in the boxes without ballots, such as 55-65
+  round: Step = 1,  // round the projected votes to multiples of N, for reading out
   next: Size = 5,  // how many boxes to suggest
   resamples: Resamples = 10_000,  // how many times to resample the boxes
   seed: Int = 0,  // the same seed and files give the same report
@@ -54,7 +56,7 @@ fn run(options: Options) {
     () => report.surround(possible, handed_in.rows, options.next),
   )
 
-  text = report.write(possible, projected, around)
+  text = report.write(possible, projected, options.round, around)
   io.with_stdout(add => add(text)) catch e {
     fail Failure { exit_code: 3, message: "the report is incomplete: {e}" }
   }

@@ -8,6 +8,7 @@ import ./next_boxes
 import ./placings { Contest, Placing }
 import ./polls { Estimate, Polls }
 import ./projection { Projection }
+import ./rounding { Step }
 import ./sheets { Sheet }
 import ./tally { Tally }
 
@@ -31,15 +32,18 @@ pub fn surround(polls: Polls, sheets: [Frozen<Sheet>], next: Size) -> Surround {
   }
 }
 
-pub fn write(polls: Polls, projected: Figures, take around: Surround) -> Text {
+pub fn write(polls: Polls, projected: Figures, step: Step, take around: Surround) -> Text {
   // Whoever made the figures that are printed, they have to keep the rules for this tally.
   proved require projected.keep_rules(polls)
   claim result.starts_with(around.summary)
 
+  // Places and calls follow the ranges as they're printed, which may only meet once they're
+  // rounded.
+  rounded = projected.with_rounded_ranges(polls, step)
   var sections: List<Text> = [
     around.summary,
-    candidate_table(polls.middle, projected),
-    bullets("Placings:", placing_lines(polls.middle, projected.votes)),
+    candidate_table(polls.middle, rounded, step),
+    bullets("Placings:", placing_lines(polls.middle, rounded.votes)),
   ]
 
   sections.append(around.details)
@@ -103,7 +107,7 @@ fn unopened_line(names: [Text]) -> Text {
   "UNOPENED, with no box tallied: {printf.replace_control_chars(names.join(", "))}\n"
 }
 
-fn candidate_table(counted: Tally, projected: Figures) -> Text {
+fn candidate_table(counted: Tally, projected: Figures, step: Step) -> Text {
   var rows: List<List<Text>> = [
     ["Candidate", "Tallied", "Likely", "Range", "Share", "Range", "Place"],
   ]
@@ -113,7 +117,7 @@ fn candidate_table(counted: Tally, projected: Figures) -> Text {
     rows.push([
       counted.candidates[candidate],
       votes.tallied.with_commas(),
-      votes.likely.with_commas(),
+      rounding.likely(votes, step).with_commas(),
       "{votes.low.with_commas()}-{votes.high.with_commas()}",
       "{percent(share.likely)}%",
       "{percent(share.low)}-{percent(share.high)}%",
