@@ -352,3 +352,31 @@ fn check_spans(printed: [Figures], plain: [Text], most_unseen: Int) {
     expect three.map(row => row.share_ends.1).max() == own.share_ends.1
   }
 }
+
+// `plain` is the report of the same run without `--round`. With estimates, self is the high poll.
+pub fn Count.check_rounded(self, report: Str, plain: Str, step: Int) {
+  unseen = @unseen_on(@all_kept())
+  printed = figures_in(report)
+  expect printed.size == @candidates
+  for at, exact in figures_in(plain) {
+    own = printed[at]
+    most = exact.tallied + unseen
+    expect exact.tallied <= own.low <= exact.low and exact.high <= own.high <= most
+    expect own.low <= own.likely <= own.high
+    expect own == Figures {
+      ..exact,
+      likely: (step * rounded(exact.likely, step)).clamp(exact.tallied, most),
+      low: max(exact.low - exact.low % step, exact.tallied),
+      high: min(exact.high + (step - exact.high % step) % step, most),
+      place: own.place,
+    }
+  }
+
+  check_calls(printed, section(report, "Placings:"))
+  expect section(report, "Placings:").flat_map(line => {
+    line.replace(",", "").words().filter(word => word.starts_with("C")).map(name => copy name)
+  }) == printed.map(row => row.name)
+
+  (sections, plain_sections) = (report.split_text("\n\n").list(), plain.split_text("\n\n").list())
+  expect sections[0] == plain_sections[0] and sections[3..] == plain_sections[3..]
+}

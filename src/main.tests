@@ -1,5 +1,5 @@
 // These tests run the real main on a simulated machine.
-import random
+import random { Rng }
 import server/scenarios { CommandResult, run_command, start_command, write_file }
 import ./audit { Count, Estimated }
 
@@ -831,4 +831,61 @@ test "--round only takes a whole number from 1 to 10,000" with scenarios {
       expect result.stderr.contains("--round")
     }
   })
+}
+
+test "rounding stops at the tallied votes, and at those plus every unseen ballot" with scenarios {
+  with_tool(() => {
+    expect figures(run_command("boxes.csv sheets.csv --round 500").stdout) == """
+      Candidate  Tallied  Likely    Range  Share       Range  Place
+      Ahern          132     437  132-437  62.0%  26.8-87.2%  1st to 2nd
+      Byrne           63      63   63-368  38.0%  12.8-73.2%  1st to 2nd
+
+      Placings:
+      - 1st to 2nd are uncertain among Ahern, Byrne
+      """
+  })
+}
+
+// Without the option, the ranges are 2,547-2,852, 1,285-1,533 and 584-820, and all are called.
+test "a placing isn't called if the ranges touch once they're rounded" with scenarios {
+  boxes = numbered(12, box => "{["Quay", "Hill", "Glen"][box % 3]},400")
+  rows = numbered(6, box => "{200 + 5 * box},{120 - 3 * box},50,2")
+  with_tool(() => {
+    expect not report_on(boxes, "Ahern,Byrne,Costello", rows).contains("uncertain")
+    expect figures(run_command("boxes.csv sheets.csv --round 500").stdout) == """
+      Candidate  Tallied  Likely        Range  Share       Range  Place
+      Ahern        1,305   3,000  2,500-3,000  57.5%  53.1-59.6%  1st
+      Byrne          657   1,500  1,000-2,000  29.1%  26.8-32.1%  2nd to 3rd
+      Costello       300     500    500-1,000  13.5%  12.1-17.2%  2nd to 3rd
+
+      Placings:
+      - 1st is called for Ahern
+      - 2nd to 3rd are uncertain among Byrne, Costello
+      """
+  })
+}
+
+// Runs the tool with and without a made-up `--round`. `largest` is the count, or its high poll.
+fn audit_rounding(largest: Count, boxes: Str, rows: Str, options: Str, edit rng: Rng) {
+  step = 1 + rng.below([3, 30, 10_000][rng.below(3)])
+  with_tool(() => {
+    plain = run_on(boxes, rows, "--resamples 1000 {options}")
+    result = run_on(boxes, rows, "--resamples 1000 {options} --round {step}")
+    expect result.exit_code == 0 and result.stderr.is_empty()
+    largest.check_rounded(result.stdout, plain.stdout, step)
+  })
+}
+
+test "a rounded report is made from the one without --round" (seed: Int) with scenarios {
+  var rng = random.new(seed)
+  count = Count.made_up(edit rng)
+  audit_rounding(count, count.boxes_file(edit rng), count.sheets_file(edit rng), "", edit rng)
+}
+
+test "with estimated boxes, rounding stops at the high poll's ballots" (seed: Int) with scenarios {
+  var rng = random.new(seed)
+  count = Estimated.made_up(edit rng)
+  three = count.polls() else return
+  (boxes, rows) = (count.boxes_file(edit rng), count.sheets_file(edit rng))
+  audit_rounding(three[2], boxes, rows, count.option(), edit rng)
 }

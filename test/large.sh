@@ -53,3 +53,13 @@ tr -d , < estimated | grep '^c[0-9]' | paste - candidates | awk -F '\t' '{
   if (wide[1] != known[1] || wide[2] != known[2] || wide[3] != known[3]) exit 1
   if (!(wide[2] <= wide[4] && wide[4] < known[4] && known[5] < wide[5])) exit 1
 } END { if (NR != 30) exit 1 }'
+
+# Rounded to thousands, the candidates and their tallied totals stay, and each range takes in the old.
+"$PROGRAM" electorates.csv sheets.csv --turnout 65-75 --round 1000 > rounded
+tr -d , < estimated | grep '^c[0-9]' > exact
+tr -d , < rounded | grep '^c[0-9]' | paste - exact | awk -F '\t' '{
+  split($1, round, "[ -]+"); split($2, exact, "[ -]+")
+  if (round[1] != exact[1] || round[2] != exact[2]) exit 1
+  if (round[3] % 1000 || round[4] % 1000 || round[5] % 1000) exit 1
+  if (!(round[2] <= round[4] && round[4] <= exact[4] && exact[5] <= round[5])) exit 1
+} END { if (NR != 30) exit 1 }'
