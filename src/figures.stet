@@ -18,7 +18,7 @@ pub spec fn Figures.keep_rules(self, polls: Polls) -> Bool {
 }
 
 // Each of these ranges reaches as far as the other figures' does, at both ends.
-spec fn Figures.take_in(self, other: Figures) -> Bool {
+pub spec fn Figures.take_in(self, other: Figures) -> Bool {
   @votes.size == other.votes.size
     and @shares.size == other.shares.size
     and (every at, own in @votes {
@@ -61,6 +61,16 @@ pub fn project(polls: Polls, resamples: Size, seed: Int) -> Figures {
 
 // Rounds each range of votes outward, as far as the largest poll allows.
 pub fn Figures.with_rounded_ranges(self, polls: Polls, step: Step) -> Figures {
+  proved require @keep_rules(polls)
+  claim result.keep_rules(polls) and result.take_in(self)
+  claim result.shares == @shares
+  claim if step == 1 { result == self }
+
+  spec largest = polls.estimate?.high else polls.middle
+  claim every at, exact in @votes {
+    rounding.is_outward(result.votes[at], exact, step, tally.unseen_ballots(largest))
+  }
+
   most_unseen = polls.estimate?.high.unseen() else polls.middle.unseen()
   Figures { ..self, votes: @votes.map(each => rounding.outward(each, step, most_unseen)) }
 }

@@ -37,6 +37,15 @@ pub fn write(polls: Polls, projected: Figures, step: Step, take around: Surround
   proved require projected.keep_rules(polls)
   claim result.starts_with(around.summary)
 
+  // Rounding narrows no range and breaks no rule, and the calls are made from the table's ranges.
+  claim before candidate_table(_, printed, _) {
+    printed.keep_rules(polls) and printed.take_in(projected)
+  }
+
+  claim before placing_lines(_, ranges) {
+    any candidate_table(_, printed, _) returned _ { printed.votes == ranges }
+  }
+
   // Places and calls follow the ranges as they're printed, which may only meet once they're
   // rounded.
   rounded = projected.with_rounded_ranges(polls, step)
