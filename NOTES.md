@@ -6,9 +6,9 @@
    forbid. For now the figure stops at the limit, and so may not be a multiple of N.
 2. Should a placing be called if two ranges only meet once they're rounded? The ticket doesn't say.
    For now it isn't, by rule 5, so `--round` can withdraw a call.
-3. Should rule 6 be measured from the rounded likely total? For now it isn't, since the ticket rounds
-   the range that's printed without `--round`. So a printed range can reach up to N / 2 less far from
-   the printed likely total than the formulas would suggest.
+3. Should rule 6 be measured from the rounded likely total? For now it isn't, since the ticket
+   rounds the range that's printed without `--round`. So an end can be up to N / 2 short of what the
+   formulas would give for the rounded likely total.
 
 ## Rules that must always hold
 1. Each box counts once, however many sheets are handed in for it.

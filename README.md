@@ -104,6 +104,30 @@ notes more than the electorate.
 may not be typical, give `--turnout` yourself. Nor is there a poll in which turnout is high in one
 candidate's area and low in another's.
 
+## Rounding for reading out
+`--round N` rounds the projected votes to multiples of N, which is 1 to 10,000, and 1 by default.
+The likely total goes to the nearest multiple, with a half going up, and the range is rounded
+outward.
+
+    tmp/tally example/boxes.csv example/sheets.csv --round 100
+
+```text
+Candidate      Tallied  Likely        Range  Share       Range  Place
+Ahern            3,908   6,200  5,600-6,800  42.4%  38.9-46.0%  1st
+Byrne            1,815   3,400  3,000-3,900  23.2%  20.9-26.6%  2nd to 3rd
+Costello         1,492   2,700  2,400-3,300  18.5%  16.5-22.0%  2nd to 3rd
+…
+```
+
+- **A figure stops at the tallied votes, or at those plus every unseen ballot,** even if that isn't
+  a multiple of N. With 1,219 tallied, a range of 1,225-1,290 becomes 1,219-1,300. So a finished
+  count's figures stay exact. If a box is estimated, the unseen ballots are the high poll's.
+- **Places and calls follow the rounded ranges.** If two ranges touch or overlap once they're
+  rounded, neither placing is called, so a large N can leave fewer calls.
+
+The tallied votes, the shares, the order of the candidates and the rest of the report are as they'd
+be without the option. The rounded likely totals needn't add up to the poll.
+
 ## How the ranges are made
 In each resampling, a box's unseen ballots vote partly like its own sheet, and otherwise like a
 tallied box that's drawn from its district. An unopened district borrows a box from another one, or
@@ -119,9 +143,9 @@ in unopened districts. While U is above 0, every candidate's range is widened to
   in the unopened districts
 - up at least to likely + U / 5, rounded up, but never above tallied + T
 
-Here likely is the printed whole number, which doesn't change. An end that already reaches further
-stays where it is. Share ranges, places and calls follow the widened ranges. If a box is estimated,
-all this is done for each of the three polls.
+Here likely is the whole number that's printed without `--round`, which doesn't change. An end that
+already reaches further stays where it is. Share ranges, places and calls follow the widened ranges.
+If a box is estimated, all this is done for each of the three polls. `--round` comes last.
 
 Ranges aim at 95% before this widening, and the rule has its limits. A bigger surprise can still
 fall outside a range, so a called placing is likely and not certain. And listing many tiny districts
@@ -183,6 +207,14 @@ the csv library says, and spaces and case are left to the unicode library.
 - If any box is estimated, the report opens with the two lines that say so. Their wording, and the
   numbers in them, are only tested.
 
+**The rounding**
+- Each range of votes takes in the one that's printed without `--round`. Its ends are the next
+  multiples outward, unless a limit comes first, and it still keeps the first two rules for ranges.
+- A likely total is the nearest multiple, with a half going up, unless that's past a limit.
+- The tallied totals and the shares aren't changed, nor are the exact likely totals that set the
+  order. With N at 1, no figure is.
+- The lines under "Placings" are made from the same rounded ranges that the table is given.
+
 **The calls**
 - A candidate's placing is called exactly when their range overlaps nobody else's. If everyone
   finishes inside their range, everyone finishes in the places given for them.
@@ -202,6 +234,8 @@ the csv library says, and spaces and case are left to the unicode library.
 - How `--turnout` is read. That a report with estimates is otherwise the middle poll's, and that its
   ranges reach no further than the three polls' do. Generated counts are run with each poll's
   ballots typed in, and the four reports are compared.
+- How `--round` is read, that the table prints the rounded figures for that N, and that the rest of
+  the report stays the same. Generated counts are run with and without it, and the reports compared.
 - The resampling and the SIMD sums, which are compared with a plain version, bit for bit.
 - That each resampling reaches the search once, that their bits are in the same order as their
   votes, and that a search which misses is run again until it answers. The ends and the mean are

@@ -54,7 +54,7 @@ tr -d , < estimated | grep '^c[0-9]' | paste - candidates | awk -F '\t' '{
   if (!(wide[2] <= wide[4] && wide[4] < known[4] && known[5] < wide[5])) exit 1
 } END { if (NR != 30) exit 1 }'
 
-# Rounded to thousands, the candidates and their tallied totals stay, and each range takes in the old.
+# Rounding keeps the order and the tallied totals, and each range takes in the exact one.
 "$PROGRAM" electorates.csv sheets.csv --turnout 65-75 --round 1000 > rounded
 tr -d , < estimated | grep '^c[0-9]' > exact
 tr -d , < rounded | grep '^c[0-9]' | paste - exact | awk -F '\t' '{
