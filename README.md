@@ -169,7 +169,11 @@ saves little time. Each core needs about half a kilobyte for each tallied box an
 With estimated boxes, there are three polls to project, which takes up to three times as long.
 
 ## What's proved
-These hold for every run that gives a report. They don't say that a run never crashes or hangs.
+These hold for every run that gives a report, with three limits:
+- They don't say that a projection is near the true result. That's only tested, on made-up counts.
+- They're about the figures and lists that the report is made from. Working out the shares, and
+  putting each name and number on the page, are only tested.
+- They don't say that a run never crashes or hangs.
 
 **Reading the files.** src/format.stet says what a file's text means. A row with a quote means what
 the csv library says, and spaces and case are left to the unicode library.
@@ -179,23 +183,26 @@ the csv library says, and spaces and case are left to the unicode library.
 - Each row of the sheets is one sheet, for the box that it names. Each candidate's votes, and the
   spoiled ballots, are the number in their own column. Only a blank row is skipped.
 
+Quotes can join several lines into one row. Ditto marks (`"`) are usually refused, but if one is on
+a line that's short of cells, a box or a sheet can be lost with no warning.
+
 **The tally**
 - Each box counts once. What counts for it is one of its own sheets, unaltered. None is fuller, and
   of equally full ones it's the last.
 - A candidate's tallied total is exactly the sum of those sheets.
 - A box's unseen ballots are those it was listed with, or is estimated to hold in that poll, less
   those on its sheet, spoiled ones included. An overfull box has none, and doesn't reduce another's.
-- The list of unopened districts has exactly those without a tallied box, and the report's opening
-  summary ends with it. Exactly those are flagged in the rows of the districts' table.
+- A district is listed as unopened, and flagged in the districts' table, exactly if it has no
+  tallied box.
 
-**The ranges.** The report can't be written from figures that break the first two of these.
-- No projected figure is below the tallied total, or above that plus the unseen ballots. If a box is
-  estimated, those are the high poll's.
-- However many districts are opened, every range reaches at least as far as the rule above says, for
-  the middle poll if there are three. U is taken from exactly the districts without a tallied box.
-- That widening moves an end no further than the rule needs.
-- If the search for a range's ends gives an answer, it's what a sort of all the resamplings that it
-  was given would have, 1 in 40 from each end. The order is that of the numbers' bits.
+**The ranges of votes**
+- No likely total or range goes below the tallied total, or above that plus the unseen ballots. If a
+  box is estimated, those are the high poll's.
+- While any district is unopened, every range reaches at least as far as the two formulas in "How
+  the ranges are made". That widening moves an end no further than they need.
+- Before any widening, a range's ends are found by a search that gives the same answer as sorting
+  its numbers and leaving out 1 in 40 at each end. Feeding it the resamplings, and turning its
+  answer into the printed range, are only tested.
 
 **The estimates**
 - The turnout is the one that was given, or else the one from the boxes with both numbers, as above.
@@ -209,17 +216,18 @@ the csv library says, and spaces and case are left to the unicode library.
 
 **The rounding**
 - Each range of votes takes in the one that's printed without `--round`. Its ends are the next
-  multiples outward, unless a limit comes first, and it still keeps the first two rules for ranges.
-- A likely total is the nearest multiple, with a half going up, unless that's past a limit.
+  multiples outward, but stop at the tallied total, or at that plus the unseen ballots.
+- A likely total is the nearest multiple, with a half going up, and stops at the same two limits.
 - The tallied totals and the shares aren't changed, nor are the exact likely totals that set the
   order. With N at 1, no figure is.
 - The lines under "Placings" are made from the same rounded ranges that the table is given.
 
-**The calls**
-- A candidate's placing is called exactly when their range overlaps nobody else's. If everyone
-  finishes inside their range, everyone finishes in the places given for them.
-- Each candidate is in one line under "Placings". It says "is called for" them exactly when their
-  range overlaps nobody else's, and its places take in all that they could finish in.
+**The calls and the suggestions**
+- A candidate's placing is called exactly when their range of votes overlaps nobody else's. Ranges
+  of shares may overlap beside a call.
+- Each candidate is in one line under "Placings". It says "is called for" exactly if their placing
+  is called.
+- If everyone finishes inside their range, everyone finishes in the places given for them.
 - No finished box is suggested, and none twice. There are as many as were asked for, if that many
   are unfinished. An estimated box is judged by the middle poll.
 
@@ -248,6 +256,7 @@ the csv library says, and spaces and case are left to the unicode library.
   poll-topper's range is missed more often than most, up to about 1 time in 10 where home votes are
   strong. Every sheet in those counts notes at least four fifths of its box. In a trial where most
   districts had only five ballots tallied, and home areas were wide, 75% of the ranges held. Nothing
-  has been compared with a real count. With only electorates, 90% of the boxes tallied and a turnout
-  inside LOW-HIGH, at least 93% of the ranges hold too.
+  has been compared with a real count. With only electorates, a random 90% of the boxes tallied and
+  a turnout inside LOW-HIGH, at least 93% of the ranges hold too. Fewer may hold if the boxes with
+  the highest turnout are tallied first.
 - Which of the unfinished boxes are best to tally next, and which sheets to check.
