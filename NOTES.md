@@ -1,14 +1,7 @@
 # Notes
 
 ## Open questions about the spec
-1. May a rounded figure pass the tallied votes, or the most that a candidate could get? The ticket
-   for `--round` would print 1,200 for a candidate with 1,219 tallied, which SPEC.md and rule 3
-   forbid. For now the figure stops at the limit, and so may not be a multiple of N.
-2. Should a placing be called if two ranges only meet once they're rounded? The ticket doesn't say.
-   For now it isn't, by rule 5, so `--round` can withdraw a call.
-3. Should rule 6 be measured from the rounded likely total? For now it isn't, since the ticket
-   rounds the range that's printed without `--round`. So an end can be up to N / 2 short of what the
-   formulas would give for the rounded likely total.
+None.
 
 ## Rules that must always hold
 1. Each box counts once, however many sheets are handed in for it.
@@ -16,7 +9,7 @@
    never change them.
 3. No part of a candidate's range is below the votes already tallied, or above those votes plus
    every ballot that nobody has seen. If a box is estimated, those are the high poll's. Rounding
-   stops at these limits, for the likely total too.
+   stops at these limits, for the likely total too, even if that isn't a multiple of N.
 4. A district with no tallied boxes is always flagged.
 5. No placing is called while that candidate's printed range of votes overlaps another's. With
    `--round`, those are the rounded ranges.
