@@ -94,6 +94,37 @@ test "ditto marks are refused, since they'd join the rows between them" with sce
   })
 }
 
+const ditto_complaint = "a cell starts with a quote that stands alone. Is it a ditto mark?"
+const three_boxes = "box,district,ballots\n1,A,500\n2,A,500\n3,A,500\n"
+
+test "a ditto mark is refused on a line that's short of cells" with scenarios {
+  rows = """
+    box,volunteer,Ahern,Byrne,spoiled
+    1,Aoife,280,210,4
+    2,",300,100
+    3,",150,245,5
+    """
+
+  with_tool(() => {
+    expect run_on(three_boxes, rows, "")
+      == CommandResult { exit_code: 1, stderr: "tally: sheets.csv, line 3: {ditto_complaint}\n" }
+
+    boxes = "box,district,ballots,station\n1,A,500,Hall\n2,\",500\n3,\",500,Hall\n"
+    expect run_on(boxes, sheets_csv, "")
+      == CommandResult { exit_code: 1, stderr: "tally: boxes.csv, line 3: {ditto_complaint}\n" }
+  })
+}
+
+test "ditto marks that a spreadsheet saved aren't a district" with scenarios {
+  saved = `""""`
+  boxes = numbered(6, box => "{["A", saved, "B", saved, saved, saved][box - 1]},500").join("\n")
+  complaint = `the district """ has no letter or digit. Is it a ditto mark?`
+  with_tool(() => {
+    expect run_on("box,district,ballots\n{boxes}", "box,Ahern,Byrne\n1,350,150\n2,350,150\n", "")
+      == CommandResult { exit_code: 1, stderr: "tally: boxes.csv, line 3: {complaint}\n" }
+  })
+}
+
 test "a reader that goes away ends the tool with 141" with scenarios {
   with_tool(() => {
     process = start_command("boxes.csv sheets.csv")
