@@ -1,4 +1,5 @@
 // The list of every ballot box in the constituency, whether or not it has been opened.
+import unicode
 import ./format { Row, as_text, cell_under }
 import ./input { Grid, Mistake }
 import ./names { Names, has_no_repeats, key_of }
@@ -19,12 +20,18 @@ pub type Register {
   // No box is listed twice, and no district is split in two by case or surrounding spaces.
   claim has_no_repeats(@boxes.map(box => key_of(box.name)))
   claim has_no_repeats(@districts.map(name => key_of(name)))
+  // A mark that stands for the line above is never taken for a district.
+  claim every name in @districts { has_letter_or_digit(name) }
   // Each box is in a district, and each district has a box.
   claim every box in @boxes { box.district < @districts.size }
   claim every district in 0..@districts.size {
     any box in @boxes { box.district == district }
   }
   claim @box_names.all() == @boxes.map(box => key_of(box.name))
+
+fn has_letter_or_digit(name: Str) -> Bool {
+  name.chars.any(char => unicode.is_letter(char) or unicode.is_digit(char))
+}
 
 // The box has the name, the district and the numbers that are in the row.
 pub spec fn is_read_from(box: BallotBox, districts: [Text], headings: Row, row: Row) -> Bool {

@@ -1,3 +1,4 @@
+import random
 import ./input { Mistake }
 
 fn listing(rows: Str) -> Register { parse("box,district,ballots\n{rows}") }
@@ -8,6 +9,27 @@ test "boxes are grouped by district, however its name is typed" {
   expect register.boxes.map(box => (box.district, box.size))
     == [(0, :given(400, none)), (1, :given(0, none)), (0, :given(250, none))]
   expect register.find("2A") == 1 and register.find("4") is none
+}
+
+test "a district's name needs a letter or a digit, in any alphabet" (seed: Int) {
+  var rng = random.new(seed)
+  marks = "\"'“”„\u{2033}\u{3003}-–.,?*/ \u{301}\u{200b}".char_list()
+  letters = "aZ7úΩж中ب٣७".char_list()
+  var name = List.filled_by(Size(1 + rng.below(3)), _ => marks[rng.below(marks.size)])
+  name.insert(0, '"')
+  has_letter = rng.chance(0.5)
+  if has_letter {
+    name.insert(rng.below(name.size + 1), letters[rng.below(letters.size)])
+  }
+
+  cell = name.map(char => "{char}").join("").replace("\"", "\"\"")
+  rows = "1,Quay,5\n2,\"{cell}\",5\n3,\"{cell}\",5"
+  if has_letter {
+    expect listing(rows).districts.size == 2
+  } else {
+    expect listing(rows) fails Mistake { line: 3, .. }
+    expect listing("1,{marks[1 + rng.below(marks.size - 1)]},5") fails Mistake { line: 2, .. }
+  }
 }
 
 test "columns come in any order, and others are ignored" {

@@ -97,6 +97,36 @@ test "wherever quotes stray, the sheets are refused or there's a sheet for each 
   }
 }
 
+// Cuts some rows short, and puts ditto marks in any cells. Returns the text, and the line that the
+// first mark is on.
+fn with_dittos(take lines: List<List<Text>>, edit rng: random.Rng) -> (Text, Int) {
+  for edit cells in lines[1..] {
+    if rng.chance(0.4) { _ = cells.pop() }
+  }
+
+  for _ in 0..1 + rng.below(4) {
+    edit cells = lines[rng.below(lines.size)]
+    cells[rng.below(cells.size)] = ["^", "^", "^", "^  ", "^\t", "^\u{a0}", " ^"][rng.below(7)]
+  }
+
+  text = lines.map(cells => cells.join(",")).join(if rng.chance(0.5) { "\n" } else { "\r\n" })
+  (text.replace("^", "\""), 1 + text.cut('^').0.count("\n"))
+}
+
+test "wherever ditto marks are, either file is refused at the first one's line" (seed: Int) {
+  var rng = random.new(seed)
+  for count in 1..8 {
+    name = ["Mo", "\"Mo\"", "\"Mo\nJo\""][rng.below(3)]
+    boxes = lines_of("box,district,ballots,station", count, edit rng, at => "{at},D,9,{name}")
+    (listed, first_in_boxes) = with_dittos(boxes, edit rng)
+    expect register.parse(listed) fails Mistake { line, .. } and line == first_in_boxes
+
+    rows = lines_of("box,volunteer,A,B,spoiled", count, edit rng, at => "1,{name},{at},7,0")
+    (handed_in, first_in_sheets) = with_dittos(rows, edit rng)
+    expect read(handed_in) fails Mistake { line: told, .. } and told == first_in_sheets
+  }
+}
+
 test "a cell that's meant to have a line break is read, in any column" {
   name = each("\"Mo\nJo\"", "\"Ó Sé, Mo\r\nÓ Sé, Jo\"", "\"Mo\n\nJo\n\"")
   text = each(
