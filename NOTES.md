@@ -1,7 +1,11 @@
 # Notes
 
 ## Open questions about the spec
-None.
+1. Should a quoted cell be refused if it ends on a line that looks like a row with a ditto mark?
+   Under `box,volunteer,X,Y,spoiled`, take `2,"Mo,300,100`, which is short of a cell and never closes
+   its quote, and then `3,",150,245,5`. The ditto mark closes that quote, and box 2 gets box 3's
+   votes, against rule 11. But that's also how a real cell of two lines looks, and the owner asked
+   for other quoted cells to be read as before. For now it's read as one cell.
 
 ## Rules that must always hold
 1. Each box counts once, however many sheets are handed in for it.
@@ -25,6 +29,7 @@ None.
 9. Rounding never narrows a range. Each one takes in the range that's printed without `--round`.
 10. Without `--round`, or with `--round 1`, the report is the same, and as fast, as if there were no
     rounding.
+11. A ditto mark never loses a box or a sheet.
 
 ## Other rules that a user would notice
 - Names of boxes, districts and columns match whatever their case or the spaces around them. Fadas
@@ -38,7 +43,11 @@ None.
 - A sheet for an unlisted box, a box that's listed twice or a cell that isn't a count stops the run,
   with its line number. Nothing is skipped. A count is a whole number up to 4,294,967,295.
 - A quoted cell may have line breaks. But if two of its row's lines each have the commas of a whole
-  row, the run stops, since that's what ditto marks (`"`) look like.
+  row, the run stops, since that's what a pair of stray quotes looks like.
+- The spaces after a ditto mark may be of any kind, such as tabs. Letters and digits are Unicode's
+  categories L and Nd.
+- A mistake in a file's quotes is reported before any other in that file, and a ditto mark is one.
+  So a typed one is reported before a district of saved ones, even if that's on an earlier line.
 - A blank cell on a sheet is no votes. A `total` has to match the votes, with or without the spoiled.
 - Of a box's sheets that note equally many ballots, the last in the file counts. Sheets are never
   added or averaged, so two volunteers who each took half of a box have to enter one row.

@@ -56,6 +56,11 @@ Both are UTF-8 CSV with a heading row, and their columns can come in any order.
   Add a row as each sheet comes in. If a box has several, the fullest one counts, so mend a
   number that's too high in its own row, and not by adding another.
 
+**Write out what a ditto mark stands for.** In either file, a cell's opening quote is refused if only
+spaces lie between it and the next comma or the line's end. So a quoted cell can't begin with a comma
+or a line break. A spreadsheet saves a ditto mark as `""""`, so a district is refused too if its name
+has no letter or digit, in any alphabet. A word such as `ditto` or `do.` is still taken for a name.
+
 ## Working from electorates
 List each box's electorate before the count, and fill in its ballots as they become known. A box
 without ballots is *estimated*. Here box 8's account has come in, and box 9's hasn't:
@@ -179,12 +184,14 @@ These hold for every run that gives a report, with three limits:
 the csv library says, and spaces and case are left to the unicode library.
 - Each row of the boxes is one box, with that name, district, ballots and electorate. It's estimated
   exactly if it has no ballots, and if any is, every electorate is blank or a count. No box is
-  listed twice, and no district is split in two by its case or the spaces around its name.
+  listed twice, and no district is split in two by its case or the spaces around its name. Every
+  district's name has a letter or a digit.
 - Each row of the sheets is one sheet, for the box that it names. Each candidate's votes, and the
   spoiled ballots, are the number in their own column. Only a blank row is skipped.
 
-Quotes can join several lines into one row. Ditto marks (`"`) are usually refused, but if one is on
-a line that's short of cells, a box or a sheet can be lost with no warning.
+Quotes can join several lines into one row. If a quote is left open before some text, as in `"Mo`,
+and a later line's quote or ditto mark closes it, that's usually refused. But if one of those lines
+is short of cells, a box or a sheet can be lost with no warning.
 
 **The tally**
 - Each box counts once. What counts for it is one of its own sheets, unaltered. None is fuller, and
@@ -234,7 +241,8 @@ a line that's short of cells, a box or a sheet can be lost with no warning.
 ## What's only tested
 - That a fair pair of files is accepted, and which mistake is reported in a bad one, with its line.
   That includes a `total` that doesn't add up. A plain reader is the judge on damaged files.
-- That stray quotes, such as ditto marks, can't join two whole rows below the heading into one.
+- That ditto marks are refused at the first one's line, and that other stray quotes can't join two
+  whole rows below the heading into one.
 - That a short ASCII name matches the same names as it would by the unicode library.
 - That main passes each step's result to the next, and the rest of the printing: the candidates'
   table, the shares, the counts, and how names, places and sections are laid out. src/audit.tests

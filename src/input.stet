@@ -254,6 +254,14 @@ fn Grid.read_quoted_row(edit self) {
     invariant format.row_end(@text.bytes, @at, is_in_quotes)
       == format.row_end(@text.bytes, old @at, false)
 
+    if byte == '"' and not is_in_quotes and is_ditto_mark(@text, @at) {
+      _ = csv_row(@text[start..@at], lines_before)  // An earlier mistake comes first.
+      fail Mistake {
+        line: @next_line,
+        message: "a cell starts with a quote that stands alone. Is it a ditto mark?",
+      }
+    }
+
     @at += 1
     if byte == '"' { is_in_quotes = not is_in_quotes }
     if byte != '\n' { continue }
@@ -261,24 +269,33 @@ fn Grid.read_quoted_row(edit self) {
     if not is_in_quotes { break }
   }
 
-  var reader = csv.reader(@text[start..@at], ',')
-  has_row = reader.next() catch e {
-    fail Mistake { line: lines_before + e.line, message: "{e.kind.message()}" }
-  }
-
-  if not has_row {
-    panic("a line with a quote or a stray CR is a row or a mistake")
-  }
-
-  @quoted = reader.row
+  @quoted = csv_row(@text[start..@at], lines_before)
+    else panic("a line with a quote or a stray CR is a row or a mistake")
   @cells = @quoted.size
   if joins_rows(@text[row_start..@at], @cells) {
     fail @mistake("a quote joins this row to a later one. Is it a ditto mark?")
   }
 }
 
-// To CSV, all that's between two ditto marks is one cell, and the row that's left has as many cells
-// as ever. What gives it away is that several of its lines have the commas of a whole row.
+// Returns the cells of the text's first row. The file has `lines_before` lines above the text.
+fn csv_row(text: Str, lines_before: Int) -> List<Text>? {
+  var reader = csv.reader(text, ',')
+  has_row = reader.next() catch e {
+    fail Mistake { line: lines_before + e.line, message: "{e.kind.message()}" }
+  }
+
+  if has_row { reader.row } else { none }
+}
+
+// The quote at `at` opens a cell, and has only spaces between it and a comma or the line's end.
+fn is_ditto_mark(text: Str, at: Size) -> Bool {
+  before = text[..at].trim_prefix(byte_order_mark)
+  (_, after) = unicode.split_prefix_where(text[at + 1..], char => char.is_space() and char != '\n')
+  (before.bytes is [] | [.., ','] | [.., '\n']) and (after.bytes is [] | [',', ..] | ['\n', ..])
+}
+
+// To CSV, all that's between two stray quotes is one cell, and the row that's left has as many
+// cells as ever. What gives it away is that several of its lines have the commas of a whole row.
 fn joins_rows(row: Str, cells: Size) -> Bool {
   row.split('\n').filter(line => line.count(",") >= max(cells - 1, 1)).size > 1
 }

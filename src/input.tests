@@ -23,6 +23,33 @@ test "a file that isn't a table is refused, with the line at fault" {
   expect read_grid("a\n1\n\"2") fails Mistake { line: 3, message: "a quote isn't closed" }
 }
 
+test "only a cell's opening quote is taken for a ditto mark" {
+  (typed, cell) = each(
+    (`""`, ""),
+    (`" "`, ""),
+    (`""""`, "\""),
+    (`"Mo,"`, "Mo,"),
+    (`""", Mo"`, "\", Mo"),
+    (`"Mo,"",Jo"`, "Mo,\",Jo"),
+    ("\"Mo\n\"", "Mo"),
+  )
+
+  expect read_grid("a,b\n{typed},1\n2,{typed}").map(row => row.1) == [[cell, "1"], ["2", cell]]
+  expect read_grid("a,b\n1,\"{each("", " ")}{each(",", "\n", "\r\n")}Mo\"") fails Mistake {
+    line: 2,
+    ..,
+  }
+
+  expect read_grid("\u{feff}\",a\",b\n1,2") fails Mistake { line: 1, .. }
+}
+
+test "other stray quotes that join two whole rows are refused" {
+  expect read_grid("a,b\n1,\"Mo\n2,Jo\"") fails Mistake {
+    line: 2,
+    message: "a quote joins this row to a later one. Is it a ditto mark?",
+  }
+}
+
 test "any short run of quotes, CRs and commas is read or refused" {
   pieces = ["", "\"", "\"\"", "\r", "\n", ",", "\u{feff}"]
   text = "{each("", "a\n")}{pieces[each(0..7)]}{pieces[each(0..7)]}{pieces[each(0..7)]}"

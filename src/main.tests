@@ -81,8 +81,10 @@ test "a mistake in a file exits with 1, and a file that can't be read with 2" wi
   })
 }
 
+const ditto_complaint = "a cell starts with a quote that stands alone. Is it a ditto mark?"
+
 test "ditto marks are refused, since they'd join the rows between them" with scenarios {
-  complaint = "line 3: a quote joins this row to a later one. Is it a ditto mark?"
+  complaint = "line 3: {ditto_complaint}"
   with_tool(() => {
     write_file("bad.csv", "box,volunteer,Ahern,Byrne\n1,Mo,60,30\n2,\",10,90\n3,\",70,30\n")
     expect run_command("boxes.csv bad.csv")
@@ -94,7 +96,6 @@ test "ditto marks are refused, since they'd join the rows between them" with sce
   })
 }
 
-const ditto_complaint = "a cell starts with a quote that stands alone. Is it a ditto mark?"
 const three_boxes = "box,district,ballots\n1,A,500\n2,A,500\n3,A,500\n"
 
 test "a ditto mark is refused on a line that's short of cells" with scenarios {

@@ -16,11 +16,31 @@ data Grid { heading: Row, rows: List<Row> }
 
 fn Row.mistake(self, message: Str) -> Mistake { Mistake { line: @line, message } }
 
+// Finds the first quote that has only whole cells before it, and only spaces after it in its own.
+fn first_ditto(text: Str) -> Mistake? {
+  file = text.trim_prefix("\u{feff}")
+  for at, byte in file.bytes {
+    if byte != '"' or not (at == 0 or file[at - 1] == ',' or file[at - 1] == '\n') { continue }
+    if not unicode.trim(file[at + 1..].cut('\n').0.cut(',').0).is_empty() { continue }
+    _ = csv.rows(text[..text.size - file.size + at], ',') catch _ { continue }
+    return Mistake {
+      line: 1 + file[..at].count("\n"),
+      message: "a cell starts with a quote that stands alone. Is it a ditto mark?",
+    }
+  }
+
+  none
+}
+
 // Reads a file, leaving out the rows that have nothing in them.
 fn read_grid(text: Str) -> Grid {
   var reader = csv.reader(text, ','), rows = List<Row>()
-  while reader.next() catch e { fail Mistake { line: e.line, message: "{e.kind.message()}" } } {
+  ditto = first_ditto(text)
+  while reader.next() catch e {
+    fail ditto else Mistake { line: e.line, message: "{e.kind.message()}" }
+  } {
     typed = text.lines()[reader.line - 1..][..1 + reader.row.sum(cell => cell.count("\n"))]
+    if ditto is some(mistake) and mistake.line < reader.line + typed.size { fail mistake }
     if typed.count(line => line.has(',') and line.split(',').count() >= reader.row.size) > 1 {
       fail Mistake {
         line: reader.line,
@@ -120,6 +140,12 @@ pub fn parse_boxes(text: Str) -> Listing {
     positions[key] = boxes.size
 
     district_name = grid.filled_cell(row, district_column)
+    if district_name.chars.all(char => not unicode.is_letter(char) and not unicode.is_digit(char)) {
+      fail row.mistake(
+        "the district \"{district_name}\" has no letter or digit. Is it a ditto mark?"
+      )
+    }
+
     district = district_positions.get_or_insert(unicode.name_key(district_name), districts.size)
     if district == districts.size { districts.push(district_name) }
     boxes.push(BallotBox { name, district, size: grid.box_size(row, grid.rows[..=at]) })

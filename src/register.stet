@@ -120,7 +120,15 @@ fn parse_grid(edit grid: Grid) -> Register {
 
     district_name = grid.filled_cell(district_column)
     district = district_names.add(district_name)
-    if district == districts.size { districts.push(district_name) }
+    if district == districts.size {
+      if not has_letter_or_digit(district_name) {
+        fail grid.mistake(
+          "the district \"{district_name}\" has no letter or digit. Is it a ditto mark?"
+        )
+      }
+
+      districts.push(district_name)
+    }
 
     ballots = read_ballots(grid, ballots_column, may_be_blank: electorate_column is not none)
     electorate = read_electorate(grid, electorate_column, edit bad_electorate)
