@@ -22,13 +22,20 @@ table Constituency | districts: Int | boxes_each: Int | candidates: Int | pull: 
 
 type Opening = by_district | shuffled
 
-data Election { ballots: List<Int>, sheets: List<Text>, totals: List<Int> }
+// `headings` are for any cells that the sheets have after their votes.
+data Election {
+  ballots: List<Int> = [],
+  seen: List<Int> = [],
+  sheets: List<Text> = [],
+  headings: Text = "",
+  totals: List<Int>,
+}
 
 // Each sheet misses up to a fifth of its box.
 fn hold_election(place: Constituency, edit rng: Rng) -> Election {
   appeals = List.filled_by(place.candidates, _ => (0.9 * rng.normal()).exp())
   homes = List.filled_by(place.candidates, _ => rng.below(place.districts))
-  var election = Election { ballots: [], sheets: [], totals: List.filled(place.candidates, 0) }
+  var election = Election { totals: List.filled(place.candidates, 0) }
   for district in 0..place.districts {
     local = List.filled_by(place.candidates, at => {
       is_home = (homes[at] - district).abs() <= place.reach
@@ -49,6 +56,7 @@ fn hold_election(place: Constituency, edit rng: Rng) -> Election {
 
       election.sheets.push("{election.ballots.size},{noted.map(votes => "{votes}").join(",")}")
       election.ballots.push(ballots)
+      election.seen.push(seen)
     }
   }
 
@@ -64,7 +72,7 @@ fn Election.tally_from(self, boxes: Str, place: Constituency, opened: [Int]) -> 
   listed = register.parse(boxes)
   names = List.filled_by(place.candidates, at => "c{at}").join(",")
   rows = opened.map(box => @sheets[box]).join("\n")
-  tally.reconcile(listed, sheets.parse("box,{names}\n{rows}", listed))
+  tally.reconcile(listed, sheets.parse("box,{names}{@headings}\n{rows}", listed))
 }
 
 // How the projections fared against the true results.
@@ -146,4 +154,43 @@ test "with only electorates and 90% of the boxes tallied, at least 93% of the ra
   }
 
   expect covered * 100 >= ranges * 93
+}
+
+// Adds spoiled ballots until they're about `percent` of each box. The volunteers see as many of
+// them as of the others, but can only note them if there's a column.
+fn Election.spoil(edit self, percent: Int, has_column: Bool, edit rng: Rng) {
+  if has_column { @headings = ",spoiled" }
+  for box, seen in @seen {
+    var spoiled = 0, noted = 0
+    for ballot in 0..@ballots[box] {
+      if rng.below(100 - percent) >= percent { continue }
+      spoiled += 1
+      noted += Int(ballot < seen)
+    }
+
+    @ballots[box] += spoiled
+    if has_column { @sheets[box] += ",{noted}" }
+  }
+}
+
+test "with spoiled ballots, noted or not, at least 93% of the ranges hold at each stage" {
+  set_time_limit(120s)
+  (percent, has_column) = each((1, false), (1, true), (13, true))
+  var rng = random.new(percent), ranges = 0, covered = [0, 0, 0]
+  for seed in 0..40 {
+    place = Constituency.all[seed % Constituency.all.size]
+    var election = hold_election(place, edit rng)
+    election.spoil(percent, has_column, edit rng)
+    var order = List.filled_by(election.ballots.size, box => box)
+    rng.shuffle(edit order)
+    ranges += place.candidates
+    for stage, percent_opened in [30, 70, 100] {
+      counted = election.tally(place, order[..order.size * percent_opened / 100])
+      for candidate, votes in figures.project(Polls(counted, none), 1000, seed).votes {
+        covered[stage] += Int(votes.low <= election.totals[candidate] <= votes.high)
+      }
+    }
+  }
+
+  for held in covered { expect held * 100 >= ranges * 93 }
 }
