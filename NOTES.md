@@ -15,8 +15,8 @@
    every ballot that nobody has seen. If a box is estimated, those are the high poll's. Rounding
    stops at these limits, for the likely total too, even if that isn't a multiple of N.
 4. A district with no tallied boxes is always flagged.
-5. No placing is called while that candidate's printed range of votes overlaps another's. With
-   `--round`, those are the rounded ranges.
+5. No placing is called while that candidate's printed range of votes overlaps another's. Those
+   are the ranges after spoiled ballots are allowed for, and after `--round`.
 6. A lead in one candidate's home area isn't passed off as a lead everywhere. However many districts
    have been opened, every range reaches down to the candidate getting nothing in the unopened ones,
    and up to a fifth of those ballots above their likely total, as far as rule 3 allows. README.md
@@ -30,6 +30,7 @@
 10. Without `--round`, or with `--round 1`, the report is the same, and as fast, as if there were no
     rounding.
 11. A ditto mark never loses a box or a sheet.
+12. Allowing for spoiled ballots never narrows a range, or takes it below the tallied votes.
 
 ## Other rules that a user would notice
 - Names of boxes, districts and columns match whatever their case or the spaces around them. Fadas
@@ -56,8 +57,8 @@
   An estimated box's sheet is only listed if it has more ballots than the electorate.
 - A sheet that's set aside is listed for checking if it has votes that the counted one lacks, and
   they come to more than 2% of the counted one's ballots.
-- Spoiled ballots count as seen, and are left out of the shares. Every unseen ballot is projected as
-  a valid vote.
+- Spoiled ballots count as seen, and are left out of the shares. A range of shares is worked out
+  before the range of votes is lowered for them, so their low ends needn't match.
 - Ranges that only touch overlap, so a tie is never called. Ranges are rounded outward.
 - Ranges of votes decide a call, even if the ranges of shares touch or overlap.
 - An unopened district widens the ranges, but doesn't by itself stop a placing being called.

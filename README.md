@@ -13,11 +13,11 @@ Set aside 3 duplicate sheets.
 UNOPENED, with no box tallied: The Glens
 
 Candidate      Tallied  Likely        Range  Share       Range  Place
-Ahern            3,908   6,195  5,691-6,710  42.4%  38.9-46.0%  1st
-Byrne            1,815   3,387  3,068-3,874  23.2%  20.9-26.6%  2nd to 3rd
-Costello         1,492   2,706  2,421-3,213  18.5%  16.5-22.0%  2nd to 3rd
-Ní Dhomhnaill      896   1,694  1,499-2,214  11.6%  10.2-15.2%  4th
-Egan               326     628    508-1,189   4.3%    3.4-8.2%  5th
+Ahern            3,908   6,195  5,676-6,710  42.4%  38.9-46.0%  1st
+Byrne            1,815   3,387  3,057-3,874  23.2%  20.9-26.6%  2nd to 3rd
+Costello         1,492   2,706  2,413-3,213  18.5%  16.5-22.0%  2nd to 3rd
+Ní Dhomhnaill      896   1,694  1,494-2,214  11.6%  10.2-15.2%  4th
+Egan               326     628    506-1,189   4.3%    3.4-8.2%  5th
 
 Placings:
 - 1st is called for Ahern
@@ -82,9 +82,9 @@ Set aside 3 duplicate sheets.
 UNOPENED, with no box tallied: The Glens
 
 Candidate      Tallied  Likely        Range  Share       Range  Place
-Ahern            3,908   6,167  5,436-7,064  42.4%  38.6-46.1%  1st
-Byrne            1,815   3,370  2,891-4,115  23.2%  21.0-26.6%  2nd to 3rd
-Costello         1,492   2,701  2,272-3,428  18.6%  16.5-22.2%  2nd to 4th
+Ahern            3,908   6,167  5,423-7,064  42.4%  38.6-46.1%  1st
+Byrne            1,815   3,370  2,882-4,115  23.2%  21.0-26.6%  2nd to 3rd
+Costello         1,492   2,701  2,265-3,428  18.6%  16.5-22.2%  2nd to 4th
 …
 ```
 
@@ -150,13 +150,31 @@ in unopened districts. While U is above 0, every candidate's range is widened to
 
 Here likely is the whole number that's printed without `--round`, which doesn't change. An end that
 already reaches further stays where it is. Share ranges, places and calls follow the widened ranges.
-If a box is estimated, all this is done for each of the three polls. `--round` comes last.
+If a box is estimated, all this is done for each of the three polls. Spoiled ballots are allowed for
+next, and `--round` comes last.
 
 Ranges aim at 95% before this widening, and the rule has its limits. A bigger surprise can still
 fall outside a range, so a called placing is likely and not certain. And listing many tiny districts
 keeps the ranges wide for longer, since each is unopened until one of its own boxes is tallied.
 The other way round, a single vote opens a district, however large it is. So the rule doesn't help
 with a home area that's inside one district, or once the rest have a few ballots tallied each.
+
+## Spoiled ballots
+The resamplings take every unseen ballot for a vote, so the low end of each range of votes is then
+lowered:
+
+- With a `spoiled` column, it becomes tallied + (low − tallied) × V / B, rounded down. V is all the
+  votes on the counted sheets, and B is all their ballots, spoiled included. If B is 0, it stays.
+- Without one, it becomes 98% of low, rounded down, but never below tallied.
+
+Places and calls follow the lowered ranges. High ends, likely totals, shares and their ranges don't
+change.
+
+**Likely totals still take every unseen ballot as a vote,** so they run a little high. **The 2% is a
+guess,** and if more are spoiled, a range can still be above the truth. So have the column if you
+can, and fill it in: one that's left blank says that no ballot is spoiled, and lowers nothing. The
+same rate is used for every box. Without the column, spoiled ballots pass for unseen ones, so a box
+that's fully tallied can still be suggested.
 
 ## Speed
 These were measured on four cores with AVX-512. With only AVX2, the larger runs take up to twice as
@@ -211,13 +229,18 @@ is short of cells, a box or a sheet can be lost with no warning.
   its numbers and leaving out 1 in 40 at each end. Feeding it the resamplings, and turning its
   answer into the printed range, are only tested.
 
+**Spoiled ballots**
+- Each low end is lowered by exactly the rule above, and whether there's a column for them is read
+  from the sheets' headings. No other figure changes.
+- That never narrows a range, or takes it below the tallied total.
+
 **The estimates**
 - The turnout is the one that was given, or else the one from the boxes with both numbers, as above.
 - The three polls have the same sheets, and so the same tallied totals. In each, given ballots
   stand, and an estimated box holds what's said above.
 - All three are projected, with the same seed and resamples, and each candidate's ranges of votes
   and of shares take in their ranges from all three. With no estimated box, the figures are just
-  those of the one poll.
+  those of the one poll, before spoiled ballots are allowed for.
 - If any box is estimated, the report opens with the two lines that say so. Their wording, and the
   numbers in them, are only tested.
 
@@ -266,5 +289,7 @@ is short of cells, a box or a sheet can be lost with no warning.
   districts had only five ballots tallied, and home areas were wide, 75% of the ranges held. Nothing
   has been compared with a real count. With only electorates, a random 90% of the boxes tallied and
   a turnout inside LOW-HIGH, at least 93% of the ranges hold too. Fewer may hold if the boxes with
-  the highest turnout are tallied first.
+  the highest turnout are tallied first. Those counts have no spoiled ballots. With 1% spoiled,
+  noted or not, or 13% spoiled and noted, at least 93% of the ranges hold with a random 30%, 70% or
+  all of the boxes tallied.
 - Which of the unfinished boxes are best to tally next, and which sheets to check.

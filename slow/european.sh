@@ -17,5 +17,6 @@ time for run in {1..100}; do "$program" boxes.csv "sheets$run.csv"; done > repor
 TIMEFORMAT='1,000,000 resamples: %R s'
 time "$program" boxes.csv sheets100.csv --resamples 1000000 >> reports
 
-# This is the sum of what the program printed before it was tuned.
-test "$(cksum < reports)" = '1289872645 1546512' || { echo 'the reports have changed'; exit 1; }
+# This is the sum of what the program printed before it was tuned, with each low end then lowered
+# for spoiled ballots.
+test "$(cksum < reports)" = '3750362674 1546512' || { echo 'the reports have changed'; exit 1; }

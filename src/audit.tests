@@ -4,7 +4,7 @@ import random { Rng }
 
 data Box { district: Int, ballots: Int }
 data Sheet { box: Int, votes: List<Int>, spoiled: Int }
-pub type Count { candidates: Size, boxes: List<Box>, sheets: List<Sheet> }
+pub type Count { candidates: Size, has_spoiled_column: Bool, boxes: List<Box>, sheets: List<Sheet> }
 
 // The numbers are small, so that ties, empty sheets and overfull boxes are common. With many
 // candidates, a row is longer than the reader takes at once.
@@ -15,13 +15,14 @@ pub fn Count.made_up(edit rng: Rng) -> Count {
     Box { district: rng.below(4), ballots: unit * rng.below(2 * candidates + 3) }
   })
 
+  has_spoiled_column = rng.chance(0.7)
   sheets = List.filled_by(Size(rng.below(3 * boxes.size)), _ => Sheet {
     box: rng.below(boxes.size),
     votes: List.filled_by(candidates, at => unit * rng.below(if at == 0 { 4 } else { 2 })),
-    spoiled: rng.below(2),
+    spoiled: if has_spoiled_column { rng.below(2) * [1, unit][rng.below(2)] } else { 0 },
   })
 
-  Count { candidates, boxes, sheets }
+  Count { candidates, has_spoiled_column, boxes, sheets }
 }
 
 // Any of these is a fair way to type the cell.
@@ -51,6 +52,7 @@ pub fn Count.sheets_file(self, edit rng: Rng) -> Text {
   })
 
   for heading in ["box", "spoiled", "total", "volunteer"] {
+    if heading == "spoiled" and not @has_spoiled_column { continue }
     column = rng.below(rows[0].size + 1)
     rows[0].insert(column, heading)
     for at, sheet in @sheets {
@@ -143,8 +145,21 @@ fn figures_in(report: Str) -> List<Figures> {
   })
 }
 
-pub fn Count.check(self, report: Str) {
-  @check_figures(figures_in(report))
+// The same votes and unseen ballots, with sheets that say that no ballot is spoiled.
+pub fn Count.unspoiled(self) -> Count {
+  Count {
+    candidates: @candidates,
+    has_spoiled_column: true,
+    boxes: @all_kept()
+      .map(sheet => Box { ..@boxes[sheet.box], ballots: sheet.votes.sum() + @unseen_on([sheet]) }),
+    sheets: @all_kept().map(sheet => Sheet { ..sheet, spoiled: 0 }),
+  }
+}
+
+// `all_valid` is the report on the `unspoiled` count.
+pub fn Count.check(self, report: Str, all_valid: Str) {
+  @check_figures(figures_in(all_valid))
+  @check_spoilage(figures_in(report), figures_in(all_valid))
   check_calls(figures_in(report), section(report, "Placings:"))
   @check_coverage(report)
   @check_suggestions(section(report, "Tally next:"))
@@ -165,6 +180,24 @@ fn Count.check_figures(self, printed: [Figures]) {
     expect own.high >= min(own.likely + unopened.ceil_div(5), own.tallied + unseen)
     expect own.share == (2000 * own.likely + poll) / (2 * poll)
     expect own.share_ends == (1000 * own.low / poll, (1000 * own.high).ceil_div(poll))
+  }
+}
+
+fn Count.check_spoilage(self, printed: [Figures], all_valid: [Figures]) {
+  votes = @all_kept().sum(sheet => sheet.votes.sum())
+  ballots = @all_kept().sum(sheet => sheet.ballots())
+  expect printed.size == all_valid.size
+  for at, before in all_valid {
+    low = if not @has_spoiled_column {
+      max(before.low * 49 / 50, before.tallied)
+    } else if ballots > 0 {
+      before.tallied + (before.low - before.tallied) * votes / ballots
+    } else {
+      before.low
+    }
+
+    expect printed[at] == Figures { ..before, low, place: printed[at].place }
+    expect before.tallied <= printed[at].low <= before.low
   }
 }
 

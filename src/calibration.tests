@@ -22,12 +22,12 @@ table Constituency | districts: Int | boxes_each: Int | candidates: Int | pull: 
 
 type Opening = by_district | shuffled
 
-// `headings` are for any cells that the sheets have after their votes.
 data Election {
   ballots: List<Int> = [],
   seen: List<Int> = [],
   sheets: List<Text> = [],
-  headings: Text = "",
+  spoiled_seen: List<Int> = [],
+  has_spoiled_column: Bool = true,
   totals: List<Int>,
 }
 
@@ -57,6 +57,7 @@ fn hold_election(place: Constituency, edit rng: Rng) -> Election {
       election.sheets.push("{election.ballots.size},{noted.map(votes => "{votes}").join(",")}")
       election.ballots.push(ballots)
       election.seen.push(seen)
+      election.spoiled_seen.push(0)
     }
   }
 
@@ -70,9 +71,15 @@ fn Election.tally(self, place: Constituency, opened: [Int]) -> Tally {
 
 fn Election.tally_from(self, boxes: Str, place: Constituency, opened: [Int]) -> Tally {
   listed = register.parse(boxes)
-  names = List.filled_by(place.candidates, at => "c{at}").join(",")
-  rows = opened.map(box => @sheets[box]).join("\n")
-  tally.reconcile(listed, sheets.parse("box,{names}{@headings}\n{rows}", listed))
+  var names = List.filled_by(place.candidates, at => "c{at}").join(",")
+  if @has_spoiled_column { names += ",spoiled" }
+  rows = opened
+    .map(box => {
+      if @has_spoiled_column { "{@sheets[box]},{@spoiled_seen[box]}" } else { @sheets[box] }
+    })
+    .join("\n")
+
+  tally.reconcile(listed, sheets.parse("box,{names}\n{rows}", listed))
 }
 
 // How the projections fared against the true results.
@@ -159,17 +166,16 @@ test "with only electorates and 90% of the boxes tallied, at least 93% of the ra
 // Adds spoiled ballots until they're about `percent` of each box. The volunteers see as many of
 // them as of the others, but can only note them if there's a column.
 fn Election.spoil(edit self, percent: Int, has_column: Bool, edit rng: Rng) {
-  if has_column { @headings = ",spoiled" }
+  @has_spoiled_column = has_column
   for box, seen in @seen {
-    var spoiled = 0, noted = 0
+    var spoiled = 0
     for ballot in 0..@ballots[box] {
       if rng.below(100 - percent) >= percent { continue }
       spoiled += 1
-      noted += Int(ballot < seen)
+      @spoiled_seen[box] += Int(ballot < seen)
     }
 
     @ballots[box] += spoiled
-    if has_column { @sheets[box] += ",{noted}" }
   }
 }
 

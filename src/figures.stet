@@ -1,8 +1,9 @@
 // The figures that are printed for the candidates: the middle poll's, with ranges that take in
-// those of every poll.
+// those of every poll, and allow for spoiled ballots.
 import ./polls { Polls }
 import ./projection { Projection }
 import ./rounding { Step }
+import ./spoilage
 import ./tally { Tally }
 
 // In tenths of a percent.
@@ -30,6 +31,27 @@ pub spec fn Figures.take_in(self, other: Figures) -> Bool {
 }
 
 pub fn project(polls: Polls, resamples: Size, seed: Int) -> Figures {
+  require resamples > 0
+  claim result.keep_rules(polls)
+
+  // Allowing for spoiled ballots lowers the low ends of the votes, and changes nothing else.
+  claim any across_polls(its_polls, its_resamples, its_seed) returned all_valid {
+    identical(its_polls, polls)
+      and its_resamples == resamples
+      and its_seed == seed
+      and result.take_in(all_valid)
+      and result.shares == all_valid.shares
+      and every at, own in result.votes {
+        spoilage.is_lowered(own, all_valid.votes[at], polls.middle)
+      }
+  }
+
+  all_valid = across_polls(polls, resamples, seed)
+  Figures { ..all_valid, votes: spoilage.allow_for(all_valid.votes, polls.middle) }
+}
+
+// Takes every unseen ballot for a vote.
+fn across_polls(polls: Polls, resamples: Size, seed: Int) -> Figures {
   require resamples > 0
   claim result.keep_rules(polls)
 

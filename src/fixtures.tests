@@ -7,10 +7,11 @@ import ./tally { Tally }
 import ./turnout { Turnout }
 
 // `boxes` has rows of box, district and ballots. `rows` has rows of a box and the votes for the
-// candidates A, B and C.
+// candidates A, B and C. The sheets say that no ballot is spoiled.
 pub fn tally_of(boxes: Str, rows: Str) -> Tally {
   listed = register.parse("box,district,ballots\n{boxes}")
-  tally.reconcile(listed, sheets.parse("box,A,B,C\n{rows}", listed))
+  unspoiled = rows.lines().map(row => "{row},").join("\n")
+  tally.reconcile(listed, sheets.parse("box,A,B,C,spoiled\n{unspoiled}", listed))
 }
 
 // The same, with an electorate at the end of each box's row, and spoiled ballots on each sheet.

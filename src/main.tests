@@ -21,8 +21,8 @@ const expected_report = """
   UNOPENED, with no box tallied: Hill
 
   Candidate  Tallied  Likely    Range  Share       Range  Place
-  Ahern          132     310  134-436  62.0%  26.8-87.2%  1st to 2nd
-  Byrne           63     190   64-366  38.0%  12.8-73.2%  1st to 2nd
+  Ahern          132     310  132-436  62.0%  26.8-87.2%  1st to 2nd
+  Byrne           63     190   63-366  38.0%  12.8-73.2%  1st to 2nd
 
   Placings:
   - 1st to 2nd are uncertain among Ahern, Byrne
@@ -166,7 +166,10 @@ test "any fair pair of files is accepted, and its report passes an audit" (seed:
     write_file("sheets.csv", rows)
     result = run_command("boxes.csv sheets.csv --resamples 1000")
     expect result.exit_code == 0 and result.stderr.is_empty()
-    count.check(result.stdout)
+    unspoiled = count.unspoiled()
+    all_valid =
+      run_on(unspoiled.boxes_file(edit rng), unspoiled.sheets_file(edit rng), "--resamples 1000")
+    count.check(result.stdout, all_valid.stdout)
   })
 }
 
@@ -210,9 +213,9 @@ test "a range's low end keeps the likely votes that are unseen in opened distric
   with_tool(() => {
     expect figures(report_on(boxes, "Ahern,Byrne,Costello", rows)) == """
       Candidate  Tallied  Likely         Range  Share       Range  Place
-      Ahern        3,726  12,948  5,433-15,615  57.3%  24.0-69.1%  1st to 3rd
-      Byrne        1,794   6,538   2,672-9,205  28.9%  11.8-40.8%  1st to 3rd
-      Costello       726   3,122   1,169-5,789  13.8%   5.1-25.7%  1st to 3rd
+      Ahern        3,726  12,948  5,426-15,615  57.3%  24.0-69.1%  1st to 3rd
+      Byrne        1,794   6,538   2,668-9,205  28.9%  11.8-40.8%  1st to 3rd
+      Costello       726   3,122   1,167-5,789  13.8%   5.1-25.7%  1st to 3rd
 
       Placings:
       - 1st to 3rd are uncertain among Ahern, Byrne, Costello
@@ -262,9 +265,9 @@ test "nothing is widened once every district is opened" with scenarios {
       Tallied 6 of 12 boxes, and 2,274 of 4,800 ballots.
 
       Candidate  Tallied  Likely        Range  Share       Range  Place
-      Ahern        1,305   2,751  2,547-2,852  57.5%  53.1-59.6%  1st
-      Byrne          657   1,393  1,285-1,533  29.1%  26.8-32.1%  2nd
-      Costello       300     644      584-820  13.5%  12.1-17.2%  3rd
+      Ahern        1,305   2,751  2,540-2,852  57.5%  53.1-59.6%  1st
+      Byrne          657   1,393  1,281-1,533  29.1%  26.8-32.1%  2nd
+      Costello       300     644      582-820  13.5%  12.1-17.2%  3rd
 
       Placings:
       - 1st is called for Ahern
@@ -295,9 +298,9 @@ test "an end that already reaches further stays where it is" with scenarios {
       UNOPENED, with no box tallied: Hill
 
       Candidate  Tallied  Likely      Range  Share       Range  Place
-      Ahern          440     938  797-1,022  55.2%  46.9-60.2%  1st
-      Byrne          230     506    429-610  29.8%  25.2-36.0%  2nd
-      Costello       110     254    210-339  15.0%  12.3-20.0%  3rd
+      Ahern          440     938  795-1,022  55.2%  46.9-60.2%  1st
+      Byrne          230     506    428-610  29.8%  25.2-36.0%  2nd
+      Costello       110     254    209-339  15.0%  12.3-20.0%  3rd
 
       Placings:
       - 1st is called for Ahern
@@ -352,9 +355,9 @@ test "boxes without ballots are estimated at the stated turnout" with scenarios 
     UNOPENED, with no box tallied: The Glens
 
     Candidate  Tallied  Likely        Range  Share       Range  Place
-    Ahern          850   1,451  1,259-1,642  54.5%  49.3-58.7%  1st
-    Byrne          475     834    714-1,015  31.4%  27.9-36.3%  2nd
-    Costello       203     375      303-556  14.1%  11.8-19.9%  3rd
+    Ahern          850   1,451  1,257-1,642  54.5%  49.3-58.7%  1st
+    Byrne          475     834    713-1,015  31.4%  27.9-36.3%  2nd
+    Costello       203     375      302-556  14.1%  11.8-19.9%  3rd
 
     Placings:
     - 1st is called for Ahern
@@ -453,9 +456,9 @@ test "the turnout comes from the boxes that have both numbers" with scenarios {
     Estimated 2 boxes at 56-66% turnout, so the poll is 1,353 to 1,471.
 
     Candidate  Tallied  Likely    Range  Share       Range  Place
-    Ahern          400     822  663-914  58.3%  48.3-62.3%  1st
-    Byrne          205     417  344-543  29.6%  25.1-37.0%  2nd
-    Costello        82     171  136-316  12.1%   9.9-21.6%  3rd
+    Ahern          400     822  662-914  58.3%  48.3-62.3%  1st
+    Byrne          205     417  343-543  29.6%  25.1-37.0%  2nd
+    Costello        82     171  135-316  12.1%   9.9-21.6%  3rd
 
     Placings:
     - 1st is called for Ahern
@@ -540,9 +543,9 @@ test "with every box's ballots given, electorates and the turnout are ignored" w
     Tallied 1 of 2 boxes, and 296 of 550 ballots.
 
     Candidate  Tallied  Likely    Range  Share       Range  Place
-    Ahern          180     331  234-354  60.3%  42.6-64.5%  1st
-    Byrne           90     168  131-206  30.6%  23.8-37.6%  2nd
-    Costello        25      51   36-123   9.3%   6.5-22.5%  3rd
+    Ahern          180     331  233-354  60.3%  42.6-64.5%  1st
+    Byrne           90     168  130-206  30.6%  23.8-37.6%  2nd
+    Costello        25      51   35-123   9.3%   6.5-22.5%  3rd
 
     Placings:
     - 1st is called for Ahern
@@ -674,9 +677,9 @@ test "a likely total that's halfway is rounded up" with scenarios {
     Set aside 1 duplicate sheet.
 
     Candidate  Tallied  Likely        Range  Share       Range  Place
-    Ahern        1,219   2,650  2,380-2,790  51.5%  46.3-54.4%  1st
-    Byrne          613   1,350  1,230-1,560  26.3%  23.9-30.3%  2nd to 3rd
-    Costello       505   1,140  1,010-1,340  22.2%  19.6-26.1%  2nd to 3rd
+    Ahern        1,219   2,650  2,370-2,790  51.5%  46.3-54.4%  1st
+    Byrne          613   1,350  1,220-1,560  26.3%  23.9-30.3%  2nd to 3rd
+    Costello       505   1,140  1,000-1,340  22.2%  19.6-26.1%  2nd to 3rd
 
     Placings:
     - 1st is called for Ahern
@@ -827,9 +830,9 @@ test "rounding to 1 changes nothing" with scenarios {
     Set aside 1 duplicate sheet.
 
     Candidate  Tallied  Likely        Range  Share       Range  Place
-    Ahern        1,219   2,644  2,367-2,791  51.5%  46.0-54.4%  1st
-    Byrne          613   1,352  1,221-1,541  26.3%  23.7-30.1%  2nd to 3rd
-    Costello       505   1,140  1,017-1,351  22.2%  19.8-26.4%  2nd to 3rd
+    Ahern        1,219   2,644  2,364-2,791  51.5%  46.0-54.4%  1st
+    Byrne          613   1,352  1,219-1,541  26.3%  23.7-30.1%  2nd to 3rd
+    Costello       505   1,140  1,015-1,351  22.2%  19.8-26.4%  2nd to 3rd
 
     Placings:
     - 1st is called for Ahern
@@ -878,7 +881,7 @@ test "rounding stops at the tallied votes, and at those plus every unseen ballot
   })
 }
 
-// Without the option, the ranges are 2,547-2,852, 1,285-1,533 and 584-820, and all are called.
+// Without the option, the ranges are 2,540-2,852, 1,281-1,533 and 582-820, and all are called.
 test "a placing isn't called if the ranges touch once they're rounded" with scenarios {
   boxes = numbered(12, box => "{["Quay", "Hill", "Glen"][box % 3]},400")
   rows = numbered(6, box => "{200 + 5 * box},{120 - 3 * box},50,2")
@@ -980,5 +983,21 @@ test "without a spoiled column, a range reaches 2% lower, as far as the tally" w
 
   with_tool(() => {
     expect run_on(three_boxes, rows, "") == CommandResult { stdout: report }
+  })
+}
+
+// Before spoiled ballots are allowed for, the ranges are 1,011-1,024 and 996-1,009.
+test "a placing isn't called if the ranges overlap once spoiled ballots are allowed for"
+    with scenarios {
+  with_tool(() => {
+    boxes = "box,district,ballots\n1,A,2020\n"
+    expect figures(run_on(boxes, "box,Ahern,Byrne\n1,1000,985\n", "").stdout) == """
+      Candidate  Tallied  Likely        Range  Share       Range  Place
+      Ahern        1,000   1,018  1,000-1,024  50.4%  50.0-50.7%  1st to 2nd
+      Byrne          985   1,002    985-1,009  49.6%  49.3-50.0%  1st to 2nd
+
+      Placings:
+      - 1st to 2nd are uncertain among Ahern, Byrne
+      """
   })
 }

@@ -25,7 +25,7 @@ pub fn Sheet.new(line: Int, box: Size, take votes: List<u32>, spoiled: u32 = 0) 
 }
 
 // The rows are frozen so that a tally can share them.
-pub data Sheets { candidates: List<Text>, rows: List<Frozen<Sheet>> }
+pub data Sheets { candidates: List<Text>, has_spoiled_column: Bool, rows: List<Frozen<Sheet>> }
 
 // The number of ballots that the volunteer saw.
 pub spec fn Sheet.ballots(self) -> Int { @votes.sum() + @spoiled }
@@ -88,6 +88,7 @@ pub spec fn has_box_of(sheet: Sheet, register: Register, headings: Row, row: Row
 // There's one sheet for each row, in the same order.
 pub spec fn Sheets.are_read_from(self, register: Register, headings: Row, rows: [Row]) -> Bool {
   @candidates.map(name => name.bytes) == candidates_cells(headings, headings)
+    and @has_spoiled_column == headings.any(heading => is_for_spoiled(heading))
     and @rows.size == rows.size
     and every at, sheet in @rows {
       has_box_of(sheet, register, headings, rows[at]) and has_counts_of(sheet, headings, rows[at])
@@ -150,7 +151,7 @@ fn parse_grid(edit grid: Grid, register: Register) -> Sheets {
     rows.push(Frozen.of(parse_sheet(grid, runs, candidates.size, box)))
   }
 
-  Sheets { candidates, rows }
+  Sheets { candidates, has_spoiled_column: columns.has(:spoiled), rows }
 }
 
 // Candidates' columns that are side by side are read together. Any other run has one column.

@@ -9,6 +9,7 @@ fn read(text: Str) -> Sheets {
 test "each row is a sheet, and a blank cell is no votes" {
   expect read("Volunteer,Ahern,Box,Ní Bhriain,Spoilt,\nMo,4,2A,,1,\n,0,1,7,,") == Sheets {
     candidates: ["Ahern", "Ní Bhriain"],
+    has_spoiled_column: true,
     rows: [
       Frozen.of(Sheet(line: 2, box: 1, votes: [4, 0], spoiled: 1)),
       Frozen.of(Sheet(line: 3, box: 0, votes: [0, 7])),

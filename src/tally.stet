@@ -9,6 +9,7 @@ pub data BoxTally { listed: BallotBox, ballots: u32, sheet: Frozen<Sheet>? }
 
 pub type Tally {
   pub readonly candidates: List<Text>,
+  pub readonly has_spoiled_column: Bool,
   pub readonly districts: List<Text>,
   pub readonly boxes: List<BoxTally>,
 }
@@ -34,6 +35,7 @@ pub fn reconcile(register: Register, handed_in: Sheets) -> Tally {
   }
 
   claim result.candidates == handed_in.candidates and result.districts == register.districts
+  claim result.has_spoiled_column == handed_in.has_spoiled_column
 
   // What counts for a box is one of its own sheets, unaltered.
   claim every at, box in result.boxes {
@@ -61,7 +63,12 @@ pub fn reconcile(register: Register, handed_in: Sheets) -> Tally {
     boxes[sheet.box].sheet = sheet
   }
 
-  Tally { candidates: handed_in.candidates, districts: register.districts, boxes }
+  Tally {
+    candidates: handed_in.candidates,
+    has_spoiled_column: handed_in.has_spoiled_column,
+    districts: register.districts,
+    boxes,
+  }
 }
 
 fn given_ballots(listed: BallotBox) -> u32 {
@@ -71,6 +78,7 @@ fn given_ballots(listed: BallotBox) -> u32 {
 // The two tallies differ at most in how many ballots their boxes are taken to hold.
 pub spec fn Tally.has_sheets_of(self, other: Tally) -> Bool {
   @candidates == other.candidates
+    and @has_spoiled_column == other.has_spoiled_column
     and @districts == other.districts
     and @boxes.size == other.boxes.size
     and every at, box in @boxes {
@@ -97,7 +105,12 @@ pub fn Tally.in_poll(self, turnout: Turnout, poll: Poll) -> Tally {
   claim result.is_poll_of(self, turnout, poll)
 
   boxes = @boxes.map(box => BoxTally { ..box, ballots: box.ballots_in(turnout, poll) })
-  Tally { candidates: @candidates, districts: @districts, boxes }
+  Tally {
+    candidates: @candidates,
+    has_spoiled_column: @has_spoiled_column,
+    districts: @districts,
+    boxes,
+  }
 }
 
 fn BoxTally.ballots_in(self, turnout: Turnout, poll: Poll) -> u32 {
