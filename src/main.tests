@@ -568,6 +568,9 @@ test "with every box's ballots given, electorates and the turnout are ignored" w
 
 const one_sheet = "box,Ahern,Byrne,Costello,spoiled\n1,180,90,25,1\n"
 
+const turnout_request = "tally: the turnout is known for too few electors,"
+  + " so give --turnout LOW-HIGH, such as 55-65\n"
+
 test "with nothing to estimate from, the run asks for a turnout" with scenarios {
   boxes = "box,district,ballots,electorate\n1,Harbour,300,\n2,Harbour,,500\n"
   with_tool(() => {
@@ -575,6 +578,53 @@ test "with nothing to estimate from, the run asks for a turnout" with scenarios 
       exit_code: 2,
       stderr: "tally: no box has both ballots and electors, so give --turnout LOW-HIGH, such as 55-65\n",
     }
+  })
+}
+
+test "a box with more ballots than electors doesn't set the turnout" with scenarios {
+  boxes = """
+    box,district,ballots,electorate
+    1,A,600,1000
+    P,Postal,450,0
+    2,A,,1000
+    3,A,,9000
+    """
+
+  report = """
+    Tallied 2 of 4 boxes, and 1,245 of about 7,100 ballots.
+    Estimated 2 boxes at 55-65% turnout, so the poll is 6,650 to 7,550.
+    UNOPENED, with no box tallied: Postal
+
+    Candidate  Tallied  Likely        Range  Share       Range  Place
+    Ahern          730   4,131  3,534-4,637  58.2%  54.2-61.8%  1st
+    Valida         515   2,969  2,493-3,410  41.8%  38.2-45.7%  2nd
+
+    Placings:
+    - 1st is called for Ahern
+    - 2nd is called for Valida
+
+    District   Boxes   Seen  Unseen
+    A         2 of 3  1,245   5,405
+    Postal    0 of 1      0     450  UNOPENED
+
+    Tally next:
+    - Box 3, A: about 5,400 unseen ballots
+    - Box P, Postal: 450 unseen ballots, in an unopened district
+    - Box 1, A: 5 unseen ballots, missed by its sheet
+
+    """
+
+  with_tool(() => {
+    expect run_on(boxes, "box,Ahern,Valida\n1,350,245\n2,380,270\n", "")
+      == CommandResult { stdout: report }
+  })
+}
+
+test "nor do boxes with fewer than a tenth of the estimated boxes' electors" with scenarios {
+  boxes = "box,district,ballots,electorate\nP,Postal,190,200\n1,A,,1000\n2,A,,1001\n"
+  with_tool(() => {
+    expect run_on(boxes, "box,Ahern,Byrne\n1,350,250\n", "")
+      == CommandResult { exit_code: 2, stderr: turnout_request }
   })
 }
 
