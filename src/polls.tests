@@ -1,3 +1,4 @@
+import random
 import ./fixtures { polls_of }
 
 // Returns all the ballots in the low, middle and high polls.
@@ -40,4 +41,35 @@ test "unless one is stated, the turnout is that of all the boxes that have both 
   boxes = "1,Quay,420,600\n2,Hill,185,400\n3,Postal,90,\n4,Quay,,750"
   expect polls_of(boxes, "1,500,0,0,0\n4,9,0,0,0", none).estimate?.turnout.text() == "56-66"
   expect polls_of(boxes, "", Turnout { low: 1, high: 2 }).estimate?.turnout.text() == "1-2"
+}
+
+// The ordinary boxes all have the same turnout, whether or not their ballots are given. The postal
+// ones have ballots from electors who are listed elsewhere.
+test "a turnout that's worked out takes in the real one, and rests on enough electors" (seed: Int) {
+  var rng = random.new(seed), known = 0, estimated = 0
+  real = rng.below(101)
+  boxes = List
+    .filled_by(Size(2 + rng.below(6)), at => {
+      hundreds = rng.below([3, 30][rng.below(2)])
+      match if at == 0 { 0 } else { rng.below(4) } {
+        0 => {
+          estimated += hundreds
+          "{at},Quay,,{100 * hundreds}"
+        }
+        1 => {
+          known += hundreds
+          "{at},Quay,{real * hundreds},{100 * hundreds}"
+        }
+        2 => "{at},Postal,{100 * hundreds + 1 + rng.below(500)},{100 * hundreds}"
+        else => "{at},Postal,{rng.below(500)},"
+      }
+    })
+    .join("\n")
+
+  if known == 0 or 10 * known < estimated {
+    expect polls_of(boxes, "", none) fails NoTurnout {}
+  } else {
+    expect polls_of(boxes, "", none).estimate?.turnout
+      == Turnout { low: max(real - 5, 0), high: min(real + 5, 100) }
+  }
 }
