@@ -39,8 +39,7 @@
   ignored.
 - A box with neither ballots nor an electorate stops the run, with its line number. So does an
   electorate that's neither blank nor a count, but only if some box is estimated.
-- If a box is estimated and no turnout is given or can be worked out, the run exits with 2 and asks
-  for `--turnout`. A mistake in either file is reported before that.
+- A mistake in either file is reported before the run asks for `--turnout`.
 - A sheet for an unlisted box, a box that's listed twice or a cell that isn't a count stops the run,
   with its line number. Nothing is skipped. A count is a whole number up to 4,294,967,295.
 - A quoted cell may have line breaks. But if two of its row's lines each have the commas of a whole

@@ -90,8 +90,13 @@ Costello         1,492   2,701  2,265-3,428  18.6%  16.5-22.2%  2nd to 4th
 
 Once some boxes have both numbers, you can leave the option out. The turnout is then their total
 ballots over their total electorate, rounded half up, with five points either side, and within 0 to
-100. Given ballots always stand, even above the electorate. When they're all filled in, the
-electorates and the turnout are ignored.
+100. Any box with more ballots than electors, such as a postal one, is left out of that. If the rest
+have no electors, or fewer than a tenth as many as the estimated boxes, the run exits with 2 and asks
+for `--turnout`. A postal box that isn't above its electorate still counts, so leave its electorate
+blank.
+
+Given ballots always stand, even above the electorate. When they're all filled in, the electorates
+and the turnout are ignored.
 
 There are three possible polls. In each, an estimated box holds this much of its electorate, but
 never fewer ballots than its sheet notes, spoiled ones included:
@@ -236,6 +241,7 @@ is short of cells, a box or a sheet can be lost with no warning.
 
 **The estimates**
 - The turnout is the one that was given, or else the one from the boxes with both numbers, as above.
+  None with more ballots than electors is counted, and there's no report if the rest are too few.
 - The three polls have the same sheets, and so the same tallied totals. In each, given ballots
   stand, and an estimated box holds what's said above.
 - All three are projected, with the same seed and resamples, and each candidate's ranges of votes

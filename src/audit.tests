@@ -311,9 +311,12 @@ fn rounded(top: Int, bottom: Int) -> Int { top / bottom + Int(2 * (top % bottom)
 
 fn Estimated.turnout(self) -> (Int, Int)? {
   if @stated is not none { return @stated }
-  both = @listings.filter_map(listing => (try listing.ballots, try listing.electorate))
+  both = @listings
+    .filter_map(listing => (try listing.ballots, try listing.electorate))
+    .filter(numbers => numbers.0 <= numbers.1)
   electorate = both.sum(numbers => numbers.1)
-  if electorate == 0 { return none }
+  estimated = @listings.filter(each => each.ballots is none).filter_map(each => each.electorate)
+  if electorate == 0 or electorate < estimated.sum().ceil_div(10) { return none }
   percent = rounded(100 * both.sum(numbers => numbers.0), electorate)
   ((percent - 5).clamp(0, 100), (percent + 5).clamp(0, 100))
 }

@@ -47,7 +47,7 @@ fn run(options: Options) {
   possible = Polls(tally.reconcile(listed, handed_in), options.turnout) catch NoTurnout(_) {
     fail Failure {
       exit_code: 2,
-      message: "no box has both ballots and electors, so give --turnout LOW-HIGH, such as 55-65",
+      message: "the turnout is known for too few electors, so give --turnout LOW-HIGH, such as 55-65",
     }
   }
 

@@ -574,10 +574,7 @@ const turnout_request = "tally: the turnout is known for too few electors,"
 test "with nothing to estimate from, the run asks for a turnout" with scenarios {
   boxes = "box,district,ballots,electorate\n1,Harbour,300,\n2,Harbour,,500\n"
   with_tool(() => {
-    expect run_on(boxes, one_sheet, "") == CommandResult {
-      exit_code: 2,
-      stderr: "tally: no box has both ballots and electors, so give --turnout LOW-HIGH, such as 55-65\n",
-    }
+    expect run_on(boxes, one_sheet, "") == CommandResult { exit_code: 2, stderr: turnout_request }
   })
 }
 

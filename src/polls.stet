@@ -1,4 +1,5 @@
 // The polls that a tally could be part of. There are three if any box is estimated, and else one.
+import ./register { BoxSize }
 import ./tally { Tally }
 import ./turnout { Turnout }
 
@@ -12,27 +13,32 @@ pub type Polls { pub readonly middle: Tally, pub readonly estimate: Estimate? }
       and estimate.high.is_poll_of(@middle, estimate.turnout, :high)
   }
 
-// A box is estimated, and there's nothing to estimate it from.
+// A box is estimated, and there's too little to estimate it from.
 pub data NoTurnout {}
 
 pub spec fn has_estimated_box(counted: Tally) -> Bool {
   any box in counted.boxes { box.listed.size is :estimated(_) }
 }
 
+// A box with more ballots than electors, such as a postal one, says nothing about the turnout.
+spec fn turnout_numbers(size: BoxSize) -> (Int, Int) {
+  if size is :given(ballots, some(electors)) and ballots <= electors {
+    (ballots, electors)
+  } else {
+    (0, 0)
+  }
+}
+
 spec fn is_known_turnout(found: Turnout?, counted: Tally) -> Bool {
-  turnout.is_around(
-    found,
-    counted.boxes.sum(box => if box.listed.size is :given(count, some(_)) {
-      Int(count)
-    } else {
-      0
-    }),
-    counted.boxes.sum(box => if box.listed.size is :given(_, some(count)) {
-      Int(count)
-    } else {
-      0
-    }),
-  )
+  ballots = counted.boxes.sum(box => turnout_numbers(box.listed.size).0)
+  electors = counted.boxes.sum(box => turnout_numbers(box.listed.size).1)
+  estimated =
+    counted.boxes.sum(box => if box.listed.size is :estimated(count) { Int(count) } else { 0 })
+  if 10 * electors < estimated {
+    found is none
+  } else {
+    turnout.is_around(found, ballots, electors)
+  }
 }
 
 // `stated` is the turnout that the user gave, if any.
@@ -66,15 +72,24 @@ pub fn Polls.new(take counted: Tally, stated: Turnout?) -> Polls {
   }
 }
 
+// The known boxes need at least one elector for this many in the estimated ones.
+const most_estimated_per_known = 10
+
 fn known_turnout(counted: Tally) -> Turnout? {
   claim is_known_turnout(result, counted)
 
-  var all_ballots: Size = 0, all_electors: Size = 0
+  var all_ballots: Size = 0, all_electors: Size = 0, estimated_electors: Size = 0
   for box in counted.boxes {
-    :given(ballots, some(electorate)) = box.listed.size else continue
-    all_ballots += ballots
-    all_electors += electorate
+    match box.listed.size {
+      :given(ballots, some(electorate)) if ballots <= electorate => {
+        all_ballots += ballots
+        all_electors += electorate
+      }
+      :given(_, _) => {}
+      :estimated(electorate) => estimated_electors += electorate
+    }
   }
 
+  if most_estimated_per_known * all_electors < estimated_electors { return none }
   turnout.around(all_ballots, all_electors)
 }

@@ -43,6 +43,13 @@ test "unless one is stated, the turnout is that of all the boxes that have both 
   expect polls_of(boxes, "", Turnout { low: 1, high: 2 }).estimate?.turnout.text() == "1-2"
 }
 
+test "a full turnout counts, and so does exactly a tenth of the estimated electors" {
+  boxes = "1,Quay,100,100\n2,Postal,901,900\n3,Quay,,"
+  expect polls_of("{boxes}1000", "", none).estimate?.turnout.text() == "95-100"
+  expect polls_of("{boxes}1001", "", none) fails NoTurnout {}
+  expect polls_of("{boxes}1001", "", Turnout { low: 1, high: 2 }).estimate?.turnout.text() == "1-2"
+}
+
 // The ordinary boxes all have the same turnout, whether or not their ballots are given. The postal
 // ones have ballots from electors who are listed elsewhere.
 test "a turnout that's worked out takes in the real one, and rests on enough electors" (seed: Int) {
