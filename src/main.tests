@@ -625,6 +625,32 @@ test "nor do boxes with fewer than a tenth of the estimated boxes' electors" wit
   })
 }
 
+test "the report warns if the sheets alone are above the turnout" with scenarios {
+  boxes = "box,district,electorate\n1,A,1000\n2,A,1000\n"
+  report = """
+    Tallied 2 of 2 boxes, and 1,319 of about 1,319 ballots.
+    Estimated 2 boxes at 55-65% turnout, so the poll is 1,319 to 1,319.
+    CHECK THE TURNOUT: the estimated boxes tallied so far are above 65%.
+
+    Candidate  Tallied  Likely    Range  Share       Range  Place
+    Ahern          660     660  660-660  50.0%  50.0-50.1%  1st
+    Byrne          659     659  659-659  50.0%  49.9-50.0%  2nd
+
+    Placings:
+    - 1st is called for Ahern
+    - 2nd is called for Byrne
+
+    District   Boxes   Seen  Unseen
+    A         2 of 2  1,319       0
+
+    """
+
+  with_tool(() => {
+    expect run_on(boxes, "box,Ahern,Byrne\n1,400,260\n2,260,399\n", "--turnout 55-65")
+      == CommandResult { stdout: report }
+  })
+}
+
 test "a box with neither number is a mistake" with scenarios {
   boxes = "box,district,ballots,electorate\n1,Harbour,,500\n2,Harbour,,\n"
   with_tool(() => {
