@@ -359,7 +359,9 @@ pub fn Estimated.check(self, report: Str, polls: [Count], plain: [Text]) {
     == [
       "Estimated {estimated} at {low}-{high}% turnout,"
         + " so the poll is {sizes[0].with_commas()} to {sizes[2].with_commas()}.",
-    ] + section(plain[1], "Tallied")
+    ]
+      + @warnings(high)
+      + section(plain[1], "Tallied")
 
   check_spans(figures_in(report), plain, polls[2].unseen_on(polls[2].all_kept()))
   check_calls(figures_in(report), section(report, "Placings:"))
@@ -371,6 +373,15 @@ pub fn Estimated.check(self, report: Str, polls: [Count], plain: [Text]) {
 
   expect section(report, "Check these").map(line => line_in_doubt(line))
     == @filled_in((electors, _) => electors).doubtful_lines()
+}
+
+// There's a warning exactly if the sheets of the estimated boxes contradict the turnout.
+fn Estimated.warnings(self, high: Int) -> List<Text> {
+  kept = @count.all_kept()
+    .filter(sheet => @listings[sheet.box].ballots is none and sheet.votes.sum() > 0)
+  electors = kept.filter_map(sheet => @listings[sheet.box].electorate).sum()
+  if kept.sum(sheet => sheet.ballots()) <= electors * high / 100 { return [] }
+  ["CHECK THE TURNOUT: the estimated boxes tallied so far are above {high}%."]
 }
 
 fn check_spans(printed: [Figures], plain: [Text], most_unseen: Int) {
