@@ -114,6 +114,18 @@ notes more than the electorate.
 may not be typical, give `--turnout` yourself. Nor is there a poll in which turnout is high in one
 candidate's area and low in another's.
 
+Take the estimated boxes that are tallied. If their counted sheets together note more than HIGH
+percent of their electorate, spoiled ballots included, this comes straight after the "Estimated"
+line, whether the turnout was given or worked out:
+
+```text
+CHECK THE TURNOUT: the estimated boxes tallied so far are above 65%.
+```
+
+No figure changes, so ranges may be too narrow and calls too early until you give a higher
+`--turnout`. The turnout can be too low with no warning, since sheets that miss ballots, or boxes
+that are below HIGH, can hide those that are above it.
+
 ## Rounding for reading out
 `--round N` rounds the projected votes to multiples of N, which is 1 to 10,000, and 1 by default.
 The likely total goes to the nearest multiple, with a half going up, and the range is rounded
@@ -247,7 +259,8 @@ is short of cells, a box or a sheet can be lost with no warning.
 - All three are projected, with the same seed and resamples, and each candidate's ranges of votes
   and of shares take in their ranges from all three. With no estimated box, the figures are just
   those of the one poll, before spoiled ballots are allowed for.
-- If any box is estimated, the report opens with the two lines that say so. Their wording, and the
+- If any box is estimated, the report opens with the two lines that say so. The warning about the
+  turnout comes next, exactly if the sheets are above HIGH. The wording of those lines, and the
   numbers in them, are only tested.
 
 **The rounding**

@@ -405,6 +405,7 @@ test "with no column of ballots, a sheet is only doubted above its electorate" w
   report = """
     Tallied 5 of 5 boxes, and 1,428 of about 1,455 ballots.
     Estimated 5 boxes at 55-60% turnout, so the poll is 1,428 to 1,487.
+    CHECK THE TURNOUT: the estimated boxes tallied so far are above 60%.
 
     Candidate  Tallied  Likely    Range  Share       Range  Place
     Ahern          680     693  680-717  47.8%  47.2-48.5%  1st to 2nd

@@ -1,6 +1,6 @@
 // The polls that a tally could be part of. There are three if any box is estimated, and else one.
 import ./register { BoxSize }
-import ./tally { Tally }
+import ./tally { BoxTally, Tally }
 import ./turnout { Turnout }
 
 pub data Estimate { turnout: Turnout, low: Tally, high: Tally }
@@ -92,4 +92,35 @@ fn known_turnout(counted: Tally) -> Turnout? {
 
   if most_estimated_per_known * all_electors < estimated_electors { return none }
   turnout.around(all_ballots, all_electors)
+}
+
+// The ballots noted for a box that's estimated and tallied, and its electors.
+spec fn tallied_numbers(box: BoxTally) -> (Int, Int) {
+  :estimated(electors) = box.listed.size else return (0, 0)
+  some(sheet) = box.sheet else return (0, 0)
+  if any votes in sheet.votes { votes > 0 } { (sheet.ballots(), electors) } else { (0, 0) }
+}
+
+// Together, those boxes' sheets note more than `percent` of their electors.
+pub spec fn has_sheets_above(counted: Tally, percent: Int) -> Bool {
+  100 * counted.boxes.sum(box => tallied_numbers(box).0)
+    > percent * counted.boxes.sum(box => tallied_numbers(box).1)
+}
+
+// Returns true if the sheets alone show a higher turnout than the one that was used.
+pub fn Polls.is_above(self, used: Turnout) -> Bool {
+  claim result == has_sheets_above(@middle, used.high)
+
+  var noted: Size = 0, electors: Size = 0
+  for at, box in @middle.boxes {
+    invariant noted == @middle.boxes[..at].sum(each => tallied_numbers(each).0)
+    invariant electors == @middle.boxes[..at].sum(each => tallied_numbers(each).1)
+
+    if box.listed.size is :estimated(electorate) and box.is_tallied() {
+      noted += box.seen()
+      electors += electorate
+    }
+  }
+
+  100 * noted > used.high * electors
 }

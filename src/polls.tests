@@ -80,3 +80,19 @@ test "a turnout that's worked out takes in the real one, and rests on enough ele
       == Turnout { low: max(real - 5, 0), high: min(real + 5, 100) }
   }
 }
+
+fn is_too_low(rows: Str, stated: Turnout?) -> Bool {
+  boxes = "1,Quay,,100\n2,Quay,,100\n3,Quay,60,100"
+  polls = polls_of(boxes, rows, stated)
+  polls.is_above(polls.estimate?.turnout else panic("two boxes are estimated"))
+}
+
+test "a turnout is too low if the tallied, estimated boxes together are above it" {
+  stated = each<Turnout?>(none, Turnout { low: 55, high: 65 })
+  expect not is_too_low(each("", "1,65,0,0,0", "1,90,0,0,0\n2,40,0,0,0"), stated)
+  expect is_too_low("1,65,0,0,1", stated) and is_too_low("1,90,0,0,0\n2,41,0,0,0", stated)
+
+  // A sheet that's set aside, a box with no vote and a box with its ballots given are left out.
+  expect not is_too_low("1,60,0,0,0\n1,65,0,0,0\n2,0,0,0,99\n3,99,0,0,0", stated)
+  expect is_too_low("1,66,0,0,0\n2,0,0,0,1\n3,1,0,0,0", stated)
+}

@@ -6,7 +6,7 @@ import ./doubts { Doubt }
 import ./figures { Figures }
 import ./next_boxes
 import ./placings { Contest, Placing }
-import ./polls { Estimate, Polls }
+import ./polls { Estimate, Polls, has_sheets_above }
 import ./projection { Projection }
 import ./rounding { Step }
 import ./sheets { Sheet }
@@ -76,6 +76,16 @@ fn summary(polls: Polls, sheet_count: Int) -> Text {
       and result.starts_with(progress_line(polls.middle, "about ") + estimate_line(estimate))
   }
 
+  // A warning follows them exactly if the sheets are above the turnout.
+  claim if polls.estimate is some(estimate)
+      and has_sheets_above(polls.middle, estimate.turnout.high) {
+    result.starts_with(
+      progress_line(polls.middle, "about ") + estimate_line(estimate) + warning_line(estimate)
+    )
+  } else {
+    warning_line never called
+  }
+
   claim if any district in 0..polls.middle.districts.size {
     not districts.has_tallied_box(polls.middle, district)
   } {
@@ -86,6 +96,10 @@ fn summary(polls: Polls, sheet_count: Int) -> Text {
   var text = match polls.estimate {
     some(estimate) => progress_line(counted, "about ") + estimate_line(estimate)
     none => progress_line(counted, "")
+  }
+
+  if polls.estimate is some(estimate) and polls.is_above(estimate.turnout) {
+    text += warning_line(estimate)
   }
 
   duplicates = sheet_count - counted.boxes.count(box => box.sheet is not none)
@@ -110,6 +124,10 @@ fn estimate_line(estimate: Estimate) -> Text {
   boxes = estimate.low.boxes.count(box => box.listed.is_estimated())
   "Estimated {boxes.with_noun("box", "boxes")} at {estimate.turnout}% turnout, so the poll is"
     + " {estimate.low.ballots().with_commas()} to {estimate.high.ballots().with_commas()}.\n"
+}
+
+fn warning_line(estimate: Estimate) -> Text {
+  "CHECK THE TURNOUT: the estimated boxes tallied so far are above {estimate.turnout.high}%.\n"
 }
 
 fn unopened_line(names: [Text]) -> Text {
