@@ -126,6 +126,14 @@ test "ditto marks that a spreadsheet saved aren't a district" with scenarios {
   })
 }
 
+test "a column of totals isn't taken for a candidate" with scenarios {
+  complaint = "the heading \"Total Votes\" has the word \"total\", so it can't be a candidate"
+  with_tool(() => {
+    expect run_on(three_boxes, "box,Ahern,Byrne,Total Votes\n1,300,190,490\n2,290,200,490\n", "")
+      == CommandResult { exit_code: 1, stderr: "tally: sheets.csv, line 1: {complaint}\n" }
+  })
+}
+
 test "a reader that goes away ends the tool with 141" with scenarios {
   with_tool(() => {
     process = start_command("boxes.csv sheets.csv")
