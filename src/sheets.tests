@@ -49,6 +49,40 @@ test "the headings have to make sense" {
   }
 }
 
+// The names have such words inside them, with a fada typed either way.
+test "a heading with a word for a count of ballots is refused, and no other" (seed: Int) {
+  var rng = random.new(seed)
+  counts = ["total", "spoiled", "spoilt", "valid", "invalid", "ballots"]
+  names = ["Votes", "Valida", "Totals", "subtotal", "Ballot", "Ótotal", "O\u{301}total", "validж"]
+  gaps = [" ", "-", "_", ".", "2", " (", "’", "\u{a0}"]
+  for _ in 0..10 {
+    var words: List<Str> = [names[rng.below(names.size)]]
+    has_count = rng.chance(0.5)
+    if rng.chance(0.5) { words.push(names[rng.below(names.size)]) }
+    if has_count {
+      words.insert(rng.below(words.size + 1), counts[rng.below(counts.size)])
+    }
+
+    heading = words.join(gaps[rng.below(gaps.size)]).chars
+      .map(char => {
+        "{if rng.chance(0.3) { unicode.upper_char(char) } else { char }}"
+      })
+      .join("")
+
+    text = "\nbox,Ahern,{heading},total,spoiled"
+    if has_count {
+      expect read(text) fails Mistake { line: 2, message } and message.contains("\"{heading}\"")
+    } else {
+      expect read(text).candidates == ["Ahern", heading]
+    }
+  }
+
+  expect read("box,Ahern,{each("Valid", "INVALID", "ballots", "Total:")}") fails Mistake {
+    line: 1,
+    ..,
+  }
+}
+
 // Leaves a stray quote in two or three of the rows, usually in the same column.
 fn with_stray_quotes(take lines: List<List<Text>>, edit rng: random.Rng) -> Text {
   var column = rng.below(lines[0].size)
