@@ -56,6 +56,10 @@ Both are UTF-8 CSV with a heading row, and their columns can come in any order.
   Add a row as each sheet comes in. If a box has several, the fullest one counts, so mend a
   number that's too high in its own row, and not by adding another.
 
+**A candidate's heading can't have the word** total, spoiled, spoilt, valid, invalid or ballots, in
+any case. So `Total Votes` is refused, and has to be just `total`. A word is a whole run of letters,
+so Valida is a candidate, but so are `Totals`, `Sum` and `Rejected`.
+
 **Write out what a ditto mark stands for.** In either file, a cell's opening quote is refused if only
 spaces lie between it and the next comma or the line's end. So a quoted cell can't begin with a comma
 or a line break. A spreadsheet saves a ditto mark as `""""`, so a district is refused too if its name
@@ -282,7 +286,8 @@ is short of cells, a box or a sheet can be lost with no warning.
 
 ## What's only tested
 - That a fair pair of files is accepted, and which mistake is reported in a bad one, with its line.
-  That includes a `total` that doesn't add up. A plain reader is the judge on damaged files.
+  That includes a `total` that doesn't add up, and a heading that can't be a candidate. A plain
+  reader is the judge on damaged files.
 - That ditto marks are refused at the first one's line, and that other stray quotes can't join two
   whole rows below the heading into one.
 - That a short ASCII name matches the same names as it would by the unicode library.

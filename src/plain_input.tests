@@ -166,7 +166,7 @@ table column_for(key: Str) -> Column {
 }
 
 // Reads a file with a row for each sheet. Every heading that `column_for` doesn't know is the name
-// of a candidate.
+// of a candidate, or else a mistake.
 pub fn parse_sheets(text: Str, listing: Listing) -> (List<Text>, List<PlainSheet>) {
   grid = read_grid(text)
   box_column = grid.column("box")
@@ -182,6 +182,18 @@ pub fn parse_sheets(text: Str, listing: Listing) -> (List<Text>, List<PlainSheet
 
   if candidates.is_empty() {
     fail grid.heading.mistake("no column is headed with a candidate")
+  }
+
+  for name in candidates {
+    spaced =
+      unicode.nfc(name).chars.map(char => if unicode.is_letter(char) { "{char}" } else { " " })
+    for word in unicode.lower(spaced.join("")).words() {
+      if word is "total" | "spoiled" | "spoilt" | "valid" | "invalid" | "ballots" {
+        fail grid.heading.mistake(
+          "the heading \"{name}\" has the word \"{word}\", so it can't be a candidate"
+        )
+      }
+    }
   }
 
   rows = grid.rows.map(row => {

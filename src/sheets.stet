@@ -47,6 +47,18 @@ table column_for(key: Str) -> Column {
   else                  => :candidate
 }
 
+// A heading with one of these words is for a count of ballots, and not for a person.
+const counting_words: List<Text> = ["total", "spoiled", "spoilt", "valid", "invalid", "ballots"]
+
+// Returns the first of them in a heading. A word is a whole run of letters, however its fadas were
+// typed.
+fn counting_word_in(heading: Str) -> Text? {
+  unicode
+    .split_where(unicode.nfc(heading), char => not unicode.is_letter(char))
+    .map(word => unicode.name_key(word))
+    .first_where(word => counting_words.has(word))
+}
+
 pub spec fn is_for_spoiled(heading: [u8]) -> Bool {
   heading_key(heading) == "spoiled" or heading_key(heading) == "spoilt"
 }
@@ -96,7 +108,7 @@ pub spec fn Sheets.are_read_from(self, register: Register, headings: Row, rows: 
 }
 
 // Reads a file with a row for each sheet. Every heading that `column_for` doesn't know is the name
-// of a candidate.
+// of a candidate, or else a mistake.
 pub fn parse(text: Str, register: Register) -> Sheets {
   spec file = format.rows_of(text)
   claim if succeeds {
@@ -132,6 +144,7 @@ fn parse_grid(edit grid: Grid, register: Register) -> Sheets {
     fail grid.heading_mistake("no column is headed with a candidate")
   }
 
+  check_names(candidates, grid)
   var rows = List<Frozen<Sheet>>()
   rows.reserve(grid.most_rows())
   runs = runs_of(columns)
@@ -152,6 +165,15 @@ fn parse_grid(edit grid: Grid, register: Register) -> Sheets {
   }
 
   Sheets { candidates, has_spoiled_column: columns.has(:spoiled), rows }
+}
+
+fn check_names(candidates: [Text], grid: Grid) {
+  for name in candidates {
+    word = counting_word_in(name) else continue
+    fail grid.heading_mistake(
+      "the heading \"{name}\" has the word \"{word}\", so it can't be a candidate"
+    )
+  }
 }
 
 // Candidates' columns that are side by side are read together. Any other run has one column.
