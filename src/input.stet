@@ -155,6 +155,7 @@ simd fn Grid.split_simple_row(edit self) -> Bool {
   @edges.grow_to(1, 0)
   @edges[0] = at
   while stop == 64 {
+    // The scan stops at the first LF, CR or quote.
     invariant every before in start..at { not is_special(bytes[before]) }
     invariant stop == 64 or at == bytes.size or is_special(bytes[at])
 

@@ -119,6 +119,8 @@ pub fn contests(projected: [Projection]) -> List<Contest> {
 
     // The rivals run from the latest place where no range reaches across.
     invariant splits_at(ranking, start)
+
+    // Some range reaches across every place since then.
     invariant every cut in start + 1..above + 1 { not splits_at(ranking, cut) }
 
     rivals.push(candidate)

@@ -175,7 +175,6 @@ simd fn Ends.add(edit self, votes: Row, wanted: SlotSet) {
     for k in 0..64 { bits[k] = votes[64 * half + k].bits() }
     for k in 0..64 { flipped[k] = ~bits[k] }
     prove bits[..] == bits_of(votes[64 * half..64 * half + 64])
-    prove flipped[..] == flip(bits)
     proof flipping_keeps_choice(bits, wanted[half])
     @low.add(bits, wanted[half])
     @high.add(flipped, wanted[half])
