@@ -2,10 +2,10 @@
 
 ## Open questions about the spec
 1. Should a quoted cell be refused if it ends on a line that looks like a row with a ditto mark?
-   Under `box,volunteer,X,Y,spoiled`, take `2,"Mo,300,100`, which is short of a cell and never closes
-   its quote, and then `3,",150,245,5`. The ditto mark closes that quote, and box 2 gets box 3's
-   votes, against rule 11. But that's also how a real cell of two lines looks, and the owner asked
-   for other quoted cells to be read as before. For now it's read as one cell.
+   Under `box,volunteer,X,Y,spoiled`, take `2,"Mo,300,100`, which is short of a cell and never
+   closes its quote, and then `3,",150,245,5`. The ditto mark closes that quote, and box 2 gets box
+   3's votes, against rule 11. But that's also how a real cell of two lines looks, and the owner
+   asked for other quoted cells to be read as before. For now it's read as one cell.
 
 ## Rules that must always hold
 1. Each box counts once, however many sheets are handed in for it.

@@ -60,10 +60,11 @@ Both are UTF-8 CSV with a heading row, and their columns can come in any order.
 any case. So `Total Votes` is refused, and has to be just `total`. A word is a whole run of letters,
 so Valida is a candidate, but so are `Totals`, `Sum` and `Rejected`.
 
-**Write out what a ditto mark stands for.** In either file, a cell's opening quote is refused if only
-spaces lie between it and the next comma or the line's end. So a quoted cell can't begin with a comma
-or a line break. A spreadsheet saves a ditto mark as `""""`, so a district is refused too if its name
-has no letter or digit, in any alphabet. A word such as `ditto` or `do.` is still taken for a name.
+**Write out what a ditto mark stands for.** In either file, a cell's opening quote is refused if
+only spaces lie between it and the next comma or the line's end. So a quoted cell can't begin with a
+comma or a line break. A spreadsheet saves a ditto mark as `""""`, so a district is refused too if
+its name has no letter or digit, in any alphabet. A word such as `ditto` or `do.` is still taken for
+a name.
 
 ## Working from electorates
 List each box's electorate before the count, and fill in its ballots as they become known. A box
@@ -95,9 +96,9 @@ Costello         1,492   2,701  2,265-3,428  18.6%  16.5-22.2%  2nd to 4th
 Once some boxes have both numbers, you can leave the option out. The turnout is then their total
 ballots over their total electorate, rounded half up, with five points either side, and within 0 to
 100. Any box with more ballots than electors, such as a postal one, is left out of that. If the rest
-have no electors, or fewer than a tenth as many as the estimated boxes, the run exits with 2 and asks
-for `--turnout`. A postal box that isn't above its electorate still counts, so leave its electorate
-blank.
+have no electors, or fewer than a tenth as many as the estimated boxes, the run exits with 2 and
+asks for `--turnout`. A postal box that isn't above its electorate still counts, so leave its
+electorate blank.
 
 Given ballots always stand, even above the electorate. When they're all filled in, the electorates
 and the turnout are ignored.
@@ -224,7 +225,7 @@ the csv library says, and spaces and case are left to the unicode library.
 - Each row of the boxes is one box, with that name, district, ballots and electorate. It's estimated
   exactly if it has no ballots, and if any is, every electorate is blank or a count. No box is
   listed twice, and no district is split in two by its case or the spaces around its name. Every
-  district's name has a letter or a digit.
+  district's name has a letter or a digit, though telling those from other marks is only tested.
 - Each row of the sheets is one sheet, for the box that it names. Each candidate's votes, and the
   spoiled ballots, are the number in their own column. Only a blank row is skipped.
 
