@@ -1,36 +1,25 @@
 # Notes
 
-## Open questions about the spec
-1. Should a quoted cell be refused if it ends on a line that looks like a row with a ditto mark?
-   Under `box,volunteer,X,Y,spoiled`, take `2,"Mo,300,100`, which is short of a cell and never
-   closes its quote, and then `3,",150,245,5`. The ditto mark closes that quote, and box 2 gets box
-   3's votes, against rule 11. But that's also how a real cell of two lines looks, and the owner
-   asked for other quoted cells to be read as before. For now it's read as one cell.
-
 ## Rules that must always hold
 1. Each box counts once, however many sheets are handed in for it.
 2. The tallied totals are exact: they're the sums of the sheets that count, to the vote. Estimates
    never change them.
-3. No part of a candidate's range is below the votes already tallied, or above those votes plus
-   every ballot that nobody has seen. If a box is estimated, those are the high poll's. Rounding
-   stops at these limits, for the likely total too, even if that isn't a multiple of N.
+3. No likely total, and no part of a range, is below the votes already tallied, or above those votes
+   plus every ballot that nobody has seen. If a box is estimated, those are the high poll's.
+   Allowing for spoiled ballots and rounding both stop at these limits, and neither narrows a range.
 4. A district with no tallied boxes is always flagged.
-5. No placing is called while that candidate's printed range of votes overlaps another's. Those
-   are the ranges after spoiled ballots are allowed for, and after `--round`.
+5. No placing is called while that candidate's printed range of votes overlaps another's. Ranges
+   that only touch overlap, so a tie is never called.
 6. A lead in one candidate's home area isn't passed off as a lead everywhere. However many districts
    have been opened, every range reaches down to the candidate getting nothing in the unopened ones,
-   and up to a fifth of those ballots above their likely total, as far as rule 3 allows. README.md
-   has the formulas. If a box is estimated, they apply to each poll by itself. They use the likely
-   total before `--round`.
+   and up to a fifth of those ballots above their exact likely total, as far as rule 3 allows. If a
+   box is estimated, this applies to each poll by itself.
 7. A guess is never passed off as known. If any box is estimated, the report says so before any
    candidate's figure, and every range takes in that candidate's ranges from all three polls.
-8. Files that give every box's ballots get the same report, as fast, as if there were no estimating.
-   Neither their electorates nor a valid `--turnout` makes any difference.
-9. Rounding never narrows a range. Each one takes in the range that's printed without `--round`.
-10. Without `--round`, or with `--round 1`, the report is the same, and as fast, as if there were no
-    rounding.
-11. A ditto mark never loses a box or a sheet.
-12. Allowing for spoiled ballots never narrows a range, or takes it below the tallied votes.
+8. A ditto mark never loses a box or a sheet, with one limit that the owner has settled. A quote
+   that's left open before text, on a row that's short of cells, starts a cell of several lines,
+   which a later ditto mark can close. So under `box,volunteer,X,Y,spoiled`, the lines
+   `2,"Mo,300,100` and `3,",150,245,5` are one sheet, which gives box 3's votes to box 2.
 
 ## Other rules that a user would notice
 - Names of boxes, districts and columns match whatever their case or the spaces around them. Fadas
@@ -58,7 +47,7 @@
   they come to more than 2% of the counted one's ballots.
 - Spoiled ballots count as seen, and are left out of the shares. A range of shares is worked out
   before the range of votes is lowered for them, so their low ends needn't match.
-- Ranges that only touch overlap, so a tie is never called. Ranges are rounded outward.
+- Ranges of votes and of shares are rounded outward.
 - Ranges of votes decide a call, even if the ranges of shares touch or overlap.
 - An unopened district widens the ranges, but doesn't by itself stop a placing being called.
 - The likely total is the mean of the resamplings, so likely totals add up to the poll, apart from
