@@ -2,11 +2,10 @@
 // way that has nothing in common with the resampling.
 import random { Rng }
 import ./figures
+import ./fixtures { tally_of_files }
 import ./placings
 import ./polls { Polls }
 import ./projection
-import ./register
-import ./sheets
 import ./tally { Tally }
 import ./turnout { Turnout }
 
@@ -70,7 +69,6 @@ fn Election.tally(self, place: Constituency, opened: [Int]) -> Tally {
 }
 
 fn Election.tally_from(self, boxes: Str, place: Constituency, opened: [Int]) -> Tally {
-  listed = register.parse(boxes)
   var names = List.filled_by(place.candidates, at => "c{at}").join(",")
   if @has_spoiled_column { names += ",spoiled" }
   rows = opened
@@ -79,7 +77,7 @@ fn Election.tally_from(self, boxes: Str, place: Constituency, opened: [Int]) -> 
     })
     .join("\n")
 
-  tally.reconcile(listed, sheets.parse("box,{names}\n{rows}", listed))
+  tally_of_files(boxes, "box,{names}\n{rows}")
 }
 
 // How the projections fared against the true results.

@@ -1,6 +1,4 @@
-import ./fixtures { SmallCount, tally_of }
-import ./register
-import ./sheets
+import ./fixtures { SmallCount, tally_of, tally_of_files }
 
 test "a district's boxes are added up wherever they're listed" {
   counted = tally_of("1,Quay,100\n2,Hill,300\n3,Quay,50", "1,50,30,5\n1,1,1,1")
@@ -23,7 +21,7 @@ test "exactly the districts without a vote are unopened" (count: SmallCount) {
 }
 
 test "only the unseen ballots of districts without a vote are unopened ballots" {
-  listed = register.parse("box,district,ballots\n1,Quay,100\n2,Hill,30\n3,Quay,50\n4,Hill,9")
-  counted = tally.reconcile(listed, sheets.parse("box,A,spoiled\n1,60,0\n2,0,4", listed))
+  boxes = "box,district,ballots\n1,Quay,100\n2,Hill,30\n3,Quay,50\n4,Hill,9"
+  counted = tally_of_files(boxes, "box,A,spoiled\n1,60,0\n2,0,4")
   expect unopened_ballots(counted) == 26 + 9
 }

@@ -1,10 +1,10 @@
-import ./register
+import ./fixtures { read_files }
 
 // Box 1 has 100 ballots. Box 2 is estimated, with an electorate of 100.
 fn doubts_about(rows: Str) -> List<Doubt> {
-  listed = register.parse("box,district,ballots,electorate\n1,Quay,100,90\n2,Quay,,100")
-  handed_in = sheets.parse("box,A,B\n{rows}", listed)
-  find(tally.reconcile(listed, handed_in), handed_in.rows)
+  boxes = "box,district,ballots,electorate\n1,Quay,100,90\n2,Quay,,100"
+  (counted, handed_in) = read_files(boxes, "box,A,B\n{rows}")
+  find(counted, handed_in)
 }
 
 test "a shorter sheet, or one that differs by 2%, raises no doubt" {

@@ -2,22 +2,33 @@
 import random
 import ./polls { Polls }
 import ./register
-import ./sheets
+import ./sheets { Sheet }
 import ./tally { Tally }
 import ./turnout { Turnout }
+
+// Takes the text of the two files, with their headings. Returns the tally, and all of the sheets.
+pub fn read_files(boxes_file: Str, sheets_file: Str) -> (Tally, List<Frozen<Sheet>>) {
+  listed = register.parse(boxes_file)
+  handed_in = sheets.parse(sheets_file, listed)
+  (tally.reconcile(listed, handed_in), handed_in.rows)
+}
+
+pub fn tally_of_files(boxes_file: Str, sheets_file: Str) -> Tally {
+  (counted, _) = read_files(boxes_file, sheets_file)
+  counted
+}
 
 // `boxes` has rows of box, district and ballots. `rows` has rows of a box and the votes for the
 // candidates A, B and C. The sheets say that no ballot is spoiled.
 pub fn tally_of(boxes: Str, rows: Str) -> Tally {
-  listed = register.parse("box,district,ballots\n{boxes}")
   unspoiled = rows.lines().map(row => "{row},").join("\n")
-  tally.reconcile(listed, sheets.parse("box,A,B,C,spoiled\n{unspoiled}", listed))
+  tally_of_files("box,district,ballots\n{boxes}", "box,A,B,C,spoiled\n{unspoiled}")
 }
 
 // The same, with an electorate at the end of each box's row, and spoiled ballots on each sheet.
 pub fn polls_of(boxes: Str, rows: Str, stated: Turnout?) -> Polls {
-  listed = register.parse("box,district,ballots,electorate\n{boxes}")
-  Polls(tally.reconcile(listed, sheets.parse("box,A,B,C,spoiled\n{rows}", listed)), stated)
+  counted = tally_of_files("box,district,ballots,electorate\n{boxes}", "box,A,B,C,spoiled\n{rows}")
+  Polls(counted, stated)
 }
 
 // A generated count is drawn from a few boxes and small numbers, so that duplicates and ties are
@@ -47,6 +58,5 @@ pub fn made_up_tally(seed: Int, boxes: Size, districts: Size, candidates: Size) 
     rows += "{box},{votes.join(",")}\n"
   }
 
-  listed = register.parse(listing)
-  tally.reconcile(listed, sheets.parse(rows, listed))
+  tally_of_files(listing, rows)
 }

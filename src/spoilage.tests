@@ -1,10 +1,8 @@
-import ./register
-import ./sheets
+import ./fixtures { tally_of_files }
 
 // Returns the low end that a range is left with, for a candidate who has `tallied` votes.
 fn lowered(rows: Str, tallied: Int, low: Int) -> Int {
-  listed = register.parse("box,district,ballots\n1,Quay,500\n2,Quay,500")
-  counted = tally.reconcile(listed, sheets.parse(rows, listed))
+  counted = tally_of_files("box,district,ballots\n1,Quay,500\n2,Quay,500", rows)
   allow_for([Projection { tallied, low, likely: low, high: low }], counted)[0].low
 }
 

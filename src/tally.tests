@@ -1,4 +1,4 @@
-import ./fixtures { SmallCount, tally_of }
+import ./fixtures { SmallCount, tally_of, tally_of_files }
 
 test "the fullest sheet counts, whichever came first" {
   counted = tally_of("1,Quay,100", each("1,50,30,5\n1,52,20,0", "1,52,20,0\n1,50,30,5"))
@@ -15,8 +15,7 @@ test "a sheet with more ballots than its box still counts in full" {
 }
 
 test "spoiled ballots have been seen, but are nobody's" {
-  listed = register.parse("box,district,ballots\n1,Quay,100")
-  counted = reconcile(listed, sheets.parse("box,A,spoiled\n1,90,4", listed))
+  counted = tally_of_files("box,district,ballots\n1,Quay,100", "box,A,spoiled\n1,90,4")
   expect counted.totals() == [90] and counted.unseen() == 6
 }
 
