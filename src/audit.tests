@@ -117,7 +117,8 @@ fn ends(printed: Str) -> (Int, Int) {
   (number(low), number(high))
 }
 
-data Figures {
+// A candidate's row of the report, read back.
+pub data Figures {
   name: Text,
   tallied: Int,
   likely: Int,
@@ -128,7 +129,7 @@ data Figures {
   place: Text,
 }
 
-fn figures_in(report: Str) -> List<Figures> {
+pub fn figures_in(report: Str) -> List<Figures> {
   section(report, "Candidate").map(line => {
     cells = line.words().list()
     (low, high) = ends(cells[3])

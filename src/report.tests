@@ -1,3 +1,4 @@
+import ./audit { figures_in }
 import ./fixtures { Few, SmallCount, tally_of }
 
 fn report_of(boxes: Str, rows: Str) -> Text {
@@ -47,27 +48,6 @@ test "any count gets a report that flags its unopened districts" (count: SmallCo
   for name in districts.unopened(counted) { expect flagged.any(line => line.starts_with(name)) }
 }
 
-// A candidate's row of the report, read back.
-data PrintedRow { tallied: Int, low: Int, likely: Int, high: Int, is_called: Bool }
-
-fn number(printed: Str) -> Int {
-  printed.replace(",", "").to_int() else panic("it's a number")
-}
-
-fn printed_rows(report: Str) -> List<PrintedRow> {
-  report.lines().filter(line => line.contains("%")).map(line => {
-    cells = line.words().list()
-    ends = cells[3].split('-').list()
-    PrintedRow {
-      tallied: number(cells[1]),
-      low: number(ends[0]),
-      likely: number(cells[2]),
-      high: number(ends[1]),
-      is_called: not cells.has("to"),
-    }
-  })
-}
-
 // Each district has one box of 100. The opened ones vote alike, which is what narrows the ranges.
 test "however many districts are opened, the printed ranges and calls allow for the rest" (
   opened: Few,
@@ -79,7 +59,7 @@ test "however many districts are opened, the printed ranges and calls allow for 
   unseen = 100 * (opened + waiting + 1) - opened * votes.sum()
   unopened = if votes.sum() == 0 { unseen } else { 100 * (waiting + 1) }
 
-  printed = printed_rows(report_of(boxes, rows))
+  printed = figures_in(report_of(boxes, rows))
   expect printed.size == 3
   for row in printed {
     with_nothing = row.tallied + (row.likely - row.tallied) * (unseen - unopened) / unseen
@@ -87,6 +67,6 @@ test "however many districts are opened, the printed ranges and calls allow for 
     expect min(row.likely + unopened / 5, row.tallied + unseen) <= row.high <= row.tallied + unseen
 
     overlapping = printed.count(other => other.low <= row.high and row.low <= other.high)
-    expect row.is_called == (overlapping == 1)
+    expect row.place.contains(" to ") == (overlapping != 1)
   }
 }
