@@ -1,18 +1,30 @@
 // These tests run the real main on a simulated machine.
 import random { Rng }
-import server/scenarios { CommandResult, run_command, start_command, write_file }
+import server/scenarios { CommandResult, run_command, start_command }
 import ./audit { Count, Estimated }
 
 const boxes_csv = "box,district,ballots\n1,Quay,100\n2,Quay,100\n3,Hill,300\n"
 const sheets_csv = "box,Ahern,Byrne\n1,60,30\n1,62,33\n2,70,30\n"
 
-fn with_tool(scene: fn()) {
-  scenarios.run(
-    main,
-    autostart: false,
-    files: [("boxes.csv", boxes_csv), ("sheets.csv", sheets_csv)],
-    scene,
-  )
+// Starts a machine that has the tool and these files on it.
+fn with_files(files: [(Str, [u8])], scene: fn()) {
+  scenarios.run(main, autostart: false, files: files, scene)
+}
+
+// Runs the tool once, on a file of boxes and a file of sheets that have these contents.
+fn run_on(boxes: [u8], sheets: [u8], options: Str = "") -> CommandResult {
+  var result = CommandResult {}
+  with_files([("boxes.csv", boxes), ("sheets.csv", sheets)], () => {
+    result = run_command("boxes.csv sheets.csv {options}")
+  })
+
+  result
+}
+
+// Returns what was printed by a run that has to succeed.
+fn printed(result: CommandResult) -> Text {
+  expect result.exit_code == 0 and result.stderr.is_empty()
+  result.stdout
 }
 
 const expected_report = """
@@ -38,39 +50,31 @@ const expected_report = """
   """
 
 test "the whole report is printed" with scenarios {
-  with_tool(() => {
-    expect run_command("boxes.csv sheets.csv") == CommandResult { stdout: expected_report }
-  })
+  expect run_on(boxes_csv, sheets_csv) == CommandResult { stdout: expected_report }
 }
 
 test "the options are obeyed, and too few or too many resamples refused" with scenarios {
-  with_tool(() => {
-    expect not run_command("boxes.csv sheets.csv --next 1").stdout.contains("Box 1")
-    for option in ["--seed 1", "--resamples 1000"] {
-      changed = run_command("boxes.csv sheets.csv {option}")
-      expect changed.exit_code == 0 and changed.stdout != expected_report
-    }
+  expect not printed(run_on(boxes_csv, sheets_csv, "--next 1")).contains("Box 1")
+  for option in ["--seed 1", "--resamples 1000"] {
+    expect printed(run_on(boxes_csv, sheets_csv, option)) != expected_report
+  }
 
-    expect run_command("boxes.csv sheets.csv --resamples 999").exit_code == 2
-    expect run_command("boxes.csv sheets.csv --resamples 1000001").exit_code == 2
-  })
+  expect run_on(boxes_csv, sheets_csv, "--resamples 999").exit_code == 2
+  expect run_on(boxes_csv, sheets_csv, "--resamples 1000001").exit_code == 2
 }
 
 test "doubtful sheets are listed last" with scenarios {
-  with_tool(() => {
-    write_file("sheets.csv", "box,Ahern,Byrne\n1,60,30\n1,30,59\n2,700,30\n")
-    expect run_command("boxes.csv sheets.csv").stdout.ends_with("""
-      Check these sheets:
-      - Box 1: line 3 disagrees with line 2, which was counted.
-      - Box 2: line 4 has 730 ballots, but the box is listed with 100.
+  expect printed(run_on(boxes_csv, "box,Ahern,Byrne\n1,60,30\n1,30,59\n2,700,30\n")).ends_with("""
+    Check these sheets:
+    - Box 1: line 3 disagrees with line 2, which was counted.
+    - Box 2: line 4 has 730 ballots, but the box is listed with 100.
 
-      """)
-  })
+    """)
 }
 
 test "a mistake in a file exits with 1, and a file that can't be read with 2" with scenarios {
-  with_tool(() => {
-    write_file("bad.csv", "box,district,ballots\n1,Quay,lots\n")
+  bad = "box,district,ballots\n1,Quay,lots\n"
+  with_files([("boxes.csv", boxes_csv), ("bad.csv", bad), ("sheets.csv", sheets_csv)], () => {
     expect run_command("bad.csv sheets.csv") == CommandResult {
       exit_code: 1,
       stderr: "tally: bad.csv, line 2: \"ballots\" is \"lots\", which isn't a number of ballots\n",
@@ -85,15 +89,11 @@ const ditto_complaint = "a cell starts with a quote that stands alone. Is it a d
 
 test "ditto marks are refused, since they'd join the rows between them" with scenarios {
   complaint = "line 3: {ditto_complaint}"
-  with_tool(() => {
-    write_file("bad.csv", "box,volunteer,Ahern,Byrne\n1,Mo,60,30\n2,\",10,90\n3,\",70,30\n")
-    expect run_command("boxes.csv bad.csv")
-      == CommandResult { exit_code: 1, stderr: "tally: bad.csv, {complaint}\n" }
+  expect run_on(boxes_csv, "box,volunteer,Ahern,Byrne\n1,Mo,60,30\n2,\",10,90\n3,\",70,30\n")
+    == CommandResult { exit_code: 1, stderr: "tally: sheets.csv, {complaint}\n" }
 
-    write_file("bad.csv", "box,district,ballots\n1,Quay,100\n2,\",100\n3,Hill,300\n4,\",300\n")
-    expect run_command("bad.csv sheets.csv")
-      == CommandResult { exit_code: 1, stderr: "tally: bad.csv, {complaint}\n" }
-  })
+  expect run_on("box,district,ballots\n1,Quay,100\n2,\",100\n3,Hill,300\n4,\",300\n", sheets_csv)
+    == CommandResult { exit_code: 1, stderr: "tally: boxes.csv, {complaint}\n" }
 }
 
 const three_boxes = "box,district,ballots\n1,A,500\n2,A,500\n3,A,500\n"
@@ -106,36 +106,30 @@ test "a ditto mark is refused on a line that's short of cells" with scenarios {
     3,",150,245,5
     """
 
-  with_tool(() => {
-    expect run_on(three_boxes, rows, "")
-      == CommandResult { exit_code: 1, stderr: "tally: sheets.csv, line 3: {ditto_complaint}\n" }
+  expect run_on(three_boxes, rows)
+    == CommandResult { exit_code: 1, stderr: "tally: sheets.csv, line 3: {ditto_complaint}\n" }
 
-    boxes = "box,district,ballots,station\n1,A,500,Hall\n2,\",500\n3,\",500,Hall\n"
-    expect run_on(boxes, sheets_csv, "")
-      == CommandResult { exit_code: 1, stderr: "tally: boxes.csv, line 3: {ditto_complaint}\n" }
-  })
+  boxes = "box,district,ballots,station\n1,A,500,Hall\n2,\",500\n3,\",500,Hall\n"
+  expect run_on(boxes, sheets_csv)
+    == CommandResult { exit_code: 1, stderr: "tally: boxes.csv, line 3: {ditto_complaint}\n" }
 }
 
 test "ditto marks that a spreadsheet saved aren't a district" with scenarios {
   saved = `""""`
   boxes = numbered(6, box => "{["A", saved, "B", saved, saved, saved][box - 1]},500").join("\n")
   complaint = `the district """ has no letter or digit. Is it a ditto mark?`
-  with_tool(() => {
-    expect run_on("box,district,ballots\n{boxes}", "box,Ahern,Byrne\n1,350,150\n2,350,150\n", "")
-      == CommandResult { exit_code: 1, stderr: "tally: boxes.csv, line 3: {complaint}\n" }
-  })
+  expect run_on("box,district,ballots\n{boxes}", "box,Ahern,Byrne\n1,350,150\n2,350,150\n")
+    == CommandResult { exit_code: 1, stderr: "tally: boxes.csv, line 3: {complaint}\n" }
 }
 
 test "a column of totals isn't taken for a candidate" with scenarios {
   complaint = "the heading \"Total Votes\" has the word \"total\", so it can't be a candidate"
-  with_tool(() => {
-    expect run_on(three_boxes, "box,Ahern,Byrne,Total Votes\n1,300,190,490\n2,290,200,490\n", "")
-      == CommandResult { exit_code: 1, stderr: "tally: sheets.csv, line 1: {complaint}\n" }
-  })
+  expect run_on(three_boxes, "box,Ahern,Byrne,Total Votes\n1,300,190,490\n2,290,200,490\n")
+    == CommandResult { exit_code: 1, stderr: "tally: sheets.csv, line 1: {complaint}\n" }
 }
 
 test "a reader that goes away ends the tool with 141" with scenarios {
-  with_tool(() => {
+  with_files([("boxes.csv", boxes_csv), ("sheets.csv", sheets_csv)], () => {
     process = start_command("boxes.csv sheets.csv")
     process.close_output()
     expect process.wait_for_exit(1m) == 141
@@ -148,46 +142,40 @@ test "a damaged file gets a report or a message, and never a crash" (
   position: u8,
   new_byte: u8?,
 ) with scenarios {
-  (name, text) = if is_boxes { ("boxes.csv", boxes_csv) } else { ("sheets.csv", sheets_csv) }
-  var damaged = copy text.bytes
+  var damaged = if is_boxes { copy boxes_csv.bytes } else { copy sheets_csv.bytes }
   at = Int(position) % damaged.size
   if new_byte is some(byte) { damaged[at] = byte } else { damaged.truncate(at) }
-  with_tool(() => {
-    write_file(name, damaged)
-    result = run_command("boxes.csv sheets.csv --resamples 1000")
-    if result.exit_code == 0 {
-      expect result.stdout.starts_with("Tallied ") and result.stderr.is_empty()
-    } else {
-      expect result.exit_code == if damaged.utf8() is none { 2 } else { 1 }
-      expect result.stdout.is_empty() and result.stderr.starts_with("tally: ")
-    }
-  })
+  result = if is_boxes {
+    run_on(damaged, sheets_csv, "--resamples 1000")
+  } else {
+    run_on(boxes_csv, damaged, "--resamples 1000")
+  }
+
+  if result.exit_code == 0 {
+    expect result.stdout.starts_with("Tallied ") and result.stderr.is_empty()
+  } else {
+    expect result.exit_code == if damaged.utf8() is none { 2 } else { 1 }
+    expect result.stdout.is_empty() and result.stderr.starts_with("tally: ")
+  }
 }
 
 test "any fair pair of files is accepted, and its report passes an audit" (seed: Int)
     with scenarios {
   var rng = random.new(seed)
   count = Count.made_up(edit rng)
-  (boxes, rows) = (count.boxes_file(edit rng), count.sheets_file(edit rng))
-  with_tool(() => {
-    write_file("boxes.csv", boxes)
-    write_file("sheets.csv", rows)
-    result = run_command("boxes.csv sheets.csv --resamples 1000")
-    expect result.exit_code == 0 and result.stderr.is_empty()
-    unspoiled = count.unspoiled()
-    all_valid =
-      run_on(unspoiled.boxes_file(edit rng), unspoiled.sheets_file(edit rng), "--resamples 1000")
-    count.check(result.stdout, all_valid.stdout)
-  })
+  result = run_on(count.boxes_file(edit rng), count.sheets_file(edit rng), "--resamples 1000")
+  unspoiled = count.unspoiled()
+  all_valid =
+    run_on(unspoiled.boxes_file(edit rng), unspoiled.sheets_file(edit rng), "--resamples 1000")
+  count.check(printed(result), printed(all_valid))
 }
 
-// Runs the tool on these rows of boxes and of sheets, and returns what it printed.
-fn report_on(boxes: [Text], candidates: Str, rows: [Text]) -> Text {
-  write_file("boxes.csv", "box,district,ballots\n{boxes.join("\n")}\n")
-  write_file("sheets.csv", "box,{candidates},spoiled\n{rows.join("\n")}\n")
-  result = run_command("boxes.csv sheets.csv")
-  expect result.exit_code == 0 and result.stderr.is_empty()
-  result.stdout
+// Returns the text of a file of boxes that has these rows.
+fn boxes_file(rows: [Text]) -> Text { "box,district,ballots\n{rows.join("\n")}\n" }
+
+// The same for the sheets, whose last column is for spoiled ballots.
+fn sheets_file(candidates: Str, rows: [Text]) -> Text {
+  "box,{candidates},spoiled\n{rows.join("\n")}\n"
 }
 
 // Returns the candidates' table and the placings.
@@ -199,140 +187,126 @@ fn numbered(count: Size, cells: fn(Int) -> Text) -> List<Text> {
 }
 
 test "a lead in a home area of eight districts calls nothing" with scenarios {
-  boxes = numbered(40, box => "D{box},400")
-  rows = numbered(8, _ => "240,100,60,0")
-  with_tool(() => {
-    expect figures(report_on(boxes, "Ahern,Byrne,Costello", rows)) == """
-      Candidate  Tallied  Likely         Range  Share       Range  Place
-      Ahern        1,920   8,919  1,920-11,479  55.7%  12.0-71.8%  1st to 3rd
-      Byrne          800   4,211     800-6,771  26.3%   5.0-42.4%  1st to 3rd
-      Costello       480   2,870     480-5,430  17.9%   3.0-34.0%  1st to 3rd
+  boxes = boxes_file(numbered(40, box => "D{box},400"))
+  rows = sheets_file("Ahern,Byrne,Costello", numbered(8, _ => "240,100,60,0"))
+  expect figures(printed(run_on(boxes, rows))) == """
+    Candidate  Tallied  Likely         Range  Share       Range  Place
+    Ahern        1,920   8,919  1,920-11,479  55.7%  12.0-71.8%  1st to 3rd
+    Byrne          800   4,211     800-6,771  26.3%   5.0-42.4%  1st to 3rd
+    Costello       480   2,870     480-5,430  17.9%   3.0-34.0%  1st to 3rd
 
-      Placings:
-      - 1st to 3rd are uncertain among Ahern, Byrne, Costello
-      """
-  })
+    Placings:
+    - 1st to 3rd are uncertain among Ahern, Byrne, Costello
+    """
 }
 
 test "a range's low end keeps the likely votes that are unseen in opened districts" with scenarios {
-  boxes = numbered(48, box => "D{(box + 1) / 2},{300 + 7 * box}")
+  boxes = boxes_file(numbered(48, box => "D{(box + 1) / 2},{300 + 7 * box}"))
   var rows = numbered(23, box => "{150 + box},{90 - box},{30 + box % 4},{box % 3}")
   rows.push("3,100,60,20,0")
-  with_tool(() => {
-    expect figures(report_on(boxes, "Ahern,Byrne,Costello", rows)) == """
-      Candidate  Tallied  Likely         Range  Share       Range  Place
-      Ahern        3,726  12,948  5,426-15,615  57.3%  24.0-69.1%  1st to 3rd
-      Byrne        1,794   6,538   2,668-9,205  28.9%  11.8-40.8%  1st to 3rd
-      Costello       726   3,122   1,167-5,789  13.8%   5.1-25.7%  1st to 3rd
+  sheets = sheets_file("Ahern,Byrne,Costello", rows)
+  expect figures(printed(run_on(boxes, sheets))) == """
+    Candidate  Tallied  Likely         Range  Share       Range  Place
+    Ahern        3,726  12,948  5,426-15,615  57.3%  24.0-69.1%  1st to 3rd
+    Byrne        1,794   6,538   2,668-9,205  28.9%  11.8-40.8%  1st to 3rd
+    Costello       726   3,122   1,167-5,789  13.8%   5.1-25.7%  1st to 3rd
 
-      Placings:
-      - 1st to 3rd are uncertain among Ahern, Byrne, Costello
-      """
-  })
+    Placings:
+    - 1st to 3rd are uncertain among Ahern, Byrne, Costello
+    """
 }
 
 test "a lead that's clear of the widened ranges is called with districts unopened" with scenarios {
-  boxes = numbered(30, box => "D{box},400")
-  rows = numbered(24, box => "{230 + box % 5},{120 - box % 5},50,0")
-  with_tool(() => {
-    expect figures(report_on(boxes, "Ahern,Byrne,Costello", rows)) == """
-      Candidate  Tallied  Likely        Range  Share       Range  Place
-      Ahern        5,570   6,885  5,570-7,365  57.4%  46.4-61.4%  1st
-      Byrne        2,830   3,550  2,830-4,030  29.6%  23.5-33.6%  2nd
-      Costello     1,200   1,565  1,200-2,045  13.0%  10.0-17.1%  3rd
+  boxes = boxes_file(numbered(30, box => "D{box},400"))
+  rows =
+    sheets_file("Ahern,Byrne,Costello", numbered(24, box => "{230 + box % 5},{120 - box % 5},50,0"))
+  expect figures(printed(run_on(boxes, rows))) == """
+    Candidate  Tallied  Likely        Range  Share       Range  Place
+    Ahern        5,570   6,885  5,570-7,365  57.4%  46.4-61.4%  1st
+    Byrne        2,830   3,550  2,830-4,030  29.6%  23.5-33.6%  2nd
+    Costello     1,200   1,565  1,200-2,045  13.0%  10.0-17.1%  3rd
 
-      Placings:
-      - 1st is called for Ahern
-      - 2nd is called for Byrne
-      - 3rd is called for Costello
-      """
-  })
+    Placings:
+    - 1st is called for Ahern
+    - 2nd is called for Byrne
+    - 3rd is called for Costello
+    """
 }
 
 test "a widened range stops at every unseen ballot" with scenarios {
-  boxes = numbered(30, box => "D{box},400")
-  rows = numbered(15, _ => "392,8,0")
-  with_tool(() => {
-    expect figures(report_on(boxes, "Ahern,Byrne", rows)) == """
-      Candidate  Tallied  Likely         Range  Share       Range  Place
-      Ahern        5,880  11,312  5,880-11,880  94.3%  49.0-99.0%  1st
-      Byrne          120     688     120-1,888   5.7%   1.0-15.8%  2nd
+  boxes = boxes_file(numbered(30, box => "D{box},400"))
+  rows = sheets_file("Ahern,Byrne", numbered(15, _ => "392,8,0"))
+  expect figures(printed(run_on(boxes, rows))) == """
+    Candidate  Tallied  Likely         Range  Share       Range  Place
+    Ahern        5,880  11,312  5,880-11,880  94.3%  49.0-99.0%  1st
+    Byrne          120     688     120-1,888   5.7%   1.0-15.8%  2nd
 
-      Placings:
-      - 1st is called for Ahern
-      - 2nd is called for Byrne
-      """
-  })
+    Placings:
+    - 1st is called for Ahern
+    - 2nd is called for Byrne
+    """
 }
 
 test "nothing is widened once every district is opened" with scenarios {
-  boxes = numbered(12, box => "{["Quay", "Hill", "Glen"][box % 3]},400")
-  rows = numbered(6, box => "{200 + 5 * box},{120 - 3 * box},50,2")
-  with_tool(() => {
-    expect report_on(boxes, "Ahern,Byrne,Costello", rows) == """
-      Tallied 6 of 12 boxes, and 2,274 of 4,800 ballots.
+  boxes = boxes_file(numbered(12, box => "{["Quay", "Hill", "Glen"][box % 3]},400"))
+  rows =
+    sheets_file("Ahern,Byrne,Costello", numbered(6, box => "{200 + 5 * box},{120 - 3 * box},50,2"))
+  expect printed(run_on(boxes, rows)) == """
+    Tallied 6 of 12 boxes, and 2,274 of 4,800 ballots.
 
-      Candidate  Tallied  Likely        Range  Share       Range  Place
-      Ahern        1,305   2,751  2,540-2,852  57.5%  53.1-59.6%  1st
-      Byrne          657   1,393  1,281-1,533  29.1%  26.8-32.1%  2nd
-      Costello       300     644      582-820  13.5%  12.1-17.2%  3rd
+    Candidate  Tallied  Likely        Range  Share       Range  Place
+    Ahern        1,305   2,751  2,540-2,852  57.5%  53.1-59.6%  1st
+    Byrne          657   1,393  1,281-1,533  29.1%  26.8-32.1%  2nd
+    Costello       300     644      582-820  13.5%  12.1-17.2%  3rd
 
-      Placings:
-      - 1st is called for Ahern
-      - 2nd is called for Byrne
-      - 3rd is called for Costello
+    Placings:
+    - 1st is called for Ahern
+    - 2nd is called for Byrne
+    - 3rd is called for Costello
 
-      District   Boxes  Seen  Unseen
-      Hill      2 of 4   754     846
-      Glen      2 of 4   758     842
-      Quay      2 of 4   762     838
+    District   Boxes  Seen  Unseen
+    Hill      2 of 4   754     846
+    Glen      2 of 4   758     842
+    Quay      2 of 4   762     838
 
-      Tally next:
-      - Box 7, Hill: 400 unseen ballots
-      - Box 8, Glen: 400 unseen ballots
-      - Box 9, Quay: 400 unseen ballots
-      - Box 10, Hill: 400 unseen ballots
-      - Box 11, Glen: 400 unseen ballots
+    Tally next:
+    - Box 7, Hill: 400 unseen ballots
+    - Box 8, Glen: 400 unseen ballots
+    - Box 9, Quay: 400 unseen ballots
+    - Box 10, Hill: 400 unseen ballots
+    - Box 11, Glen: 400 unseen ballots
 
-      """
-  })
+    """
 }
 
 test "an end that already reaches further stays where it is" with scenarios {
-  boxes = numbered(5, box => if box < 5 { "Quay,400" } else { "Hill,101" })
-  with_tool(() => {
-    expect report_on(boxes, "Ahern,Byrne,Costello", ["1,240,100,60,0", "2,200,130,50,3"]) == """
-      Tallied 2 of 5 boxes, and 783 of 1,701 ballots.
-      UNOPENED, with no box tallied: Hill
+  boxes = boxes_file(numbered(5, box => if box < 5 { "Quay,400" } else { "Hill,101" }))
+  rows = sheets_file("Ahern,Byrne,Costello", ["1,240,100,60,0", "2,200,130,50,3"])
+  expect printed(run_on(boxes, rows)) == """
+    Tallied 2 of 5 boxes, and 783 of 1,701 ballots.
+    UNOPENED, with no box tallied: Hill
 
-      Candidate  Tallied  Likely      Range  Share       Range  Place
-      Ahern          440     938  795-1,022  55.2%  46.9-60.2%  1st
-      Byrne          230     506    428-610  29.8%  25.2-36.0%  2nd
-      Costello       110     254    209-339  15.0%  12.3-20.0%  3rd
+    Candidate  Tallied  Likely      Range  Share       Range  Place
+    Ahern          440     938  795-1,022  55.2%  46.9-60.2%  1st
+    Byrne          230     506    428-610  29.8%  25.2-36.0%  2nd
+    Costello       110     254    209-339  15.0%  12.3-20.0%  3rd
 
-      Placings:
-      - 1st is called for Ahern
-      - 2nd is called for Byrne
-      - 3rd is called for Costello
+    Placings:
+    - 1st is called for Ahern
+    - 2nd is called for Byrne
+    - 3rd is called for Costello
 
-      District   Boxes  Seen  Unseen
-      Quay      2 of 4   783     817
-      Hill      0 of 1     0     101  UNOPENED
+    District   Boxes  Seen  Unseen
+    Quay      2 of 4   783     817
+    Hill      0 of 1     0     101  UNOPENED
 
-      Tally next:
-      - Box 3, Quay: 400 unseen ballots
-      - Box 4, Quay: 400 unseen ballots
-      - Box 5, Hill: 101 unseen ballots, in an unopened district
-      - Box 2, Quay: 17 unseen ballots, missed by its sheet
+    Tally next:
+    - Box 3, Quay: 400 unseen ballots
+    - Box 4, Quay: 400 unseen ballots
+    - Box 5, Hill: 101 unseen ballots, in an unopened district
+    - Box 2, Quay: 17 unseen ballots, missed by its sheet
 
-      """
-  })
-}
-
-fn run_on(boxes: Str, rows: Str, options: Str) -> CommandResult {
-  write_file("boxes.csv", boxes)
-  write_file("sheets.csv", rows)
-  run_command("boxes.csv sheets.csv {options}")
+    """
 }
 
 test "boxes without ballots are estimated at the stated turnout" with scenarios {
@@ -386,9 +360,7 @@ test "boxes without ballots are estimated at the stated turnout" with scenarios 
 
     """
 
-  with_tool(() => {
-    expect run_on(boxes, rows, "--turnout 55-65") == CommandResult { stdout: report }
-  })
+  expect run_on(boxes, rows, "--turnout 55-65") == CommandResult { stdout: report }
 }
 
 test "with no column of ballots, a sheet is only doubted above its electorate" with scenarios {
@@ -437,10 +409,8 @@ test "with no column of ballots, a sheet is only doubted above its electorate" w
 
     """
 
-  with_tool(() => {
-    expect run_on(boxes, rows, "--turnout 55-60 --seed 7 --resamples 2000")
-      == CommandResult { stdout: report }
-  })
+  expect run_on(boxes, rows, "--turnout 55-60 --seed 7 --resamples 2000")
+    == CommandResult { stdout: report }
 }
 
 test "the turnout comes from the boxes that have both numbers" with scenarios {
@@ -487,9 +457,7 @@ test "the turnout comes from the boxes that have both numbers" with scenarios {
 
     """
 
-  with_tool(() => {
-    expect run_on(boxes, rows, "") == CommandResult { stdout: report }
-  })
+  expect run_on(boxes, rows) == CommandResult { stdout: report }
 }
 
 test "a turnout stops at 100%, and spoiled ballots don't make a box tallied" with scenarios {
@@ -531,9 +499,7 @@ test "a turnout stops at 100%, and spoiled ballots don't make a box tallied" wit
 
     """
 
-  with_tool(() => {
-    expect run_on(boxes, rows, "") == CommandResult { stdout: report }
-  })
+  expect run_on(boxes, rows) == CommandResult { stdout: report }
 }
 
 test "with every box's ballots given, electorates and the turnout are ignored" with scenarios {
@@ -570,9 +536,7 @@ test "with every box's ballots given, electorates and the turnout are ignored" w
 
     """
 
-  with_tool(() => {
-    expect run_on(boxes, rows, "--turnout 10-20") == CommandResult { stdout: report }
-  })
+  expect run_on(boxes, rows, "--turnout 10-20") == CommandResult { stdout: report }
 }
 
 const one_sheet = "box,Ahern,Byrne,Costello,spoiled\n1,180,90,25,1\n"
@@ -582,9 +546,7 @@ const turnout_request = "tally: the turnout is known for too few electors,"
 
 test "with nothing to estimate from, the run asks for a turnout" with scenarios {
   boxes = "box,district,ballots,electorate\n1,Harbour,300,\n2,Harbour,,500\n"
-  with_tool(() => {
-    expect run_on(boxes, one_sheet, "") == CommandResult { exit_code: 2, stderr: turnout_request }
-  })
+  expect run_on(boxes, one_sheet) == CommandResult { exit_code: 2, stderr: turnout_request }
 }
 
 test "a box with more ballots than electors doesn't set the turnout" with scenarios {
@@ -620,18 +582,14 @@ test "a box with more ballots than electors doesn't set the turnout" with scenar
 
     """
 
-  with_tool(() => {
-    expect run_on(boxes, "box,Ahern,Valida\n1,350,245\n2,380,270\n", "")
-      == CommandResult { stdout: report }
-  })
+  expect run_on(boxes, "box,Ahern,Valida\n1,350,245\n2,380,270\n")
+    == CommandResult { stdout: report }
 }
 
 test "nor do boxes with fewer than a tenth of the estimated boxes' electors" with scenarios {
   boxes = "box,district,ballots,electorate\nP,Postal,190,200\n1,A,,1000\n2,A,,1001\n"
-  with_tool(() => {
-    expect run_on(boxes, "box,Ahern,Byrne\n1,350,250\n", "")
-      == CommandResult { exit_code: 2, stderr: turnout_request }
-  })
+  expect run_on(boxes, "box,Ahern,Byrne\n1,350,250\n")
+    == CommandResult { exit_code: 2, stderr: turnout_request }
 }
 
 test "the report warns if the sheets alone are above the turnout" with scenarios {
@@ -654,31 +612,25 @@ test "the report warns if the sheets alone are above the turnout" with scenarios
 
     """
 
-  with_tool(() => {
-    expect run_on(boxes, "box,Ahern,Byrne\n1,400,260\n2,260,399\n", "--turnout 55-65")
-      == CommandResult { stdout: report }
-  })
+  expect run_on(boxes, "box,Ahern,Byrne\n1,400,260\n2,260,399\n", "--turnout 55-65")
+    == CommandResult { stdout: report }
 }
 
 test "a box with neither number is a mistake" with scenarios {
   boxes = "box,district,ballots,electorate\n1,Harbour,,500\n2,Harbour,,\n"
-  with_tool(() => {
-    expect run_on(boxes, one_sheet, "--turnout 55-65") == CommandResult {
-      exit_code: 1,
-      stderr: "tally: boxes.csv, line 3: box \"2\" has neither ballots nor an electorate\n",
-    }
-  })
+  expect run_on(boxes, one_sheet, "--turnout 55-65") == CommandResult {
+    exit_code: 1,
+    stderr: "tally: boxes.csv, line 3: box \"2\" has neither ballots nor an electorate\n",
+  }
 }
 
 test "a wrong turnout is refused, even if no box is estimated" with scenarios {
   boxes = "box,district,ballots,electorate\n1,Harbour,300,500\n"
-  with_tool(() => {
-    for wrong in ["65-55", "60", "55-101", "55.5-65", "55-65%", "-5-65"] {
-      result = run_on(boxes, one_sheet, "--turnout {wrong}")
-      expect result.exit_code == 2 and result.stdout.is_empty()
-      expect result.stderr.contains("--turnout")
-    }
-  })
+  for wrong in ["65-55", "60", "55-101", "55.5-65", "55-65%", "-5-65"] {
+    result = run_on(boxes, one_sheet, "--turnout {wrong}")
+    expect result.exit_code == 2 and result.stdout.is_empty()
+    expect result.stderr.contains("--turnout")
+  }
 }
 
 test "a report with estimated boxes is made from the reports of its three polls" (seed: Int)
@@ -687,17 +639,14 @@ test "a report with estimated boxes is made from the reports of its three polls"
   count = Estimated.made_up(edit rng)
   rows = count.sheets_file(edit rng)
   options = "--resamples 1000 --seed {rng.below(1000)}"
-  with_tool(() => {
-    result = run_on(count.boxes_file(edit rng), rows, "{options} {count.option()}")
-    some(three) = count.polls() else {
-      expect result.exit_code == 2 and result.stderr.contains("--turnout")
-      return
-    }
+  result = run_on(count.boxes_file(edit rng), rows, "{options} {count.option()}")
+  some(three) = count.polls() else {
+    expect result.exit_code == 2 and result.stderr.contains("--turnout")
+    return
+  }
 
-    expect result.exit_code == 0 and result.stderr.is_empty()
-    plain = three.map(poll => run_on(poll.boxes_file(edit rng), rows, options).stdout)
-    count.check(result.stdout, three, plain)
-  })
+  plain = three.map(poll => printed(run_on(poll.boxes_file(edit rng), rows, options)))
+  count.check(printed(result), three, plain)
 }
 
 const eight_boxes = """
@@ -748,9 +697,7 @@ test "the projected votes are rounded for reading out" with scenarios {
 
     """
 
-  with_tool(() => {
-    expect run_on(eight_boxes, five_sheets, "--round 100") == CommandResult { stdout: report }
-  })
+  expect run_on(eight_boxes, five_sheets, "--round 100") == CommandResult { stdout: report }
 }
 
 test "a likely total that's halfway is rounded up" with scenarios {
@@ -780,10 +727,8 @@ test "a likely total that's halfway is rounded up" with scenarios {
 
     """
 
-  with_tool(() => {
-    expect run_on(eight_boxes, five_sheets, "--seed 16 --round 10")
-      == CommandResult { stdout: report }
-  })
+  expect run_on(eight_boxes, five_sheets, "--seed 16 --round 10")
+    == CommandResult { stdout: report }
 }
 
 test "a range that's widened for an unopened district is then rounded" with scenarios {
@@ -815,10 +760,8 @@ test "a range that's widened for an unopened district is then rounded" with scen
 
     """
 
-  with_tool(() => {
-    expect run_on("{eight_boxes}\n9,The Glens,333", five_sheets, "--round 100")
-      == CommandResult { stdout: report }
-  })
+  expect run_on("{eight_boxes}\n9,The Glens,333", five_sheets, "--round 100")
+    == CommandResult { stdout: report }
 }
 
 test "with estimated boxes, the range over all three polls is rounded" with scenarios {
@@ -861,10 +804,8 @@ test "with estimated boxes, the range over all three polls is rounded" with scen
 
     """
 
-  with_tool(() => {
-    expect run_on(boxes, five_sheets, "--turnout 55-65 --round 50")
-      == CommandResult { stdout: report }
-  })
+  expect run_on(boxes, five_sheets, "--turnout 55-65 --round 50")
+    == CommandResult { stdout: report }
 }
 
 test "candidates who show the same likely total keep their order" with scenarios {
@@ -901,9 +842,7 @@ test "candidates who show the same likely total keep their order" with scenarios
 
     """
 
-  with_tool(() => {
-    expect run_on(eight_boxes, rows, "--round 250") == CommandResult { stdout: report }
-  })
+  expect run_on(eight_boxes, rows, "--round 250") == CommandResult { stdout: report }
 }
 
 test "rounding to 1 changes nothing" with scenarios {
@@ -933,64 +872,54 @@ test "rounding to 1 changes nothing" with scenarios {
 
     """
 
-  with_tool(() => {
-    expect run_on(eight_boxes, five_sheets, "--round 1") == CommandResult { stdout: report }
-    expect run_on(eight_boxes, five_sheets, "") == CommandResult { stdout: report }
-  })
+  expect run_on(eight_boxes, five_sheets, "--round 1") == CommandResult { stdout: report }
+  expect run_on(eight_boxes, five_sheets) == CommandResult { stdout: report }
 }
 
 test "--round only takes a whole number from 1 to 10,000" with scenarios {
-  with_tool(() => {
-    expect run_on(eight_boxes, five_sheets, "--round 10000").exit_code == 0
-    for wrong in ["0", "10001", "-100", "2.5", "ten", ""] {
-      result = run_on(eight_boxes, five_sheets, "--round {wrong}")
-      expect result.exit_code == 2 and result.stdout.is_empty()
-      expect result.stderr.contains("--round")
-    }
-  })
+  expect run_on(eight_boxes, five_sheets, "--round 10000").exit_code == 0
+  for wrong in ["0", "10001", "-100", "2.5", "ten", ""] {
+    result = run_on(eight_boxes, five_sheets, "--round {wrong}")
+    expect result.exit_code == 2 and result.stdout.is_empty()
+    expect result.stderr.contains("--round")
+  }
 }
 
 test "rounding stops at the tallied votes, and at those plus every unseen ballot" with scenarios {
-  with_tool(() => {
-    expect figures(run_command("boxes.csv sheets.csv --round 500").stdout) == """
-      Candidate  Tallied  Likely    Range  Share       Range  Place
-      Ahern          132     437  132-437  62.0%  26.8-87.2%  1st to 2nd
-      Byrne           63      63   63-368  38.0%  12.8-73.2%  1st to 2nd
+  expect figures(printed(run_on(boxes_csv, sheets_csv, "--round 500"))) == """
+    Candidate  Tallied  Likely    Range  Share       Range  Place
+    Ahern          132     437  132-437  62.0%  26.8-87.2%  1st to 2nd
+    Byrne           63      63   63-368  38.0%  12.8-73.2%  1st to 2nd
 
-      Placings:
-      - 1st to 2nd are uncertain among Ahern, Byrne
-      """
-  })
+    Placings:
+    - 1st to 2nd are uncertain among Ahern, Byrne
+    """
 }
 
 // Without the option, the ranges are 2,540-2,852, 1,281-1,533 and 582-820, and all are called.
 test "a placing isn't called if the ranges touch once they're rounded" with scenarios {
-  boxes = numbered(12, box => "{["Quay", "Hill", "Glen"][box % 3]},400")
-  rows = numbered(6, box => "{200 + 5 * box},{120 - 3 * box},50,2")
-  with_tool(() => {
-    expect not report_on(boxes, "Ahern,Byrne,Costello", rows).contains("uncertain")
-    expect figures(run_command("boxes.csv sheets.csv --round 500").stdout) == """
-      Candidate  Tallied  Likely        Range  Share       Range  Place
-      Ahern        1,305   3,000  2,500-3,000  57.5%  53.1-59.6%  1st
-      Byrne          657   1,500  1,000-2,000  29.1%  26.8-32.1%  2nd to 3rd
-      Costello       300     500    500-1,000  13.5%  12.1-17.2%  2nd to 3rd
+  boxes = boxes_file(numbered(12, box => "{["Quay", "Hill", "Glen"][box % 3]},400"))
+  rows =
+    sheets_file("Ahern,Byrne,Costello", numbered(6, box => "{200 + 5 * box},{120 - 3 * box},50,2"))
+  expect not printed(run_on(boxes, rows)).contains("uncertain")
+  expect figures(printed(run_on(boxes, rows, "--round 500"))) == """
+    Candidate  Tallied  Likely        Range  Share       Range  Place
+    Ahern        1,305   3,000  2,500-3,000  57.5%  53.1-59.6%  1st
+    Byrne          657   1,500  1,000-2,000  29.1%  26.8-32.1%  2nd to 3rd
+    Costello       300     500    500-1,000  13.5%  12.1-17.2%  2nd to 3rd
 
-      Placings:
-      - 1st is called for Ahern
-      - 2nd to 3rd are uncertain among Byrne, Costello
-      """
-  })
+    Placings:
+    - 1st is called for Ahern
+    - 2nd to 3rd are uncertain among Byrne, Costello
+    """
 }
 
 // Runs the tool with and without a made-up `--round`. `largest` is the count, or its high poll.
 fn audit_rounding(largest: Count, boxes: Str, rows: Str, options: Str, edit rng: Rng) {
   step = 1 + rng.below([3, 30, 10_000][rng.below(3)])
-  with_tool(() => {
-    plain = run_on(boxes, rows, "--resamples 1000 {options}")
-    result = run_on(boxes, rows, "--resamples 1000 {options} --round {step}")
-    expect result.exit_code == 0 and result.stderr.is_empty()
-    largest.check_rounded(result.stdout, plain.stdout, step)
-  })
+  plain = run_on(boxes, rows, "--resamples 1000 {options}")
+  result = run_on(boxes, rows, "--resamples 1000 {options} --round {step}")
+  largest.check_rounded(printed(result), printed(plain), step)
 }
 
 test "a rounded report is made from the one without --round" (seed: Int) with scenarios {
@@ -1028,9 +957,7 @@ test "with a spoiled column, a range allows for unseen ballots being spoiled too
 
     """
 
-  with_tool(() => {
-    expect run_on("{three_boxes}4,A,500\n", rows, "") == CommandResult { stdout: report }
-  })
+  expect run_on("{three_boxes}4,A,500\n", rows) == CommandResult { stdout: report }
 }
 
 test "without a spoiled column, a range reaches 2% lower, as far as the tally" with scenarios {
@@ -1063,23 +990,19 @@ test "without a spoiled column, a range reaches 2% lower, as far as the tally" w
 
     """
 
-  with_tool(() => {
-    expect run_on(three_boxes, rows, "") == CommandResult { stdout: report }
-  })
+  expect run_on(three_boxes, rows) == CommandResult { stdout: report }
 }
 
 // Before spoiled ballots are allowed for, the ranges are 1,011-1,024 and 996-1,009.
 test "a placing isn't called if the ranges overlap once spoiled ballots are allowed for"
     with scenarios {
-  with_tool(() => {
-    boxes = "box,district,ballots\n1,A,2020\n"
-    expect figures(run_on(boxes, "box,Ahern,Byrne\n1,1000,985\n", "").stdout) == """
-      Candidate  Tallied  Likely        Range  Share       Range  Place
-      Ahern        1,000   1,018  1,000-1,024  50.4%  50.0-50.7%  1st to 2nd
-      Byrne          985   1,002    985-1,009  49.6%  49.3-50.0%  1st to 2nd
+  boxes = "box,district,ballots\n1,A,2020\n"
+  expect figures(printed(run_on(boxes, "box,Ahern,Byrne\n1,1000,985\n"))) == """
+    Candidate  Tallied  Likely        Range  Share       Range  Place
+    Ahern        1,000   1,018  1,000-1,024  50.4%  50.0-50.7%  1st to 2nd
+    Byrne          985   1,002    985-1,009  49.6%  49.3-50.0%  1st to 2nd
 
-      Placings:
-      - 1st to 2nd are uncertain among Ahern, Byrne
-      """
-  })
+    Placings:
+    - 1st to 2nd are uncertain among Ahern, Byrne
+    """
 }
