@@ -2,9 +2,9 @@
 import random { Rng }
 import server/scenarios { CommandResult, run_command, start_command }
 import ./audit { Count, Estimated }
-
-const boxes_csv = "box,district,ballots\n1,Quay,100\n2,Quay,100\n3,Hill,300\n"
-const sheets_csv = "box,Ahern,Byrne\n1,60,30\n1,62,33\n2,70,30\n"
+import ./end_to_end/samples {
+  boxes_csv, boxes_file, numbered, one_sheet, sheets_csv, sheets_file, three_boxes,
+}
 
 // Starts a machine that has the tool and these files on it.
 fn with_files(files: [(Str, [u8])], scene: fn()) {
@@ -12,7 +12,7 @@ fn with_files(files: [(Str, [u8])], scene: fn()) {
 }
 
 // Runs the tool once, on a file of boxes and a file of sheets that have these contents.
-fn run_on(boxes: [u8], sheets: [u8], options: Str = "") -> CommandResult {
+pub fn run_on(boxes: [u8], sheets: [u8], options: Str = "") -> CommandResult {
   var result = CommandResult {}
   with_files([("boxes.csv", boxes), ("sheets.csv", sheets)], () => {
     result = run_command("boxes.csv sheets.csv {options}")
@@ -22,9 +22,14 @@ fn run_on(boxes: [u8], sheets: [u8], options: Str = "") -> CommandResult {
 }
 
 // Returns what was printed by a run that has to succeed.
-fn printed(result: CommandResult) -> Text {
+pub fn printed(result: CommandResult) -> Text {
   expect result.exit_code == 0 and result.stderr.is_empty()
   result.stdout
+}
+
+// Returns just the candidates' table and the placings.
+pub fn printed_figures(result: CommandResult) -> Text {
+  printed(result).split_text("\n\n").list()[1..3].join("\n\n")
 }
 
 const expected_report = """
@@ -85,78 +90,12 @@ test "a mistake in a file exits with 1, and a file that can't be read with 2" wi
   })
 }
 
-const ditto_complaint = "a cell starts with a quote that stands alone. Is it a ditto mark?"
-
-test "ditto marks are refused, since they'd join the rows between them" with scenarios {
-  complaint = "line 3: {ditto_complaint}"
-  expect run_on(boxes_csv, "box,volunteer,Ahern,Byrne\n1,Mo,60,30\n2,\",10,90\n3,\",70,30\n")
-    == CommandResult { exit_code: 1, stderr: "tally: sheets.csv, {complaint}\n" }
-
-  expect run_on("box,district,ballots\n1,Quay,100\n2,\",100\n3,Hill,300\n4,\",300\n", sheets_csv)
-    == CommandResult { exit_code: 1, stderr: "tally: boxes.csv, {complaint}\n" }
-}
-
-const three_boxes = "box,district,ballots\n1,A,500\n2,A,500\n3,A,500\n"
-
-test "a ditto mark is refused on a line that's short of cells" with scenarios {
-  rows = """
-    box,volunteer,Ahern,Byrne,spoiled
-    1,Aoife,280,210,4
-    2,",300,100
-    3,",150,245,5
-    """
-
-  expect run_on(three_boxes, rows)
-    == CommandResult { exit_code: 1, stderr: "tally: sheets.csv, line 3: {ditto_complaint}\n" }
-
-  boxes = "box,district,ballots,station\n1,A,500,Hall\n2,\",500\n3,\",500,Hall\n"
-  expect run_on(boxes, sheets_csv)
-    == CommandResult { exit_code: 1, stderr: "tally: boxes.csv, line 3: {ditto_complaint}\n" }
-}
-
-test "ditto marks that a spreadsheet saved aren't a district" with scenarios {
-  saved = `""""`
-  boxes = numbered(6, box => "{["A", saved, "B", saved, saved, saved][box - 1]},500").join("\n")
-  complaint = `the district """ has no letter or digit. Is it a ditto mark?`
-  expect run_on("box,district,ballots\n{boxes}", "box,Ahern,Byrne\n1,350,150\n2,350,150\n")
-    == CommandResult { exit_code: 1, stderr: "tally: boxes.csv, line 3: {complaint}\n" }
-}
-
-test "a column of totals isn't taken for a candidate" with scenarios {
-  complaint = "the heading \"Total Votes\" has the word \"total\", so it can't be a candidate"
-  expect run_on(three_boxes, "box,Ahern,Byrne,Total Votes\n1,300,190,490\n2,290,200,490\n")
-    == CommandResult { exit_code: 1, stderr: "tally: sheets.csv, line 1: {complaint}\n" }
-}
-
 test "a reader that goes away ends the tool with 141" with scenarios {
   with_files([("boxes.csv", boxes_csv), ("sheets.csv", sheets_csv)], () => {
     process = start_command("boxes.csv sheets.csv")
     process.close_output()
     expect process.wait_for_exit(1m) == 141
   })
-}
-
-// Changes one byte of either file, or cuts the file off there.
-test "a damaged file gets a report or a message, and never a crash" (
-  is_boxes: Bool,
-  position: u8,
-  new_byte: u8?,
-) with scenarios {
-  var damaged = if is_boxes { copy boxes_csv.bytes } else { copy sheets_csv.bytes }
-  at = Int(position) % damaged.size
-  if new_byte is some(byte) { damaged[at] = byte } else { damaged.truncate(at) }
-  result = if is_boxes {
-    run_on(damaged, sheets_csv, "--resamples 1000")
-  } else {
-    run_on(boxes_csv, damaged, "--resamples 1000")
-  }
-
-  if result.exit_code == 0 {
-    expect result.stdout.starts_with("Tallied ") and result.stderr.is_empty()
-  } else {
-    expect result.exit_code == if damaged.utf8() is none { 2 } else { 1 }
-    expect result.stdout.is_empty() and result.stderr.starts_with("tally: ")
-  }
 }
 
 test "any fair pair of files is accepted, and its report passes an audit" (seed: Int)
@@ -170,26 +109,10 @@ test "any fair pair of files is accepted, and its report passes an audit" (seed:
   count.check(printed(result), printed(all_valid))
 }
 
-// Returns the text of a file of boxes that has these rows.
-fn boxes_file(rows: [Text]) -> Text { "box,district,ballots\n{rows.join("\n")}\n" }
-
-// The same for the sheets, whose last column is for spoiled ballots.
-fn sheets_file(candidates: Str, rows: [Text]) -> Text {
-  "box,{candidates},spoiled\n{rows.join("\n")}\n"
-}
-
-// Returns the candidates' table and the placings.
-fn figures(report: Str) -> Text { report.split_text("\n\n").list()[1..3].join("\n\n") }
-
-// Returns a row for each of the boxes from 1 to `count`.
-fn numbered(count: Size, cells: fn(Int) -> Text) -> List<Text> {
-  List.filled_by(count, at => "{at + 1},{cells(at + 1)}")
-}
-
 test "a lead in a home area of eight districts calls nothing" with scenarios {
   boxes = boxes_file(numbered(40, box => "D{box},400"))
   rows = sheets_file("Ahern,Byrne,Costello", numbered(8, _ => "240,100,60,0"))
-  expect figures(printed(run_on(boxes, rows))) == """
+  expect printed_figures(run_on(boxes, rows)) == """
     Candidate  Tallied  Likely         Range  Share       Range  Place
     Ahern        1,920   8,919  1,920-11,479  55.7%  12.0-71.8%  1st to 3rd
     Byrne          800   4,211     800-6,771  26.3%   5.0-42.4%  1st to 3rd
@@ -205,7 +128,7 @@ test "a range's low end keeps the likely votes that are unseen in opened distric
   var rows = numbered(23, box => "{150 + box},{90 - box},{30 + box % 4},{box % 3}")
   rows.push("3,100,60,20,0")
   sheets = sheets_file("Ahern,Byrne,Costello", rows)
-  expect figures(printed(run_on(boxes, sheets))) == """
+  expect printed_figures(run_on(boxes, sheets)) == """
     Candidate  Tallied  Likely         Range  Share       Range  Place
     Ahern        3,726  12,948  5,426-15,615  57.3%  24.0-69.1%  1st to 3rd
     Byrne        1,794   6,538   2,668-9,205  28.9%  11.8-40.8%  1st to 3rd
@@ -220,7 +143,7 @@ test "a lead that's clear of the widened ranges is called with districts unopene
   boxes = boxes_file(numbered(30, box => "D{box},400"))
   rows =
     sheets_file("Ahern,Byrne,Costello", numbered(24, box => "{230 + box % 5},{120 - box % 5},50,0"))
-  expect figures(printed(run_on(boxes, rows))) == """
+  expect printed_figures(run_on(boxes, rows)) == """
     Candidate  Tallied  Likely        Range  Share       Range  Place
     Ahern        5,570   6,885  5,570-7,365  57.4%  46.4-61.4%  1st
     Byrne        2,830   3,550  2,830-4,030  29.6%  23.5-33.6%  2nd
@@ -236,7 +159,7 @@ test "a lead that's clear of the widened ranges is called with districts unopene
 test "a widened range stops at every unseen ballot" with scenarios {
   boxes = boxes_file(numbered(30, box => "D{box},400"))
   rows = sheets_file("Ahern,Byrne", numbered(15, _ => "392,8,0"))
-  expect figures(printed(run_on(boxes, rows))) == """
+  expect printed_figures(run_on(boxes, rows)) == """
     Candidate  Tallied  Likely         Range  Share       Range  Place
     Ahern        5,880  11,312  5,880-11,880  94.3%  49.0-99.0%  1st
     Byrne          120     688     120-1,888   5.7%   1.0-15.8%  2nd
@@ -539,8 +462,6 @@ test "with every box's ballots given, electorates and the turnout are ignored" w
   expect run_on(boxes, rows, "--turnout 10-20") == CommandResult { stdout: report }
 }
 
-const one_sheet = "box,Ahern,Byrne,Costello,spoiled\n1,180,90,25,1\n"
-
 const turnout_request = "tally: the turnout is known for too few electors,"
   + " so give --turnout LOW-HIGH, such as 55-65\n"
 
@@ -614,14 +535,6 @@ test "the report warns if the sheets alone are above the turnout" with scenarios
 
   expect run_on(boxes, "box,Ahern,Byrne\n1,400,260\n2,260,399\n", "--turnout 55-65")
     == CommandResult { stdout: report }
-}
-
-test "a box with neither number is a mistake" with scenarios {
-  boxes = "box,district,ballots,electorate\n1,Harbour,,500\n2,Harbour,,\n"
-  expect run_on(boxes, one_sheet, "--turnout 55-65") == CommandResult {
-    exit_code: 1,
-    stderr: "tally: boxes.csv, line 3: box \"2\" has neither ballots nor an electorate\n",
-  }
 }
 
 test "a wrong turnout is refused, even if no box is estimated" with scenarios {
@@ -886,7 +799,7 @@ test "--round only takes a whole number from 1 to 10,000" with scenarios {
 }
 
 test "rounding stops at the tallied votes, and at those plus every unseen ballot" with scenarios {
-  expect figures(printed(run_on(boxes_csv, sheets_csv, "--round 500"))) == """
+  expect printed_figures(run_on(boxes_csv, sheets_csv, "--round 500")) == """
     Candidate  Tallied  Likely    Range  Share       Range  Place
     Ahern          132     437  132-437  62.0%  26.8-87.2%  1st to 2nd
     Byrne           63      63   63-368  38.0%  12.8-73.2%  1st to 2nd
@@ -902,7 +815,7 @@ test "a placing isn't called if the ranges touch once they're rounded" with scen
   rows =
     sheets_file("Ahern,Byrne,Costello", numbered(6, box => "{200 + 5 * box},{120 - 3 * box},50,2"))
   expect not printed(run_on(boxes, rows)).contains("uncertain")
-  expect figures(printed(run_on(boxes, rows, "--round 500"))) == """
+  expect printed_figures(run_on(boxes, rows, "--round 500")) == """
     Candidate  Tallied  Likely        Range  Share       Range  Place
     Ahern        1,305   3,000  2,500-3,000  57.5%  53.1-59.6%  1st
     Byrne          657   1,500  1,000-2,000  29.1%  26.8-32.1%  2nd to 3rd
@@ -997,7 +910,7 @@ test "without a spoiled column, a range reaches 2% lower, as far as the tally" w
 test "a placing isn't called if the ranges overlap once spoiled ballots are allowed for"
     with scenarios {
   boxes = "box,district,ballots\n1,A,2020\n"
-  expect figures(printed(run_on(boxes, "box,Ahern,Byrne\n1,1000,985\n"))) == """
+  expect printed_figures(run_on(boxes, "box,Ahern,Byrne\n1,1000,985\n")) == """
     Candidate  Tallied  Likely        Range  Share       Range  Place
     Ahern        1,000   1,018  1,000-1,024  50.4%  50.0-50.7%  1st to 2nd
     Byrne          985   1,002    985-1,009  49.6%  49.3-50.0%  1st to 2nd
