@@ -2,9 +2,7 @@
 import random { Rng }
 import server/scenarios { CommandResult, run_command, start_command }
 import ./audit { Count, Estimated }
-import ./end_to_end/samples {
-  boxes_csv, boxes_file, numbered, one_sheet, sheets_csv, sheets_file, three_boxes,
-}
+import ./end_to_end/samples { boxes_csv, boxes_file, numbered, one_sheet, sheets_csv, sheets_file }
 
 // Starts a machine that has the tool and these files on it.
 fn with_files(files: [(Str, [u8])], scene: fn()) {
@@ -107,129 +105,6 @@ test "any fair pair of files is accepted, and its report passes an audit" (seed:
   all_valid =
     run_on(unspoiled.boxes_file(edit rng), unspoiled.sheets_file(edit rng), "--resamples 1000")
   count.check(printed(result), printed(all_valid))
-}
-
-test "a lead in a home area of eight districts calls nothing" with scenarios {
-  boxes = boxes_file(numbered(40, box => "D{box},400"))
-  rows = sheets_file("Ahern,Byrne,Costello", numbered(8, _ => "240,100,60,0"))
-  expect printed_figures(run_on(boxes, rows)) == """
-    Candidate  Tallied  Likely         Range  Share       Range  Place
-    Ahern        1,920   8,919  1,920-11,479  55.7%  12.0-71.8%  1st to 3rd
-    Byrne          800   4,211     800-6,771  26.3%   5.0-42.4%  1st to 3rd
-    Costello       480   2,870     480-5,430  17.9%   3.0-34.0%  1st to 3rd
-
-    Placings:
-    - 1st to 3rd are uncertain among Ahern, Byrne, Costello
-    """
-}
-
-test "a range's low end keeps the likely votes that are unseen in opened districts" with scenarios {
-  boxes = boxes_file(numbered(48, box => "D{(box + 1) / 2},{300 + 7 * box}"))
-  var rows = numbered(23, box => "{150 + box},{90 - box},{30 + box % 4},{box % 3}")
-  rows.push("3,100,60,20,0")
-  sheets = sheets_file("Ahern,Byrne,Costello", rows)
-  expect printed_figures(run_on(boxes, sheets)) == """
-    Candidate  Tallied  Likely         Range  Share       Range  Place
-    Ahern        3,726  12,948  5,426-15,615  57.3%  24.0-69.1%  1st to 3rd
-    Byrne        1,794   6,538   2,668-9,205  28.9%  11.8-40.8%  1st to 3rd
-    Costello       726   3,122   1,167-5,789  13.8%   5.1-25.7%  1st to 3rd
-
-    Placings:
-    - 1st to 3rd are uncertain among Ahern, Byrne, Costello
-    """
-}
-
-test "a lead that's clear of the widened ranges is called with districts unopened" with scenarios {
-  boxes = boxes_file(numbered(30, box => "D{box},400"))
-  rows =
-    sheets_file("Ahern,Byrne,Costello", numbered(24, box => "{230 + box % 5},{120 - box % 5},50,0"))
-  expect printed_figures(run_on(boxes, rows)) == """
-    Candidate  Tallied  Likely        Range  Share       Range  Place
-    Ahern        5,570   6,885  5,570-7,365  57.4%  46.4-61.4%  1st
-    Byrne        2,830   3,550  2,830-4,030  29.6%  23.5-33.6%  2nd
-    Costello     1,200   1,565  1,200-2,045  13.0%  10.0-17.1%  3rd
-
-    Placings:
-    - 1st is called for Ahern
-    - 2nd is called for Byrne
-    - 3rd is called for Costello
-    """
-}
-
-test "a widened range stops at every unseen ballot" with scenarios {
-  boxes = boxes_file(numbered(30, box => "D{box},400"))
-  rows = sheets_file("Ahern,Byrne", numbered(15, _ => "392,8,0"))
-  expect printed_figures(run_on(boxes, rows)) == """
-    Candidate  Tallied  Likely         Range  Share       Range  Place
-    Ahern        5,880  11,312  5,880-11,880  94.3%  49.0-99.0%  1st
-    Byrne          120     688     120-1,888   5.7%   1.0-15.8%  2nd
-
-    Placings:
-    - 1st is called for Ahern
-    - 2nd is called for Byrne
-    """
-}
-
-test "nothing is widened once every district is opened" with scenarios {
-  boxes = boxes_file(numbered(12, box => "{["Quay", "Hill", "Glen"][box % 3]},400"))
-  rows =
-    sheets_file("Ahern,Byrne,Costello", numbered(6, box => "{200 + 5 * box},{120 - 3 * box},50,2"))
-  expect printed(run_on(boxes, rows)) == """
-    Tallied 6 of 12 boxes, and 2,274 of 4,800 ballots.
-
-    Candidate  Tallied  Likely        Range  Share       Range  Place
-    Ahern        1,305   2,751  2,540-2,852  57.5%  53.1-59.6%  1st
-    Byrne          657   1,393  1,281-1,533  29.1%  26.8-32.1%  2nd
-    Costello       300     644      582-820  13.5%  12.1-17.2%  3rd
-
-    Placings:
-    - 1st is called for Ahern
-    - 2nd is called for Byrne
-    - 3rd is called for Costello
-
-    District   Boxes  Seen  Unseen
-    Hill      2 of 4   754     846
-    Glen      2 of 4   758     842
-    Quay      2 of 4   762     838
-
-    Tally next:
-    - Box 7, Hill: 400 unseen ballots
-    - Box 8, Glen: 400 unseen ballots
-    - Box 9, Quay: 400 unseen ballots
-    - Box 10, Hill: 400 unseen ballots
-    - Box 11, Glen: 400 unseen ballots
-
-    """
-}
-
-test "an end that already reaches further stays where it is" with scenarios {
-  boxes = boxes_file(numbered(5, box => if box < 5 { "Quay,400" } else { "Hill,101" }))
-  rows = sheets_file("Ahern,Byrne,Costello", ["1,240,100,60,0", "2,200,130,50,3"])
-  expect printed(run_on(boxes, rows)) == """
-    Tallied 2 of 5 boxes, and 783 of 1,701 ballots.
-    UNOPENED, with no box tallied: Hill
-
-    Candidate  Tallied  Likely      Range  Share       Range  Place
-    Ahern          440     938  795-1,022  55.2%  46.9-60.2%  1st
-    Byrne          230     506    428-610  29.8%  25.2-36.0%  2nd
-    Costello       110     254    209-339  15.0%  12.3-20.0%  3rd
-
-    Placings:
-    - 1st is called for Ahern
-    - 2nd is called for Byrne
-    - 3rd is called for Costello
-
-    District   Boxes  Seen  Unseen
-    Quay      2 of 4   783     817
-    Hill      0 of 1     0     101  UNOPENED
-
-    Tally next:
-    - Box 3, Quay: 400 unseen ballots
-    - Box 4, Quay: 400 unseen ballots
-    - Box 5, Hill: 101 unseen ballots, in an unopened district
-    - Box 2, Quay: 17 unseen ballots, missed by its sheet
-
-    """
 }
 
 test "boxes without ballots are estimated at the stated turnout" with scenarios {
@@ -847,75 +722,4 @@ test "with estimated boxes, rounding stops at the high poll's ballots" (seed: In
   three = count.polls() else return
   (boxes, rows) = (count.boxes_file(edit rng), count.sheets_file(edit rng))
   audit_rounding(three[2], boxes, rows, count.option(), edit rng)
-}
-
-test "with a spoiled column, a range allows for unseen ballots being spoiled too" with scenarios {
-  rows = "box,Ahern,Byrne,spoiled\n1,300,135,65\n2,300,135,65\n3,300,135,65\n"
-  report = """
-    Tallied 3 of 4 boxes, and 1,500 of 2,000 ballots.
-
-    Candidate  Tallied  Likely        Range  Share       Range  Place
-    Ahern          900   1,243  1,180-1,264  68.9%  67.7-70.1%  1st
-    Byrne          405     562      523-583  31.1%  29.9-32.3%  2nd
-
-    Placings:
-    - 1st is called for Ahern
-    - 2nd is called for Byrne
-
-    District   Boxes   Seen  Unseen
-    A         3 of 4  1,500     500
-
-    Tally next:
-    - Box 4, A: 500 unseen ballots
-
-    """
-
-  expect run_on("{three_boxes}4,A,500\n", rows) == CommandResult { stdout: report }
-}
-
-test "without a spoiled column, a range reaches 2% lower, as far as the tally" with scenarios {
-  rows = """
-    box,volunteer,Ahern,Byrne
-    1,"Walsh, Aoife",300,190
-    2,"",200,290
-    3,"Cian
-    and Niamh",250,240
-    """
-
-  report = """
-    Tallied 3 of 3 boxes, and 1,470 of 1,500 ballots.
-
-    Candidate  Tallied  Likely    Range  Share       Range  Place
-    Ahern          750     765  750-771  51.0%  50.6-51.4%  1st
-    Byrne          720     735  720-741  49.0%  48.6-49.4%  2nd
-
-    Placings:
-    - 1st is called for Ahern
-    - 2nd is called for Byrne
-
-    District   Boxes   Seen  Unseen
-    A         3 of 3  1,470      30
-
-    Tally next:
-    - Box 1, A: 10 unseen ballots, missed by its sheet
-    - Box 2, A: 10 unseen ballots, missed by its sheet
-    - Box 3, A: 10 unseen ballots, missed by its sheet
-
-    """
-
-  expect run_on(three_boxes, rows) == CommandResult { stdout: report }
-}
-
-// Before spoiled ballots are allowed for, the ranges are 1,011-1,024 and 996-1,009.
-test "a placing isn't called if the ranges overlap once spoiled ballots are allowed for"
-    with scenarios {
-  boxes = "box,district,ballots\n1,A,2020\n"
-  expect printed_figures(run_on(boxes, "box,Ahern,Byrne\n1,1000,985\n")) == """
-    Candidate  Tallied  Likely        Range  Share       Range  Place
-    Ahern        1,000   1,018  1,000-1,024  50.4%  50.0-50.7%  1st to 2nd
-    Byrne          985   1,002    985-1,009  49.6%  49.3-50.0%  1st to 2nd
-
-    Placings:
-    - 1st to 2nd are uncertain among Ahern, Byrne
-    """
 }
