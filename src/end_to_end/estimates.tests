@@ -149,6 +149,49 @@ test "with every box's ballots given, electorates and the turnout are ignored" w
   expect run_on(boxes, rows, "--turnout 10-20") == CommandResult { stdout: report }
 }
 
+test "estimates, a warning, a duplicate sheet and rounding all meet in one report" with scenarios {
+  boxes = """
+    box,district,ballots,electorate
+    1,Harbour,550,1000
+    2,Harbour,,900
+    3,Harbour,,800
+    4,Kilbrack,,700
+    5,The Glens,,300
+
+    """
+
+  rows = "box,Ahern,Byrne,Costello\n1,300,170,75\n2,150,90,40\n2,330,190,80\n4,210,160,60\n"
+  report = """
+    Tallied 3 of 5 boxes, and 1,575 of about 2,185 ballots.
+    Estimated 4 boxes at 50-60% turnout, so the poll is 2,130 to 2,240.
+    CHECK THE TURNOUT: the estimated boxes tallied so far are above 60%.
+    Set aside 1 duplicate sheet.
+    UNOPENED, with no box tallied: The Glens
+
+    Candidate  Tallied  Likely        Range  Share       Range  Place
+    Ahern          840   1,160  1,020-1,280  52.9%  48.6-56.9%  1st
+    Byrne          520     720      620-850  32.8%  29.7-37.6%  2nd
+    Costello       215     310      250-450  14.3%  12.2-20.0%  3rd
+
+    Placings:
+    - 1st is called for Ahern
+    - 2nd is called for Byrne
+    - 3rd is called for Costello
+
+    District    Boxes   Seen  Unseen
+    Harbour    2 of 3  1,145     445
+    Kilbrack   1 of 1    430       0
+    The Glens  0 of 1      0     165  UNOPENED
+
+    Tally next:
+    - Box 3, Harbour: about 440 unseen ballots
+    - Box 5, The Glens: about 165 unseen ballots, in an unopened district
+
+    """
+
+  expect run_on(boxes, rows, "--round 10 --next 2") == CommandResult { stdout: report }
+}
+
 test "a report with estimated boxes is made from the reports of its three polls" (seed: Int)
     with scenarios {
   var rng = random.new(seed)

@@ -226,6 +226,56 @@ test "rounding stops at the tallied votes, and at those plus every unseen ballot
     """
 }
 
+test "a finished count's figures stay exact, and a tie in it isn't called" with scenarios {
+  boxes = "box,district,ballots\n1,Harbour,412\n2,Kilbrack,305\n"
+  rows = "box,Ahern,Byrne,Costello,spoiled\n1,101,207,102,2\n2,86,133,85,1\n"
+  report = """
+    Tallied 2 of 2 boxes, and 717 of 717 ballots.
+
+    Candidate  Tallied  Likely    Range  Share       Range  Place
+    Byrne          340     340  340-340  47.6%  47.6-47.7%  1st
+    Ahern          187     187  187-187  26.2%  26.1-26.2%  2nd to 3rd
+    Costello       187     187  187-187  26.2%  26.1-26.2%  2nd to 3rd
+
+    Placings:
+    - 1st is called for Byrne
+    - 2nd to 3rd are uncertain among Ahern, Costello
+
+    District   Boxes  Seen  Unseen
+    Harbour   1 of 1   412       0
+    Kilbrack  1 of 1   305       0
+
+    """
+
+  expect run_on(boxes, rows, "--round 100") == CommandResult { stdout: report }
+}
+
+test "a likely total that would be rounded below the tallied votes stops at them" with scenarios {
+  boxes = "box,district,ballots\n1,Harbour,2760\n"
+  rows = "box,Ahern,Byrne,Costello,spoiled\n1,1219,1181,300,0\n"
+  report = """
+    Tallied 1 of 1 box, and 2,700 of 2,760 ballots.
+
+    Candidate  Tallied  Likely        Range  Share       Range  Place
+    Ahern        1,219   1,219  1,219-1,279  45.1%  44.8-45.5%  1st to 2nd
+    Byrne        1,181   1,200  1,181-1,241  43.7%  43.4-44.1%  1st to 2nd
+    Costello       300     300      300-360  11.1%  10.9-11.4%  3rd
+
+    Placings:
+    - 1st to 2nd are uncertain among Ahern, Byrne
+    - 3rd is called for Costello
+
+    District   Boxes   Seen  Unseen
+    Harbour   1 of 1  2,700      60
+
+    Tally next:
+    - Box 1, Harbour: 60 unseen ballots, missed by its sheet
+
+    """
+
+  expect run_on(boxes, rows, "--round 100") == CommandResult { stdout: report }
+}
+
 // Without the option, the ranges are 2,540-2,852, 1,281-1,533 and 582-820, and all are called.
 test "a placing isn't called if the ranges touch once they're rounded" with scenarios {
   boxes = boxes_file(numbered(12, box => "{["Quay", "Hill", "Glen"][box % 3]},400"))

@@ -1,5 +1,5 @@
 // How the ranges are widened while a district is unopened.
-import server/scenarios
+import server/scenarios { CommandResult }
 import ../main { printed, printed_figures, run_on }
 import ./samples { boxes_file, numbered, sheets_file }
 
@@ -124,4 +124,28 @@ test "nothing is widened once every district is opened" with scenarios {
     - Box 11, Glen: 400 unseen ballots
 
     """
+}
+
+test "before any sheet is in, every range starts at 0 and nothing is called" with scenarios {
+  boxes = "box,district,ballots\n1,Harbour,400\n2,Harbour,300\n3,Kilbrack,350\n"
+  rows = "box,Ahern,Byrne,Costello,spoiled\n"
+  report = """
+    Tallied 0 of 3 boxes, and 0 of 1,050 ballots.
+    UNOPENED, with no box tallied: Harbour, Kilbrack
+
+    Candidate  Tallied  Likely  Range  Share      Range  Place
+    Byrne            0     353  0-992  33.6%  0.0-94.5%  1st to 3rd
+    Ahern            0     349  0-984  33.2%  0.0-93.8%  1st to 3rd
+    Costello         0     348  0-988  33.1%  0.0-94.1%  1st to 3rd
+
+    Placings:
+    - 1st to 3rd are uncertain among Byrne, Ahern, Costello
+
+    District   Boxes  Seen  Unseen
+    Harbour   0 of 2     0     700  UNOPENED
+    Kilbrack  0 of 1     0     350  UNOPENED
+
+    """
+
+  expect run_on(boxes, rows, "--next 0") == CommandResult { stdout: report }
 }
