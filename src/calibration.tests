@@ -5,7 +5,6 @@ import ./figures
 import ./fixtures { tally_of_files }
 import ./placings
 import ./polls { Polls }
-import ./projection
 import ./tally { Tally }
 import ./turnout { Turnout }
 
@@ -97,7 +96,7 @@ fn score(place: Constituency, opening: Opening, percent_opened: Int) -> Score {
     var order = List.filled_by(election.ballots.size, box => box)
     if opening is :shuffled { rng.shuffle(edit order) }
     counted = election.tally(place, order[..order.size * percent_opened / 100])
-    projected = projection.project(counted, 1000, seed)
+    projected = figures.project(Polls(counted, none), 1000, seed).votes
     for candidate, votes in projected {
       score.ranges += 1
       score.covered += Int(votes.low <= election.totals[candidate] <= votes.high)

@@ -5,6 +5,7 @@ import ./projection { Projection }
 import ./rounding { Step }
 import ./spoilage
 import ./tally { Tally }
+import ./widening
 
 // In tenths of a percent.
 pub data Share { low: Int, likely: Int, high: Int }
@@ -15,7 +16,8 @@ pub data Figures { votes: List<Projection>, shares: List<Share> }
 // No range goes above the tallied votes plus the unseen ballots of the largest poll.
 pub spec fn Figures.keep_rules(self, polls: Polls) -> Bool {
   largest = polls.estimate?.high else polls.middle
-  projection.keeps_rules(@votes, polls.middle, tally.unseen_ballots(largest))
+  projection.are_possible(@votes, polls.middle, tally.unseen_ballots(largest))
+    and widening.allow_for_unopened(@votes, polls.middle)
 }
 
 // Each of these ranges reaches as far as the other figures' does, at both ends.
@@ -56,29 +58,33 @@ fn across_polls(polls: Polls, resamples: Size, seed: Int) -> Figures {
   claim result.keep_rules(polls)
 
   // Every poll is projected, in the same way, and each range takes in what it gave.
-  claim before in_poll(_, its_resamples, its_seed) {
+  claim before of_one_poll(_, its_resamples, its_seed) {
     its_resamples == resamples and its_seed == seed
   }
 
-  claim any in_poll(counted, _, _) returned own {
+  claim any of_one_poll(counted, _, _) returned own {
     identical(counted, polls.middle)
       and result.take_in(own)
       and (polls.estimate is not none or result == own)
   }
 
   claim if polls.estimate is some(estimate) {
-    (any in_poll(counted, _, _) returned own {
+    (any of_one_poll(counted, _, _) returned own {
       identical(counted, estimate.low) and result.take_in(own)
     })
-      and any in_poll(counted, _, _) returned own {
+      and any of_one_poll(counted, _, _) returned own {
         identical(counted, estimate.high) and result.take_in(own)
       }
   }
 
-  middle = in_poll(polls.middle, resamples, seed)
+  middle = of_one_poll(polls.middle, resamples, seed)
   estimate = polls.estimate else return middle
   proof tally.polls_are_in_order(estimate.low, polls.middle, estimate.high, estimate.turnout)
-  span(in_poll(estimate.low, resamples, seed), middle, in_poll(estimate.high, resamples, seed))
+  span(
+    of_one_poll(estimate.low, resamples, seed),
+    middle,
+    of_one_poll(estimate.high, resamples, seed),
+  )
 }
 
 // Rounds each range of votes outward, as far as the largest poll allows.
@@ -97,12 +103,14 @@ pub fn Figures.with_rounded_ranges(self, polls: Polls, step: Step) -> Figures {
   Figures { ..self, votes: @votes.map(each => rounding.outward(each, step, most_unseen)) }
 }
 
-fn in_poll(counted: Tally, resamples: Size, seed: Int) -> Figures {
+fn of_one_poll(counted: Tally, resamples: Size, seed: Int) -> Figures {
   require resamples > 0
-  claim projection.keeps_rules(result.votes, counted, tally.unseen_ballots(counted))
+  claim projection.are_possible(result.votes, counted, tally.unseen_ballots(counted))
+  claim widening.allow_for_unopened(result.votes, counted)
   claim result.shares.size == result.votes.size
 
-  votes = projection.project(counted, resamples, seed)
+  resampled = projection.from_resamplings(counted, resamples, seed)
+  votes = widening.for_unopened(resampled, counted)
   poll = votes.sum(each => each.tallied) + counted.unseen()
   shares = votes.map(each => Share {
     low: tenths(each.low, poll, :floor),
