@@ -96,7 +96,7 @@ fn score(place: Constituency, opening: Opening, percent_opened: Int) -> Score {
     var order = List.filled_by(election.ballots.size, box => box)
     if opening is :shuffled { rng.shuffle(edit order) }
     counted = election.tally(place, order[..order.size * percent_opened / 100])
-    projected = figures.project(Polls(counted, none), 1000, seed).votes
+    projected = figures.work_out(Polls(counted, none), 1000, seed, 1).votes
     for candidate, votes in projected {
       score.ranges += 1
       score.covered += Int(votes.low <= election.totals[candidate] <= votes.high)
@@ -150,7 +150,7 @@ test "with only electorates and 90% of the boxes tallied, at least 93% of the ra
     rng.shuffle(edit order)
     opened = order[..order.size * 9 / 10]
     counted = election.tally_from("box,district,electorate\n{boxes.join("\n")}", place, opened)
-    projected = figures.project(Polls(counted, Turnout { low: 55, high: 65 }), 1000, seed)
+    projected = figures.work_out(Polls(counted, Turnout { low: 55, high: 65 }), 1000, seed, 1)
     for candidate, votes in projected.votes {
       ranges += 1
       covered += Int(votes.low <= election.totals[candidate] <= votes.high)
@@ -189,7 +189,7 @@ test "with spoiled ballots, noted or not, at least 93% of the ranges hold at eac
     ranges += place.candidates
     for stage, percent_opened in [30, 70, 100] {
       counted = election.tally(place, order[..order.size * percent_opened / 100])
-      for candidate, votes in figures.project(Polls(counted, none), 1000, seed).votes {
+      for candidate, votes in figures.work_out(Polls(counted, none), 1000, seed, 1).votes {
         covered[stage] += Int(votes.low <= election.totals[candidate] <= votes.high)
       }
     }

@@ -1,8 +1,15 @@
-// The figures that are printed for the candidates: the middle poll's, with ranges that take in
-// those of every poll, and allow for spoiled ballots.
+// The way from the resamplings to the figures that are printed for the candidates. Each step works
+// on what the one before it gave, so the order matters:
+//
+// 1. Each poll is resampled, which gives likely totals and ranges of votes.
+// 2. Its ranges are widened for the unopened districts.
+// 3. Its shares are worked out from those.
+// 4. The middle poll's ranges, of votes and of shares, are stretched over the other polls'.
+// 5. The low ends of the votes are lowered for spoiled ballots.
+// 6. The votes are rounded. Places and calls follow these ranges, and no number changes after this.
 import ./polls { Polls }
 import ./projection { Projection }
-import ./rounding { Step }
+import ./rounding { Rounded, Step }
 import ./spoilage
 import ./tally { Tally }
 import ./widening
@@ -11,17 +18,32 @@ import ./widening
 pub data Share { low: Int, likely: Int, high: Int }
 
 // Both are by candidate.
-pub data Figures { votes: List<Projection>, shares: List<Share> }
+pub data Figures { votes: List<Rounded>, shares: List<Share> }
+
+// The same before the last step.
+data Exact { votes: List<Projection>, shares: List<Share> }
 
 // No range goes above the tallied votes plus the unseen ballots of the largest poll.
+spec fn most_unseen_in(polls: Polls) -> Int {
+  tally.unseen_ballots(polls.estimate?.high else polls.middle)
+}
+
+spec fn votes_keep_rules(votes: [Projection], polls: Polls) -> Bool {
+  projection.are_possible(votes, polls.middle, most_unseen_in(polls))
+    and widening.allow_for_unopened(votes, polls.middle)
+}
+
+// The rules are about the printed ranges, but measure the widening from the exact likely totals.
 pub spec fn Figures.keep_rules(self, polls: Polls) -> Bool {
-  largest = polls.estimate?.high else polls.middle
-  projection.are_possible(@votes, polls.middle, tally.unseen_ballots(largest))
-    and widening.allow_for_unopened(@votes, polls.middle)
+  ranges = @votes.map(each => {
+    Projection { tallied: each.tallied, low: each.low, likely: each.exact_likely, high: each.high }
+  })
+
+  votes_keep_rules(ranges, polls) and every each in @votes { each.low <= each.likely <= each.high }
 }
 
 // Each of these ranges reaches as far as the other figures' does, at both ends.
-pub spec fn Figures.take_in(self, other: Figures) -> Bool {
+spec fn Exact.take_in(self, other: Exact) -> Bool {
   @votes.size == other.votes.size
     and @shares.size == other.shares.size
     and (every at, own in @votes {
@@ -32,30 +54,38 @@ pub spec fn Figures.take_in(self, other: Figures) -> Bool {
     }
 }
 
-pub fn project(polls: Polls, resamples: Size, seed: Int) -> Figures {
+pub fn work_out(polls: Polls, resamples: Size, seed: Int, step: Step) -> Figures {
   require resamples > 0
   claim result.keep_rules(polls)
 
   // Allowing for spoiled ballots lowers the low ends of the votes, and changes nothing else.
-  claim any across_polls(its_polls, its_resamples, its_seed) returned all_valid {
-    identical(its_polls, polls)
-      and its_resamples == resamples
-      and its_seed == seed
-      and result.take_in(all_valid)
-      and result.shares == all_valid.shares
-      and every at, own in result.votes {
-        spoilage.is_lowered(own, all_valid.votes[at], polls.middle)
-      }
+  claim before Exact.rounded(lowered, _, _) {
+    any across_polls(its_polls, its_resamples, its_seed) returned all_valid {
+      identical(its_polls, polls)
+        and its_resamples == resamples
+        and its_seed == seed
+        and lowered.take_in(all_valid)
+        and lowered.shares == all_valid.shares
+        and every at, own in lowered.votes {
+          spoilage.is_lowered(own, all_valid.votes[at], polls.middle)
+        }
+    }
+  }
+
+  // Rounding comes last.
+  claim any Exact.rounded(_, its_polls, its_step) returned last {
+    identical(its_polls, polls) and its_step == step and result == last
   }
 
   all_valid = across_polls(polls, resamples, seed)
-  Figures { ..all_valid, votes: spoilage.allow_for(all_valid.votes, polls.middle) }
+  lowered = Exact { ..all_valid, votes: spoilage.allow_for(all_valid.votes, polls.middle) }
+  lowered.rounded(polls, step)
 }
 
 // Takes every unseen ballot for a vote.
-fn across_polls(polls: Polls, resamples: Size, seed: Int) -> Figures {
+fn across_polls(polls: Polls, resamples: Size, seed: Int) -> Exact {
   require resamples > 0
-  claim result.keep_rules(polls)
+  claim votes_keep_rules(result.votes, polls)
 
   // Every poll is projected, in the same way, and each range takes in what it gave.
   claim before of_one_poll(_, its_resamples, its_seed) {
@@ -87,23 +117,7 @@ fn across_polls(polls: Polls, resamples: Size, seed: Int) -> Figures {
   )
 }
 
-// Rounds each range of votes outward, as far as the largest poll allows.
-pub fn Figures.with_rounded_ranges(self, polls: Polls, step: Step) -> Figures {
-  proved require @keep_rules(polls)
-  claim result.keep_rules(polls) and result.take_in(self)
-  claim result.shares == @shares
-  claim if step == 1 { result == self }
-
-  spec largest = polls.estimate?.high else polls.middle
-  claim every at, exact in @votes {
-    rounding.is_outward(result.votes[at], exact, step, tally.unseen_ballots(largest))
-  }
-
-  most_unseen = polls.estimate?.high.unseen() else polls.middle.unseen()
-  Figures { ..self, votes: @votes.map(each => rounding.outward(each, step, most_unseen)) }
-}
-
-fn of_one_poll(counted: Tally, resamples: Size, seed: Int) -> Figures {
+fn of_one_poll(counted: Tally, resamples: Size, seed: Int) -> Exact {
   require resamples > 0
   claim projection.are_possible(result.votes, counted, tally.unseen_ballots(counted))
   claim widening.allow_for_unopened(result.votes, counted)
@@ -118,7 +132,7 @@ fn of_one_poll(counted: Tally, resamples: Size, seed: Int) -> Figures {
     high: tenths(each.high, poll, :ceiling),
   })
 
-  Figures { votes, shares }
+  Exact { votes, shares }
 }
 
 fn tenths(part: Int, whole: Int, direction: Round) -> Int {
@@ -128,8 +142,8 @@ fn tenths(part: Int, whole: Int, direction: Round) -> Int {
 
 // Any of the three can have either end. A share is of its own poll, so its ends needn't come from
 // the same polls as those of the votes.
-fn span(low: Figures, middle: Figures, high: Figures) -> Figures {
-  Figures {
+fn span(low: Exact, middle: Exact, high: Exact) -> Exact {
+  Exact {
     votes: List.filled_by(middle.votes.size, at => Projection {
       ..middle.votes[at],
       low: min(min(low.votes[at].low, middle.votes[at].low), high.votes[at].low),
@@ -141,4 +155,21 @@ fn span(low: Figures, middle: Figures, high: Figures) -> Figures {
       high: max(max(low.shares[at].high, middle.shares[at].high), high.shares[at].high),
     }),
   }
+}
+
+fn Exact.rounded(self, polls: Polls, step: Step) -> Figures {
+  proved require votes_keep_rules(@votes, polls)
+  claim result.keep_rules(polls) and result.shares == @shares
+  claim result.votes.size == @votes.size and every at, exact in @votes {
+    own = result.votes[at]
+    rounding.is_rounded(own, exact, step, most_unseen_in(polls))
+      and own.low <= exact.low
+      and exact.high <= own.high
+      and if step == 1 {
+        own.low == exact.low and own.likely == exact.likely and own.high == exact.high
+      }
+  }
+
+  most_unseen = polls.estimate?.high.unseen() else polls.middle.unseen()
+  Figures { votes: @votes.map(each => rounding.round(each, step, most_unseen)), shares: @shares }
 }

@@ -52,11 +52,11 @@ fn run(options: Options) {
   }
 
   (projected, around) = parallel.both_complete(
-    () => figures.project(possible, options.resamples, options.seed),
+    () => figures.work_out(possible, options.resamples, options.seed, options.round),
     () => report.surround(possible, handed_in.rows, options.next),
   )
 
-  text = report.write(possible, projected, options.round, around)
+  text = report.write(possible, projected, around)
   io.with_stdout(add => add(text)) catch e {
     fail Failure { exit_code: 3, message: "the report is incomplete: {e}" }
   }

@@ -1,5 +1,5 @@
-// Decides which placings can be called, from the candidates' ranges alone.
-import ./projection { Projection }
+// Decides which placings can be called, from the candidates' printed ranges alone.
+import ./rounding { Rounded }
 
 part proofs/placings
 
@@ -9,15 +9,15 @@ pub data Placing { best: Int, worst: Int }
 pub fn Placing.is_called(self) -> Bool { @best == @worst }
 
 // Ranges that only touch count too, since the two could tie.
-spec fn overlap(a: Projection, b: Projection) -> Bool { max(a.low, b.low) <= min(a.high, b.high) }
+spec fn overlap(a: Rounded, b: Rounded) -> Bool { max(a.low, b.low) <= min(a.high, b.high) }
 
 // No other range overlaps the candidate's.
-pub spec fn stands_clear(projected: [Projection], candidate: Int) -> Bool {
+pub spec fn stands_clear(projected: [Rounded], candidate: Int) -> Bool {
   projected.get(candidate) is some(own)
     and every other, theirs in projected { other == candidate or not overlap(theirs, own) }
 }
 
-pub fn placing(projected: [Projection], candidate: Size) -> Placing {
+pub fn placing(projected: [Rounded], candidate: Size) -> Placing {
   require candidate < projected.size
   require every each in projected { each.low <= each.high }
 
@@ -45,7 +45,7 @@ pub fn placing(projected: [Projection], candidate: Size) -> Placing {
 
 // If everyone finishes inside their range, then nobody finishes outside their placing, whichever
 // way a tie is broken.
-pub proof fn placings_come_true(projected: [Projection], totals: [Int], candidate: Size) {
+pub proof fn placings_come_true(projected: [Rounded], totals: [Int], candidate: Size) {
   require totals.size == projected.size, candidate < projected.size
   require every at, each in projected { each.low <= totals[at] <= each.high }
   claim placing(projected, candidate).best <= 1 + totals.count(total => total > totals[candidate])
@@ -58,25 +58,26 @@ pub spec fn lists_each_once(order: [Size], candidates: Int) -> Bool {
     and is_permutation(order.map(candidate => Int(candidate)), range_list(0, candidates))
 }
 
-spec fn ranked(projected: [Projection], order: [Size]) -> [Projection] {
+spec fn ranked(projected: [Rounded], order: [Size]) -> [Rounded] {
   require every candidate in order { candidate < projected.size }
 
   order.map(candidate => projected[candidate])
 }
 
-spec fn is_descending(ranking: [Projection]) -> Bool {
+spec fn is_descending(ranking: [Rounded]) -> Bool {
   every j in 0..ranking.size {
-    every i in 0..j { ranking[i].likely >= ranking[j].likely }
+    every i in 0..j { ranking[i].exact_likely >= ranking[j].exact_likely }
   }
 }
 
 // Returns the candidates, from the likeliest to top the poll down.
-pub fn likely_order(projected: [Projection]) -> List<Size> {
+pub fn likely_order(projected: [Rounded]) -> List<Size> {
   claim lists_each_once(result, projected.size)
   claim is_descending(ranked(projected, result))
 
   spec listed = List.filled_by(projected.size, at => Size(at))
-  order = List.filled_by(projected.size, at => Size(at)).sorted_by(at => -projected[at].likely)
+  order =
+    List.filled_by(projected.size, at => Size(at)).sorted_by(at => -projected[at].exact_likely)
   prove listed.map(at => Int(at)) == range_list(0, projected.size)
   proof permutation_map(order, listed, at => Int(at))
   order
@@ -87,7 +88,7 @@ pub data Contest { places: Placing, candidates: List<Size> }
 
 // The contest is called exactly if the candidate's range overlaps no other, and its places take in
 // all that the candidate could finish in.
-pub spec fn is_fair_to(places: Placing, projected: [Projection], candidate: Int) -> Bool {
+pub spec fn is_fair_to(places: Placing, projected: [Rounded], candidate: Int) -> Bool {
   projected.get(candidate) is some(own)
     and (places.best == places.worst) == stands_clear(projected, candidate)
     and places.best <= 1 + projected.count(each => each.low > own.high)
@@ -95,8 +96,8 @@ pub spec fn is_fair_to(places: Placing, projected: [Projection], candidate: Int)
 }
 
 // Splits the poll wherever no range reaches across.
-pub fn contests(projected: [Projection]) -> List<Contest> {
-  proved require every each in projected { each.low <= each.likely <= each.high }
+pub fn contests(projected: [Rounded]) -> List<Contest> {
+  proved require every each in projected { each.low <= each.exact_likely <= each.high }
 
   // Everyone is in one contest, which has as many places as candidates.
   claim result.flat_map(contest => contest.candidates) == likely_order(projected)

@@ -1,10 +1,12 @@
 import ./fixtures { Few }
 
-fn range(low: Int, high: Int) -> Projection {
-  Projection { tallied: 0, low, likely: (low + high) / 2, high }
+fn votes(low: Int, likely: Int, high: Int) -> Rounded {
+  Rounded { tallied: 0, low, likely, high, exact_likely: likely }
 }
 
-fn places(projected: [Projection]) -> List<(Int, Int)> {
+fn range(low: Int, high: Int) -> Rounded { votes(low, (low + high) / 2, high) }
+
+fn places(projected: [Rounded]) -> List<(Int, Int)> {
   List.filled_by(projected.size, at => placing(projected, at)).map(each => (each.best, each.worst))
 }
 
@@ -27,9 +29,8 @@ test "one wide range leaves every placing that it spans uncertain" {
 }
 
 test "everyone is in one contest, and alone in it only if called" (ends: List<(Few, Few, Few)>) {
-  projected = ends.map(((low, below, above)) => {
-    Projection { tallied: 0, low: low * 4, likely: low * 4 + below, high: low * 4 + below + above }
-  })
+  projected =
+    ends.map(((low, below, above)) => { votes(low * 4, low * 4 + below, low * 4 + below + above) })
 
   found = contests(projected)
   expect found.flat_map(contest => contest.candidates) == likely_order(projected)

@@ -7,8 +7,7 @@ import ./figures { Figures }
 import ./next_boxes
 import ./placings { Contest, Placing }
 import ./polls { Estimate, Polls, has_sheets_above }
-import ./projection { Projection }
-import ./rounding { Step }
+import ./rounding { Rounded }
 import ./sheets { Sheet }
 import ./tally { Tally }
 
@@ -32,27 +31,21 @@ pub fn surround(polls: Polls, sheets: [Frozen<Sheet>], next: Size) -> Surround {
   }
 }
 
-pub fn write(polls: Polls, projected: Figures, step: Step, take around: Surround) -> Text {
+pub fn write(polls: Polls, projected: Figures, take around: Surround) -> Text {
   // Whoever made the figures that are printed, they have to keep the rules for this tally.
   proved require projected.keep_rules(polls)
   claim result.starts_with(around.summary)
 
-  // Rounding narrows no range and breaks no rule, and the calls are made from the table's ranges.
-  claim before candidate_table(_, printed, _) {
-    printed.keep_rules(polls) and printed.take_in(projected)
-  }
-
+  // The table is given those figures as they are, and the calls are made from the table's ranges.
+  claim before candidate_table(_, printed) { printed == projected }
   claim before placing_lines(_, ranges) {
-    any candidate_table(_, printed, _) returned _ { printed.votes == ranges }
+    any candidate_table(_, printed) returned _ { printed.votes == ranges }
   }
 
-  // Places and calls follow the ranges as they're printed, which may only meet once they're
-  // rounded.
-  rounded = projected.with_rounded_ranges(polls, step)
   var sections: List<Text> = [
     around.summary,
-    candidate_table(polls.middle, rounded, step),
-    bullets("Placings:", placing_lines(polls.middle, rounded.votes)),
+    candidate_table(polls.middle, projected),
+    bullets("Placings:", placing_lines(polls.middle, projected.votes)),
   ]
 
   sections.append(around.details)
@@ -134,7 +127,7 @@ fn unopened_line(names: [Text]) -> Text {
   "UNOPENED, with no box tallied: {printf.replace_control_chars(names.join(", "))}\n"
 }
 
-fn candidate_table(counted: Tally, projected: Figures, step: Step) -> Text {
+fn candidate_table(counted: Tally, projected: Figures) -> Text {
   var rows: List<List<Text>> = [
     ["Candidate", "Tallied", "Likely", "Range", "Share", "Range", "Place"],
   ]
@@ -144,7 +137,7 @@ fn candidate_table(counted: Tally, projected: Figures, step: Step) -> Text {
     rows.push([
       counted.candidates[candidate],
       votes.tallied.with_commas(),
-      rounding.likely(votes, step).with_commas(),
+      votes.likely.with_commas(),
       "{votes.low.with_commas()}-{votes.high.with_commas()}",
       "{percent(share.likely)}%",
       "{percent(share.low)}-{percent(share.high)}%",
@@ -155,8 +148,8 @@ fn candidate_table(counted: Tally, projected: Figures, step: Step) -> Text {
   unicode.format_table(rows, [:left, :right, :right, :right, :right, :right])
 }
 
-fn placing_lines(counted: Tally, projected: [Projection]) -> List<Text> {
-  proved require every each in projected { each.low <= each.likely <= each.high }
+fn placing_lines(counted: Tally, projected: [Rounded]) -> List<Text> {
+  proved require every each in projected { each.low <= each.exact_likely <= each.high }
   spec found = placings.contests(projected)
   claim result.size == found.size
 

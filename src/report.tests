@@ -5,7 +5,7 @@ fn report_of(boxes: Str, rows: Str) -> Text {
   counted = tally_of(boxes, rows)
   known = Polls(counted, none)
   around = surround(known, counted.boxes.filter_map(box => box.sheet), 5)
-  write(known, figures.project(known, 1000, 0), 1, around)
+  write(known, figures.work_out(known, 1000, 0, 1), around)
 }
 
 test "a finished tally calls every placing but a tie" {
@@ -42,7 +42,7 @@ test "a name can't send escapes to the terminal" {
 test "any count gets a report that flags its unopened districts" (count: SmallCount) {
   counted = count.tally()
   known = Polls(counted, none)
-  report = write(known, figures.project(known, 100, 0), 1, surround(known, [], 5))
+  report = write(known, figures.work_out(known, 100, 0, 1), surround(known, [], 5))
   flagged = report.lines().filter(line => line.ends_with(" UNOPENED"))
   expect flagged.size == districts.unopened(counted).size
   for name in districts.unopened(counted) { expect flagged.any(line => line.starts_with(name)) }

@@ -1,8 +1,8 @@
 // Takes and returns the low end, the likely total and the high end.
 fn rounded(figures: [Int; 3], step: Step, tallied: Int = 0, unseen: Size = 99_999) -> [Int; 3] {
   [low, exact, high] = figures
-  votes = outward(Projection { tallied, low, likely: exact, high }, step, unseen)
-  [votes.low, likely(votes, step), votes.high]
+  votes = round(Projection { tallied, low, likely: exact, high }, step, unseen)
+  [votes.low, votes.likely, votes.high]
 }
 
 test "a range is rounded outward, and an end that's a multiple stays" {

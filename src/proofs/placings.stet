@@ -1,31 +1,31 @@
-// Why the contests agree with each candidate's own placing. A ranking is the projections, from the
-// highest likely total down.
+// Why the contests agree with each candidate's own placing. A ranking is their votes, from the
+// highest exact likely total down.
 part of placings
 
-spec fn is_ranking(ranking: [Projection]) -> Bool {
-  is_descending(ranking) and every each in ranking { each.low <= each.likely <= each.high }
+spec fn is_ranking(ranking: [Rounded]) -> Bool {
+  is_descending(ranking) and every each in ranking { each.low <= each.exact_likely <= each.high }
 }
 
 // Every range before `cut` is wholly above every range from there on.
-spec fn splits_at(ranking: [Projection], cut: Int) -> Bool {
+spec fn splits_at(ranking: [Rounded], cut: Int) -> Bool {
   0 <= cut <= ranking.size and every i in 0..cut {
     every j in cut..ranking.size { ranking[j].high < ranking[i].low }
   }
 }
 
 // The lowest place that any of the first `count` could finish in.
-spec fn worst_of_first(ranking: [Projection], count: Int) -> Int {
+spec fn worst_of_first(ranking: [Rounded], count: Int) -> Int {
   require count <= ranking.size
 
   if count <= 0 { return 0 }
   max(worst_of_first(ranking, count - 1), reaching(ranking, ranking[count - 1].low))
 }
 
-spec fn reaching(ranking: [Projection], votes: Int) -> Int {
+spec fn reaching(ranking: [Rounded], votes: Int) -> Int {
   ranking.count(each => each.high >= votes)
 }
 
-spec fn lowest_of_first(ranking: [Projection], count: Int) -> Int {
+spec fn lowest_of_first(ranking: [Rounded], count: Int) -> Int {
   require 0 < count <= ranking.size
   claim every i in 0..count { result <= ranking[i].low }
   claim any i in 0..count { result == ranking[i].low }
@@ -34,7 +34,7 @@ spec fn lowest_of_first(ranking: [Projection], count: Int) -> Int {
   min(lowest_of_first(ranking, count - 1), ranking[count - 1].low)
 }
 
-proof fn worst_is_the_lowest_range(ranking: [Projection], count: Int) {
+proof fn worst_is_the_lowest_range(ranking: [Rounded], count: Int) {
   require 0 < count <= ranking.size
   claim worst_of_first(ranking, count) == reaching(ranking, lowest_of_first(ranking, count))
 
@@ -42,7 +42,7 @@ proof fn worst_is_the_lowest_range(ranking: [Projection], count: Int) {
 }
 
 // All of the first `cut` reach the lowest of their own ranges, so the count says if any others do.
-proof fn worst_shows_split(ranking: [Projection], cut: Int) {
+proof fn worst_shows_split(ranking: [Rounded], cut: Int) {
   require is_ranking(ranking), 0 < cut <= ranking.size
   claim (worst_of_first(ranking, cut) == cut) == splits_at(ranking, cut)
 
@@ -51,7 +51,7 @@ proof fn worst_shows_split(ranking: [Projection], cut: Int) {
   prove reaching(ranking[..cut], lowest) == cut
 }
 
-proof fn ranking_keeps_counts(projected: [Projection], order: [Size], own: Projection) {
+proof fn ranking_keeps_counts(projected: [Rounded], order: [Size], own: Rounded) {
   require lists_each_once(order, projected.size)
   claim reaching(ranked(projected, order), own.low) == reaching(projected, own.low)
   claim ranked(projected, order).count(each => each.low > own.high)
@@ -64,7 +64,7 @@ proof fn ranking_keeps_counts(projected: [Projection], order: [Size], own: Proje
 }
 
 // A range stands clear if it's the only one that reaches it without being wholly above it.
-proof fn clear_by_count(projected: [Projection], at: Int) {
+proof fn clear_by_count(projected: [Rounded], at: Int) {
   require 0 <= at < projected.size, every each in projected { each.low <= each.high }
 
   spec own = projected[at]
@@ -74,7 +74,7 @@ proof fn clear_by_count(projected: [Projection], at: Int) {
 
 // A run between two splits, with none inside it, is a fair contest.
 proof fn run_is_fair(
-  projected: [Projection],
+  projected: [Rounded],
   order: [Size],
   start: Int,
   end: Int,
