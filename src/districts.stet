@@ -1,13 +1,8 @@
 // How far the tally has got in each district.
 import ./tally { Tally }
 
-// A sheet without a single vote says nothing about its district, so it doesn't make a box tallied.
 pub spec fn has_tallied_box(counted: Tally, district: Int) -> Bool {
-  any box in counted.boxes {
-    box.listed.district == district
-      and box.sheet is some(sheet)
-      and any votes in sheet.votes { votes > 0 }
-  }
+  any box in counted.boxes { box.listed.district == district and tally.has_a_vote(box) }
 }
 
 // The ballots that nobody has seen, in the districts that have no tallied box.

@@ -14,7 +14,7 @@ const tolerated_percent = 2
 fn disputes(other: Sheet, kept: Sheet) -> Bool {
   var surplus = 0
   for candidate, votes in other.votes { surplus += max(Int(votes) - kept.votes[candidate], 0) }
-  surplus * 100 > kept.noted() * tolerated_percent
+  surplus * 100 > kept.seen() * tolerated_percent
 }
 
 // An estimate is only a guess, so there's nothing odd about a sheet that's above it.
@@ -31,7 +31,7 @@ pub fn find(counted: Tally, sheets: [Frozen<Sheet>]) -> List<Doubt> {
   for sheet in sheets {
     box = counted.boxes[sheet.box]
     kept = box.sheet else panic("a box with any sheets keeps one of them")
-    if sheet.line == kept.line and kept.noted() > most_ballots(box.listed) {
+    if sheet.line == kept.line and kept.seen() > most_ballots(box.listed) {
       doubts.push(:overfull(kept))
     }
 

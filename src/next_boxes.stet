@@ -17,7 +17,9 @@ fn District.doubt(self) -> F64 { @unexplained.powi(2) / (1.0 / district_variance
 fn District.after_tallying(self, box: BoxTally) -> District {
   District {
     unexplained: @unexplained - unexplained_ballots(box),
-    evidence: @evidence - reliability(box.votes()) + reliability(box.votes() + box.unseen()),
+    evidence: @evidence
+      - reliability(box.valid_votes())
+      + reliability(box.valid_votes() + box.unseen()),
   }
 }
 
@@ -45,7 +47,7 @@ pub fn choose(counted: Tally, wanted: Size) -> List<Size> {
     invariant waiting.size == counted.boxes[..at].count(each => tally.unseen_in_box(each) > 0)
 
     districts[box.listed.district].unexplained += unexplained_ballots(box)
-    districts[box.listed.district].evidence += reliability(box.votes())
+    districts[box.listed.district].evidence += reliability(box.valid_votes())
     if box.unseen() > 0 { waiting.push(at) }
   }
 

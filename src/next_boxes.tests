@@ -32,7 +32,7 @@ test "the picks are those that scoring every box afresh would make" (seed: Int, 
   var districts = List.filled(counted.districts.size, District {}), picks = List<Size>()
   for box in counted.boxes {
     districts[box.listed.district].unexplained += unexplained_ballots(box)
-    districts[box.listed.district].evidence += reliability(box.votes())
+    districts[box.listed.district].evidence += reliability(box.valid_votes())
   }
 
   for _ in 0..wanted {

@@ -38,7 +38,7 @@ fn model_of(counted: Tally) -> Model {
   }
 
   for box in counted.boxes {
-    votes = box.votes()
+    votes = box.valid_votes()
     own = F64(box.unseen()) * (F64(votes) / F64(votes + 100))
     edit district = model.districts[box.listed.district]
     if box.unseen() > 0 { district.unexplained.push(F32(F64(box.unseen()) - own)) }

@@ -98,7 +98,7 @@ fn known_turnout(counted: Tally) -> Turnout? {
 spec fn tallied_numbers(box: BoxTally) -> (Int, Int) {
   :estimated(electors) = box.listed.size else return (0, 0)
   some(sheet) = box.sheet else return (0, 0)
-  if any votes in sheet.votes { votes > 0 } { (sheet.ballots(), electors) } else { (0, 0) }
+  if tally.has_a_vote(box) { (sheet.seen_ballots(), electors) } else { (0, 0) }
 }
 
 // Together, those boxes' sheets note more than `percent` of their electors.
@@ -111,16 +111,16 @@ pub spec fn has_sheets_above(counted: Tally, percent: Int) -> Bool {
 pub fn Polls.is_above(self, used: Turnout) -> Bool {
   claim result == has_sheets_above(@middle, used.high)
 
-  var noted: Size = 0, electors: Size = 0
+  var seen: Size = 0, electors: Size = 0
   for at, box in @middle.boxes {
-    invariant noted == @middle.boxes[..at].sum(each => tallied_numbers(each).0)
+    invariant seen == @middle.boxes[..at].sum(each => tallied_numbers(each).0)
     invariant electors == @middle.boxes[..at].sum(each => tallied_numbers(each).1)
 
     if box.listed.size is :estimated(electorate) and box.is_tallied() {
-      noted += box.seen()
+      seen += box.seen()
       electors += electorate
     }
   }
 
-  100 * noted > used.high * electors
+  100 * seen > used.high * electors
 }

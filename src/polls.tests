@@ -4,8 +4,8 @@ import ./fixtures { polls_of }
 // Returns all the ballots in the low, middle and high polls.
 fn sizes(boxes: Str, rows: Str) -> List<Int> {
   polls = polls_of(boxes, rows, Turnout { low: 55, high: 65 })
-  estimate = polls.estimate else return [polls.middle.ballots()]
-  [estimate.low.ballots(), polls.middle.ballots(), estimate.high.ballots()]
+  estimate = polls.estimate else return [polls.middle.poll_size()]
+  [estimate.low.poll_size(), polls.middle.poll_size(), estimate.high.poll_size()]
 }
 
 test "there's one poll if every box's ballots are given" {

@@ -110,13 +110,13 @@ fn progress_line(counted: Tally, hedge: Str) -> Text {
   seen = counted.boxes.sum(box => box.seen())
   "Tallied {counted.boxes.count(box => box.is_tallied()).with_commas()}"
     + " of {counted.boxes.size.with_noun("box", "boxes")},"
-    + " and {seen.with_commas()} of {hedge}{counted.ballots().with_noun("ballot")}.\n"
+    + " and {seen.with_commas()} of {hedge}{counted.poll_size().with_noun("ballot")}.\n"
 }
 
 fn estimate_line(estimate: Estimate) -> Text {
   boxes = estimate.low.boxes.count(box => box.listed.is_estimated())
   "Estimated {boxes.with_noun("box", "boxes")} at {estimate.turnout}% turnout, so the poll is"
-    + " {estimate.low.ballots().with_commas()} to {estimate.high.ballots().with_commas()}.\n"
+    + " {estimate.low.poll_size().with_commas()} to {estimate.high.poll_size().with_commas()}.\n"
 }
 
 fn warning_line(estimate: Estimate) -> Text {
@@ -245,7 +245,7 @@ fn describe(doubt: Doubt, counted: Tally) -> Text {
         :estimated(electorate) => "has an electorate of {Int(electorate).with_commas()}"
       }
 
-      "Box {box.name}: line {kept.line} has {kept.noted().with_noun("ballot")},"
+      "Box {box.name}: line {kept.line} has {kept.seen().with_noun("ballot")},"
         + " but the box {limit}."
     }
     :disputed(kept, other) => {

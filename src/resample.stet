@@ -30,7 +30,7 @@ pub type Model {
 pub fn reliability(votes: Int) -> F64 { F64(votes) / F64(votes + telling_ballots) }
 
 // The unseen ballots of a box that are taken to vote like its own sheet.
-fn own_weight(box: BoxTally) -> F64 { F64(box.unseen()) * reliability(box.votes()) }
+fn own_weight(box: BoxTally) -> F64 { F64(box.unseen()) * reliability(box.valid_votes()) }
 
 // The rest of its unseen ballots, which need a donor.
 pub fn unexplained_ballots(box: BoxTally) -> F64 { F64(box.unseen()) - own_weight(box) }
@@ -44,9 +44,9 @@ pub fn Model.new(counted: Tally) -> Model {
     if box.unseen() > 0 { district.add_unexplained(F32(unexplained_ballots(box))) }
 
     some(sheet) = box.sheet else continue
-    if sheet.valid == 0 { continue }
+    if sheet.valid_votes == 0 { continue }
 
-    (row, votes) = (shares.row_of(tallied), sheet.valid)
+    (row, votes) = (shares.row_of(tallied), sheet.valid_votes)
     tallied += 1
     district.add_donor(u32(row), min(votes.ceil_div(ballots_per_ticket), full_tickets))
     own_weights[row] = F32(own_weight(box))
@@ -101,7 +101,7 @@ pub simd fn Batch.draw(edit self, model: Model, edit from: Streams) {
 pub fn chance_variance(counted: Tally) -> F64 {
   var variance = F64(counted.unseen())
   for box in counted.boxes {
-    if box.is_tallied() { variance += own_weight(box).powi(2) / F64(box.votes()) }
+    if box.is_tallied() { variance += own_weight(box).powi(2) / F64(box.valid_votes()) }
   }
 
   variance

@@ -13,27 +13,27 @@ pub type Sheet {
   pub readonly box: Size,
   pub readonly votes: List<u32>,
   pub readonly spoiled: u32,
-  pub readonly valid: Size,  // the sum of the votes
+  pub readonly valid_votes: Size,  // for all the candidates
 }
-  claim @valid == @votes.sum()
+  claim @valid_votes == @votes.sum()
 
 pub Sheet is Equal
 
 pub fn Sheet.new(line: Int, box: Size, take votes: List<u32>, spoiled: u32 = 0) -> Sheet {
-  valid = votes.sum()
-  Sheet { line, box, votes, spoiled, valid }
+  valid_votes = votes.sum()
+  Sheet { line, box, votes, spoiled, valid_votes }
 }
 
 // The rows are frozen so that a tally can share them.
 pub data Sheets { candidates: List<Text>, has_spoiled_column: Bool, rows: List<Frozen<Sheet>> }
 
-// The number of ballots that the volunteer saw.
-pub spec fn Sheet.ballots(self) -> Int { @votes.sum() + @spoiled }
+// The number of ballots that the volunteer saw, with the spoiled ones.
+pub spec fn Sheet.seen_ballots(self) -> Int { @votes.sum() + @spoiled }
 
-pub fn Sheet.noted(self) -> Int {
-  claim result == @ballots()
+pub fn Sheet.seen(self) -> Int {
+  claim result == @seen_ballots()
 
-  @valid + @spoiled
+  @valid_votes + @spoiled
 }
 
 type Column = box | volunteer | spoiled | total | unnamed | candidate
@@ -234,8 +234,8 @@ fn parse_sheet(grid: Grid, runs: [Run], candidates: Size, box: Size) -> Sheet {
   sheet = Sheet(grid.line, box, votes, spoiled)
 
   // Volunteers differ on whether a total includes the spoiled ballots.
-  if total is some(stated) and stated != sheet.valid and stated != sheet.noted() {
-    fail grid.mistake("the total is {stated}, but the votes add up to {sheet.valid}")
+  if total is some(stated) and stated != sheet.valid_votes and stated != sheet.seen() {
+    fail grid.mistake("the total is {stated}, but the votes add up to {sheet.valid_votes}")
   }
 
   sheet

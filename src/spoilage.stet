@@ -9,7 +9,7 @@ const guessed_valid_percent = 98
 // Only the low end differs from the range that takes every unseen ballot for a vote.
 pub spec fn is_lowered(lowered: Projection, all_valid: Projection, counted: Tally) -> Bool {
   votes = counted.boxes.sum(box => box.sheet?.votes.sum() else 0)
-  ballots = counted.boxes.sum(box => box.sheet?.ballots() else 0)
+  ballots = counted.boxes.sum(box => box.sheet?.seen_ballots() else 0)
   lowered.tallied == all_valid.tallied
     and lowered.likely == all_valid.likely
     and lowered.high == all_valid.high
@@ -31,7 +31,7 @@ pub fn allow_for(projected: [Projection], counted: Tally) -> List<Projection> {
   // No range is narrowed, or loses a vote that was seen.
   claim every at, each in projected { each.tallied <= result[at].low <= each.low }
 
-  votes = counted.boxes.sum(box => box.votes())
+  votes = counted.boxes.sum(box => box.valid_votes())
   ballots = counted.boxes.sum(box => box.seen())
   projected.map(each => Projection {
     ..each,

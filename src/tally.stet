@@ -18,7 +18,7 @@ pub type Tally {
 spec fn is_last_of_its_size(kept: Sheet, rows: [Frozen<Sheet>]) -> Bool {
   any at, sheet in rows {
     sheet == kept and every later in at + 1..rows.size {
-      rows[later].box != kept.box or rows[later].ballots() < kept.ballots()
+      rows[later].box != kept.box or rows[later].seen_ballots() < kept.seen_ballots()
     }
   }
 }
@@ -46,7 +46,7 @@ pub fn reconcile(register: Register, handed_in: Sheets) -> Tally {
   claim every sheet in handed_in.rows {
     sheet.box < result.boxes.size
       and result.boxes[sheet.box].sheet is some(kept)
-      and kept.ballots() >= sheet.ballots()
+      and kept.seen_ballots() >= sheet.seen_ballots()
   }
 
   // Of equally full sheets, the last counts: every one that's handed in after it is shorter.
@@ -59,7 +59,7 @@ pub fn reconcile(register: Register, handed_in: Sheets) -> Tally {
   })
 
   for sheet in handed_in.rows {
-    if boxes[sheet.box].sheet is some(kept) and kept.noted() > sheet.noted() { continue }
+    if boxes[sheet.box].sheet is some(kept) and kept.seen() > sheet.seen() { continue }
     boxes[sheet.box].sheet = sheet
   }
 
@@ -92,10 +92,9 @@ pub spec fn Tally.is_poll_of(self, counted: Tally, turnout: Turnout, poll: Poll)
 
 // Given ballots always stand. In the low poll, the volunteers have missed nothing that's estimated.
 spec fn is_in_poll(box: BoxTally, turnout: Turnout, poll: Poll) -> Bool {
-  has_a_vote = box.sheet is some(sheet) and any votes in sheet.votes { votes > 0 }
   match box.listed.size {
     :given(ballots, _) => box.ballots == ballots
-    :estimated(_) if poll is :low and has_a_vote => box.ballots == 0
+    :estimated(_) if poll is :low and has_a_vote(box) => box.ballots == 0
     :estimated(electorate) => turnout.gives(box.ballots, poll, electorate)
   }
 }
@@ -118,23 +117,30 @@ fn BoxTally.ballots_in(self, turnout: Turnout, poll: Poll) -> u32 {
   if poll is :low and @is_tallied() { 0 } else { turnout.ballots(poll, electorate) }
 }
 
+// A sheet without a single vote says nothing about its box, so it doesn't make the box tallied.
+pub spec fn has_a_vote(box: BoxTally) -> Bool {
+  box.sheet is some(sheet) and any votes in sheet.votes { votes > 0 }
+}
+
 pub fn BoxTally.is_tallied(self) -> Bool {
+  claim result == has_a_vote(self)
+
   @sheet is some(sheet) and sheet.votes.any(votes => votes > 0)
 }
 
 // The ballots on its sheet, without the spoiled ones.
-pub fn BoxTally.votes(self) -> Int {
-  if @sheet is some(sheet) { sheet.valid } else { 0 }
+pub fn BoxTally.valid_votes(self) -> Int {
+  if @sheet is some(sheet) { sheet.valid_votes } else { 0 }
 }
 
 pub fn BoxTally.seen(self) -> Int {
-  if @sheet is some(sheet) { sheet.noted() } else { 0 }
+  if @sheet is some(sheet) { sheet.seen() } else { 0 }
 }
 
 // The ballots that nobody saw. A sheet with more ballots than were listed leaves none.
 pub spec fn unseen_in_box(box: BoxTally) -> Int {
   some(sheet) = box.sheet else return box.ballots
-  if sheet.ballots() > box.ballots { 0 } else { box.ballots - sheet.ballots() }
+  if sheet.seen_ballots() > box.ballots { 0 } else { box.ballots - sheet.seen_ballots() }
 }
 
 pub fn BoxTally.unseen(self) -> Size {
@@ -172,14 +178,14 @@ pub fn Tally.unseen(self) -> Size {
 }
 
 // All the ballots, seen or not, with the spoiled ones.
-pub fn Tally.ballots(self) -> Int { @boxes.sum(box => box.seen()) + @unseen() }
+pub fn Tally.poll_size(self) -> Int { @boxes.sum(box => box.seen()) + @unseen() }
 
 // No listed ballot is forgotten, and none is both seen and unseen unless a sheet is overfull.
 pub proof fn ballots_are_accounted_for(counted: Tally) {
   spec listed = counted.boxes.sum(box => Int(box.ballots))
-  spec seen = counted.boxes.sum(box => box.sheet?.ballots() else 0)
+  spec seen = counted.boxes.sum(box => box.sheet?.seen_ballots() else 0)
   claim seen + unseen_ballots(counted) >= listed
-  claim if every box in counted.boxes { (box.sheet?.ballots() else 0) <= box.ballots } {
+  claim if every box in counted.boxes { (box.sheet?.seen_ballots() else 0) <= box.ballots } {
     seen + unseen_ballots(counted) == listed
   }
 }
