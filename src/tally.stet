@@ -3,9 +3,14 @@ import ./register { BallotBox, Register }
 import ./sheets { Sheet, Sheets }
 import ./turnout { Poll, Turnout }
 
-// A box, with the one sheet that counts for it. It's taken to hold `ballots`, or what that sheet
-// notes if that's more. An estimated box has 0 there until it's put in a poll.
-pub data BoxTally { listed: BallotBox, ballots: u32, sheet: Frozen<Sheet>? }
+// What a box is taken to hold.
+pub type Contents =
+  | ballots(count: u32)  // That many, or as many as its sheet saw if that's more.
+  | just_its_sheet       // Its sheet missed nothing.
+  | not_yet_estimated    // Its ballots aren't given, and it hasn't been put in a poll.
+
+// A box, with the one sheet that counts for it.
+pub data BoxTally { listed: BallotBox, contents: Contents, sheet: Frozen<Sheet>? }
 
 pub type Tally {
   pub readonly candidates: List<Text>,
@@ -31,7 +36,7 @@ pub fn reconcile(register: Register, handed_in: Sheets) -> Tally {
   claim result.boxes.size == register.boxes.size
   claim every at, box in result.boxes { box.listed == register.boxes[at] }
   claim every box in result.boxes {
-    if box.listed.size is :given(ballots, _) { box.ballots == ballots }
+    if box.listed.size is :given(ballots, _) { box.contents == :ballots(ballots) }
   }
 
   claim result.candidates == handed_in.candidates and result.districts == register.districts
@@ -55,7 +60,7 @@ pub fn reconcile(register: Register, handed_in: Sheets) -> Tally {
   }
 
   var boxes = register.boxes.map(listed => {
-    BoxTally { listed, ballots: given_ballots(listed), sheet: none }
+    BoxTally { listed, contents: listed_contents(listed), sheet: none }
   })
 
   for sheet in handed_in.rows {
@@ -71,11 +76,14 @@ pub fn reconcile(register: Register, handed_in: Sheets) -> Tally {
   }
 }
 
-fn given_ballots(listed: BallotBox) -> u32 {
-  if listed.size is :given(ballots, _) { ballots } else { 0 }
+fn listed_contents(listed: BallotBox) -> Contents {
+  match listed.size {
+    :given(ballots, _) => :ballots(ballots)
+    :estimated(_) => :not_yet_estimated
+  }
 }
 
-// The two tallies differ at most in how many ballots their boxes are taken to hold.
+// The two tallies differ at most in what their boxes are taken to hold.
 pub spec fn Tally.has_sheets_of(self, other: Tally) -> Bool {
   @candidates == other.candidates
     and @has_spoiled_column == other.has_spoiled_column
@@ -93,9 +101,10 @@ pub spec fn Tally.is_poll_of(self, counted: Tally, turnout: Turnout, poll: Poll)
 // Given ballots always stand. In the low poll, the volunteers have missed nothing that's estimated.
 spec fn is_in_poll(box: BoxTally, turnout: Turnout, poll: Poll) -> Bool {
   match box.listed.size {
-    :given(ballots, _) => box.ballots == ballots
-    :estimated(_) if poll is :low and has_a_vote(box) => box.ballots == 0
-    :estimated(electorate) => turnout.gives(box.ballots, poll, electorate)
+    :given(ballots, _) => box.contents == :ballots(ballots)
+    :estimated(_) if poll is :low and has_a_vote(box) => box.contents is :just_its_sheet
+    :estimated(electorate) =>
+      box.contents is :ballots(count) and turnout.gives(count, poll, electorate)
   }
 }
 
@@ -103,7 +112,7 @@ spec fn is_in_poll(box: BoxTally, turnout: Turnout, poll: Poll) -> Bool {
 pub fn Tally.in_poll(self, turnout: Turnout, poll: Poll) -> Tally {
   claim result.is_poll_of(self, turnout, poll)
 
-  boxes = @boxes.map(box => BoxTally { ..box, ballots: box.ballots_in(turnout, poll) })
+  boxes = @boxes.map(box => BoxTally { ..box, contents: box.contents_in(turnout, poll) })
   Tally {
     candidates: @candidates,
     has_spoiled_column: @has_spoiled_column,
@@ -112,9 +121,12 @@ pub fn Tally.in_poll(self, turnout: Turnout, poll: Poll) -> Tally {
   }
 }
 
-fn BoxTally.ballots_in(self, turnout: Turnout, poll: Poll) -> u32 {
-  :estimated(electorate) = @listed.size else return given_ballots(@listed)
-  if poll is :low and @is_tallied() { 0 } else { turnout.ballots(poll, electorate) }
+fn BoxTally.contents_in(self, turnout: Turnout, poll: Poll) -> Contents {
+  match @listed.size {
+    :given(ballots, _) => :ballots(ballots)
+    :estimated(_) if poll is :low and @is_tallied() => :just_its_sheet
+    :estimated(electorate) => :ballots(turnout.ballots(poll, electorate))
+  }
 }
 
 // A sheet without a single vote says nothing about its box, so it doesn't make the box tallied.
@@ -139,14 +151,19 @@ pub fn BoxTally.seen(self) -> Int {
 
 // The ballots that nobody saw. A sheet with more ballots than were listed leaves none.
 pub spec fn unseen_in_box(box: BoxTally) -> Int {
-  some(sheet) = box.sheet else return box.ballots
-  if sheet.seen_ballots() > box.ballots { 0 } else { box.ballots - sheet.seen_ballots() }
+  :ballots(count) = box.contents else return 0
+  some(sheet) = box.sheet else return count
+  if sheet.seen_ballots() > count { 0 } else { count - sheet.seen_ballots() }
 }
 
 pub fn BoxTally.unseen(self) -> Size {
   claim result == unseen_in_box(self)
 
-  max(@ballots - @seen(), 0)
+  match @contents {
+    :ballots(count) => max(count - @seen(), 0)
+    :just_its_sheet => 0
+    :not_yet_estimated => panic("an estimated box is put in a poll before it's used")
+  }
 }
 
 // A candidate's votes on the sheets that count, taking each box once.
@@ -182,12 +199,18 @@ pub fn Tally.poll_size(self) -> Int { @boxes.sum(box => box.seen()) + @unseen() 
 
 // No listed ballot is forgotten, and none is both seen and unseen unless a sheet is overfull.
 pub proof fn ballots_are_accounted_for(counted: Tally) {
-  spec listed = counted.boxes.sum(box => Int(box.ballots))
-  spec seen = counted.boxes.sum(box => box.sheet?.seen_ballots() else 0)
-  claim seen + unseen_ballots(counted) >= listed
-  claim if every box in counted.boxes { (box.sheet?.seen_ballots() else 0) <= box.ballots } {
-    seen + unseen_ballots(counted) == listed
+  spec held = counted.boxes.sum(box => held_in_box(box))
+  spec seen = counted.boxes.sum(box => seen_in_box(box))
+  claim seen + unseen_ballots(counted) >= held
+  claim if every box in counted.boxes { seen_in_box(box) <= held_in_box(box) } {
+    seen + unseen_ballots(counted) == held
   }
+}
+
+spec fn seen_in_box(box: BoxTally) -> Int { box.sheet?.seen_ballots() else 0 }
+
+spec fn held_in_box(box: BoxTally) -> Int {
+  if box.contents is :ballots(count) { count } else { seen_in_box(box) }
 }
 
 // An estimate changes no tallied total, and a larger poll has no fewer unseen ballots.
