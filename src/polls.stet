@@ -20,18 +20,21 @@ pub spec fn has_estimated_box(counted: Tally) -> Bool {
   any box in counted.boxes { box.listed.size is :estimated(_) }
 }
 
+// What a box adds to each side of a turnout. One that's left out adds nothing to either.
+spec data Voting { ballots: Int = 0, electors: Int = 0 }
+
 // A box with more ballots than electors, such as a postal one, says nothing about the turnout.
-spec fn turnout_numbers(size: BoxSize) -> (Int, Int) {
+spec fn known_voting(size: BoxSize) -> Voting {
   if size is :given(ballots, some(electors)) and ballots <= electors {
-    (ballots, electors)
+    Voting { ballots, electors }
   } else {
-    (0, 0)
+    Voting {}
   }
 }
 
 spec fn is_known_turnout(found: Turnout?, counted: Tally) -> Bool {
-  ballots = counted.boxes.sum(box => turnout_numbers(box.listed.size).0)
-  electors = counted.boxes.sum(box => turnout_numbers(box.listed.size).1)
+  ballots = counted.boxes.sum(box => known_voting(box.listed.size).ballots)
+  electors = counted.boxes.sum(box => known_voting(box.listed.size).electors)
   estimated =
     counted.boxes.sum(box => if box.listed.size is :estimated(count) { Int(count) } else { 0 })
   if 10 * electors < estimated {
@@ -94,27 +97,32 @@ fn known_turnout(counted: Tally) -> Turnout? {
   turnout.around(all_ballots, all_electors)
 }
 
-// The ballots noted for a box that's estimated and tallied, and its electors.
-spec fn tallied_numbers(box: BoxTally) -> (Int, Int) {
-  :estimated(electors) = box.listed.size else return (0, 0)
-  some(sheet) = box.sheet else return (0, 0)
-  if tally.has_a_vote(box) { (sheet.seen_ballots(), electors) } else { (0, 0) }
+// The ballots that were seen in a box that's estimated and tallied, and its electors.
+spec fn seen_voting(box: BoxTally) -> Voting {
+  if box.listed.size is :estimated(electors)
+      and box.sheet is some(sheet)
+      and tally.has_a_vote(box) {
+    Voting { ballots: sheet.seen_ballots(), electors }
+  } else {
+    Voting {}
+  }
 }
 
 // Together, those boxes' sheets note more than `percent` of their electors.
 pub spec fn has_sheets_above(counted: Tally, percent: Int) -> Bool {
-  100 * counted.boxes.sum(box => tallied_numbers(box).0)
-    > percent * counted.boxes.sum(box => tallied_numbers(box).1)
+  100 * counted.boxes.sum(box => seen_voting(box).ballots)
+    > percent * counted.boxes.sum(box => seen_voting(box).electors)
 }
 
-// Returns true if the sheets alone show a higher turnout than the one that was used.
-pub fn Polls.is_above(self, used: Turnout) -> Bool {
-  claim result == has_sheets_above(@middle, used.high)
+// Returns true if the sheets alone show a higher turnout than this estimate's. Every poll has the
+// same sheets, so any of them will do.
+pub fn Estimate.is_too_low(self) -> Bool {
+  claim result == has_sheets_above(@high, @turnout.high)
 
   var seen: Size = 0, electors: Size = 0
-  for at, box in @middle.boxes {
-    invariant seen == @middle.boxes[..at].sum(each => tallied_numbers(each).0)
-    invariant electors == @middle.boxes[..at].sum(each => tallied_numbers(each).1)
+  for at, box in @high.boxes {
+    invariant seen == @high.boxes[..at].sum(each => seen_voting(each).ballots)
+    invariant electors == @high.boxes[..at].sum(each => seen_voting(each).electors)
 
     if box.listed.size is :estimated(electorate) and box.is_tallied() {
       seen += box.seen()
@@ -122,5 +130,5 @@ pub fn Polls.is_above(self, used: Turnout) -> Bool {
     }
   }
 
-  100 * seen > used.high * electors
+  100 * seen > @turnout.high * electors
 }

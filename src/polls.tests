@@ -83,8 +83,8 @@ test "a turnout that's worked out takes in the real one, and rests on enough ele
 
 fn is_too_low(rows: Str, stated: Turnout?) -> Bool {
   boxes = "1,Quay,,100\n2,Quay,,100\n3,Quay,60,100"
-  polls = polls_of(boxes, rows, stated)
-  polls.is_above(polls.estimate?.turnout else panic("two boxes are estimated"))
+  estimate = polls_of(boxes, rows, stated).estimate else panic("two boxes are estimated")
+  estimate.is_too_low()
 }
 
 test "a turnout is too low if the tallied, estimated boxes together are above it" {

@@ -87,12 +87,11 @@ fn summary(polls: Polls, sheet_count: Int) -> Text {
 
   counted = polls.middle
   var text = match polls.estimate {
-    some(estimate) => progress_line(counted, "about ") + estimate_line(estimate)
+    some(estimate) => {
+      opening = progress_line(counted, "about ") + estimate_line(estimate)
+      if estimate.is_too_low() { opening + warning_line(estimate) } else { opening }
+    }
     none => progress_line(counted, "")
-  }
-
-  if polls.estimate is some(estimate) and polls.is_above(estimate.turnout) {
-    text += warning_line(estimate)
   }
 
   duplicates = sheet_count - counted.boxes.count(box => box.sheet is not none)
