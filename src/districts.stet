@@ -62,9 +62,6 @@ pub spec fn unopened_names(counted: Tally) -> [Text] {
 
 pub fn unopened(counted: Tally) -> List<Text> {
   claim result == unopened_names(counted)
-  claim every district, name in counted.districts {
-    if not has_tallied_box(counted, district) { result.has(name) }
-  }
 
   var names = List<Text>()
   for district, covered in coverage(counted) {

@@ -24,7 +24,7 @@ data Options {
   seed: Int = 0,  // the same seed and files give the same report
 }
 
-// With fewer, a range's ends rest on a handful of resamplings. More would only use up memory.
+// With fewer, a range's ends rest on a handful of resamplings. More would only take longer.
 type Resamples = Int where 1000 <= it <= 1_000_000
 
 Options is cli.Cli {

@@ -9,7 +9,8 @@ import sorted/numbers
 
 part proofs/percentile
 
-// Until then, the window is narrowed each time that the count of numbers doubles.
+// The window is narrowed each time that the count of numbers doubles, or grows by this many if that
+// comes first.
 const most_between_narrowings = 50_000
 
 // `number` is the one that a sort of them all would put at `rank`.
@@ -87,9 +88,7 @@ pub fn Search.answer(edit self) -> u32? {
   claim @added == old @added and @rank == old @rank
 
   @window.sort()
-  found = @window.at_rank(@rank)
-
-  found
+  @window.at_rank(@rank)
 }
 
 fn Search.narrow(edit self) {

@@ -1,5 +1,5 @@
-// The readers of the two files as they were before they were tuned, which split a whole file into
-// cells first. The fast ones have to read the same things, and find the same first mistake.
+// Slow, plain readers of the two files, which split a whole file into cells first. They have every
+// rule of the real ones, which have to read the same things, and find the same first mistake.
 import csv
 import unicode
 import ./input { Mistake }
