@@ -1,5 +1,5 @@
 // The polls that a tally could be part of. There are three if any box is estimated, and else one.
-import ./register { BoxSize }
+import ./box_size { BoxSize }
 import ./tally { BoxTally, Tally }
 import ./turnout { Turnout }
 
@@ -114,8 +114,13 @@ pub spec fn has_sheets_above(counted: Tally, percent: Int) -> Bool {
     > percent * counted.boxes.sum(box => seen_voting(box).electors)
 }
 
-// Returns true if the sheets alone show a higher turnout than this estimate's. Every poll has the
-// same sheets, so any of them will do.
+// Every poll has the same sheets, so any of them will do.
+pub proof fn polls_agree_on_sheets(poll: Tally, other: Tally, percent: Int) {
+  require poll.has_sheets_of(other)
+  claim has_sheets_above(poll, percent) == has_sheets_above(other, percent)
+}
+
+// Returns true if the sheets alone show a higher turnout than this estimate's.
 pub fn Estimate.is_too_low(self) -> Bool {
   claim result == has_sheets_above(@high, @turnout.high)
 

@@ -6,7 +6,7 @@ import ./doubts { Doubt }
 import ./figures { Figures }
 import ./next_boxes
 import ./placings { Contest, Placing }
-import ./polls { Estimate, Polls, has_sheets_above }
+import ./polls { Estimate, Polls, has_sheets_above, polls_agree_on_sheets }
 import ./rounding { Rounded }
 import ./sheets { Sheet }
 import ./tally { Tally }
@@ -88,6 +88,7 @@ fn summary(polls: Polls, sheet_count: Int) -> Text {
   counted = polls.middle
   var text = match polls.estimate {
     some(estimate) => {
+      proof polls_agree_on_sheets(estimate.high, counted, estimate.turnout.high)
       opening = progress_line(counted, "about ") + estimate_line(estimate)
       if estimate.is_too_low() { opening + warning_line(estimate) } else { opening }
     }
