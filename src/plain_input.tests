@@ -2,8 +2,9 @@
 // rule of the real ones, which have to read the same things, and find the same first mistake.
 import csv
 import unicode
+import ./box_size { BoxSize }
 import ./input { Mistake }
-import ./register { BallotBox, BoxSize }
+import ./register { BallotBox }
 
 pub data Listing { districts: List<Text>, boxes: List<BallotBox>, positions: Map<Text, Size> }
 pub data PlainSheet { line: Int, box: Size, votes: List<u32>, spoiled: u32 = 0 }
