@@ -1,12 +1,12 @@
 // What the two input files have in common. Both are CSV, typed in a hurry, with a heading row.
 //
 // A file is read a row at a time. Most rows are just split at their commas, and one with a quote or
-// a stray CR is left to the csv library.
-import csv
+// a stray CR is left to quoted_row.stet.
 import masks
 import unicode
 import ./digits { short_count }
 import ./format { Row, count_in, is_special, trimmed }
+import ./quoted_row { QuotedRow }
 
 part proofs/input
 
@@ -50,22 +50,29 @@ spec fn between_edges(bytes: [u8], edges: [Size], column: Int) -> [u8] {
 }
 
 // Passes `parse` a grid that's at its heading row. If the file isn't a table at all, that's the
-// mistake to report, wherever it is.
+// mistake to report, wherever it is, so a bad file is read again to look for one.
 pub fn read<T: Owned>(text: Str, parse: fn(edit Grid) -> T fails Mistake) -> T {
   {
     var grid = Grid.at_heading(text)
     parse(edit grid)
   } catch mistake {
-    check_table(text)
+    // These are two passes, so that a mistake in the quotes is reported before any other, even
+    // one that's above it.
+    check_quotes(text)
+    check_shape(text)
     fail mistake
   }
 }
 
-fn check_table(text: Str) {
-  var any_rows = Grid { text }
-  while any_rows.next_filled() {}
-  var even_rows = Grid.at_heading(text)
-  while even_rows.next() {}
+fn check_quotes(text: Str) {
+  var grid = Grid { text }
+  while grid.next_filled() {}
+}
+
+// There has to be a fair heading row, and a cell for each heading in every other row.
+fn check_shape(text: Str) {
+  var grid = Grid.at_heading(text)
+  while grid.next() {}
 }
 
 fn Grid.at_heading(text: Str) -> Grid {
@@ -135,7 +142,7 @@ fn Grid.next_filled(edit self) -> Bool {
   false
 }
 
-const byte_order_mark = "\u{feff}"
+pub const byte_order_mark = "\u{feff}"
 
 // Returns false, without moving on, if the row isn't a simple one.
 simd fn Grid.split_simple_row(edit self) -> Bool {
@@ -246,59 +253,10 @@ fn Grid.read_quoted_row(edit self) {
       and @at == format.row_end(@text.bytes, old @at, false)
   }
 
-  // The library is given the LF before the row, so that only the file's start can have a mark.
-  (start, lines_before) = if @at == 0 { (0, 0) } else { (@at - 1, @line - 2) }
-  row_start = @at
-  var is_in_quotes = false
-  for done, byte in @text.bytes[@at..] {
-    invariant @at == old @at + done
-    invariant format.row_end(@text.bytes, @at, is_in_quotes)
-      == format.row_end(@text.bytes, old @at, false)
-
-    if byte == '"' and not is_in_quotes and is_ditto_mark(@text, @at) {
-      _ = csv_row(@text[start..@at], lines_before)  // An earlier mistake comes first.
-      fail Mistake {
-        line: @next_line,
-        message: "a cell starts with a quote that stands alone. Is it a ditto mark?",
-      }
-    }
-
-    @at += 1
-    if byte == '"' { is_in_quotes = not is_in_quotes }
-    if byte != '\n' { continue }
-    @next_line += 1
-    if not is_in_quotes { break }
-  }
-
-  @quoted = csv_row(@text[start..@at], lines_before)
-    else panic("a line with a quote or a stray CR is a row or a mistake")
-  @cells = @quoted.size
-  if joins_rows(@text[row_start..@at], @cells) {
-    fail @mistake("a quote joins this row to a later one. Is it a ditto mark?")
-  }
-}
-
-// Returns the cells of the text's first row. The file has `lines_before` lines above the text.
-fn csv_row(text: Str, lines_before: Int) -> List<Text>? {
-  var reader = csv.reader(text, ',')
-  has_row = reader.next() catch e {
-    fail Mistake { line: lines_before + e.line, message: "{e.kind.message()}" }
-  }
-
-  if has_row { reader.row } else { none }
-}
-
-// The quote at `at` opens a cell, and has only spaces between it and a comma or the line's end.
-fn is_ditto_mark(text: Str, at: Size) -> Bool {
-  before = text[..at].trim_prefix(byte_order_mark)
-  (_, after) = unicode.split_prefix_where(text[at + 1..], char => char.is_space() and char != '\n')
-  (before.bytes is [] | [.., ','] | [.., '\n']) and (after.bytes is [] | [',', ..] | ['\n', ..])
-}
-
-// To CSV, all that's between two stray quotes is one cell, and the row that's left has as many
-// cells as ever. What gives it away is that several of its lines have the commas of a whole row.
-fn joins_rows(row: Str, cells: Size) -> Bool {
-  row.split('\n').filter(line => line.count(",") >= max(cells - 1, 1)).size > 1
+  row = QuotedRow(@text, @at, @line)
+  @quoted = row.cells()
+  (@cells, @at) = (@quoted.size, row.end)
+  @next_line = row.line_at(row.end)
 }
 
 pub fn Grid.mistake(self, message: Str) -> Mistake { Mistake { line: @line, message } }
