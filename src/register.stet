@@ -5,6 +5,8 @@ import ./format { Row, as_text, cell_under }
 import ./input { Grid }
 import ./names { Names, has_no_repeats, key_of }
 
+part proofs/register
+
 // `district` is a position in the register's districts.
 pub data BallotBox { name: Text, district: Size, size: BoxSize }
 
@@ -79,12 +81,17 @@ fn parse_grid(edit grid: Grid) -> Register {
     }
 
     prove grid.row() == rows[boxes.size]
+    spec keys = box_names.all()
+    prove keys.size == boxes.size  // So only a new name gets the position that's tested for below.
     name = grid.filled_cell(name_column)
     if box_names.add(name) != boxes.size { fail grid.mistake("box \"{name}\" is listed twice") }
-    prove box_names.all() == boxes.map(box => key_of(box.name)) + [key_of(name)]
+    prove box_names.all() == keys + [key_of(name)]
 
+    spec known = districts.names
     district = districts.add(grid.filled_cell(district_column), grid)
-    boxes.push(BallotBox { name, district, size: sizes.read(grid, name) })
+    next = BallotBox { name, district, size: sizes.read(grid, name) }
+    proof one_more_box(boxes, next, known, districts.names, headings, rows)
+    boxes.push(next)
   }
 
   if boxes.is_empty() { fail grid.heading_mistake("no boxes are listed") }
@@ -94,23 +101,26 @@ fn parse_grid(edit grid: Grid) -> Register {
 // The districts that have been read so far, each as its name was first typed.
 type Districts { names: List<Text> = [], positions: Names = Names() }
   claim @positions.all() == @names.map(name => key_of(name))
-  claim every name in @names { has_letter_or_digit(name) }
 
 // Returns the position of the district that's named in the grid's latest row, which may be new.
 fn Districts.add(edit self, name: Str, grid: Grid) -> Size {
   claim if succeeds {
-    result < @names.size
-      and key_of(@names[result]) == key_of(name)
-      and (@names == old @names or (@names == old @names + [name] and result == (old @names).size))
+    result < @names.size and key_of(@names[result]) == key_of(name)
   }
 
-  if @positions.find(name) is some(known) { return known }
+  claim if succeeds and @names != old @names {
+    @names == old @names + [name] and result == (old @names).size and has_letter_or_digit(name)
+  }
+
+  position = @positions.add(name)
+  if position < @names.size { return position }
+
+  @names.push(name)  // The names match their positions even if this one is refused.
   if not has_letter_or_digit(name) {
     fail grid.mistake("the district \"{name}\" has no letter or digit. Is it a ditto mark?")
   }
 
-  @names.push(name)
-  @positions.add(name)
+  position
 }
 
 // Returns the position of the box with this name, however it's capitalized.
