@@ -126,6 +126,7 @@ pub fn Estimate.is_too_low(self) -> Bool {
 
   var seen: Size = 0, electors: Size = 0
   for at, box in @high.boxes {
+    // The two sums are those of the boxes so far.
     invariant seen == @high.boxes[..at].sum(each => seen_voting(each).ballots)
     invariant electors == @high.boxes[..at].sum(each => seen_voting(each).electors)
 

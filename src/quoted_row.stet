@@ -22,6 +22,7 @@ fn row_end(file: [u8], start: Size) -> Size {
 
   var is_in_quotes = false
   for at in start..file.size {
+    // Going on from here finds the same end as going from the row's start.
     invariant format.row_end(file, at, is_in_quotes) == format.row_end(file, start, false)
 
     if file[at] == '"' { is_in_quotes = not is_in_quotes }

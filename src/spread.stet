@@ -174,6 +174,8 @@ simd fn Ends.add(edit self, votes: Row, wanted: SlotSet) {
     var bits = [u32(0); 64], flipped = [u32(0); 64]
     for k in 0..64 { bits[k] = votes[64 * half + k].bits() }
     for k in 0..64 { flipped[k] = ~bits[k] }
+
+    // The high end's search gets the same resamplings as the low end's, flipped.
     prove bits[..] == bits_of(votes[64 * half..64 * half + 64])
     proof flipping_keeps_choice(bits, wanted[half])
     @low.add(bits, wanted[half])
