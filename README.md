@@ -62,9 +62,9 @@ Both files are UTF-8 CSV with a heading row, and their columns can come in any o
 |-|-|
 | `--turnout 55-65` | It gives the turnout of the estimated boxes, in whole percents. Without it, the turnout is worked out from the boxes that have both numbers, if there are enough of them. |
 | `--round 100` | It rounds the projected votes for reading out, to multiples of 1 to 10,000. Ranges are rounded outward, so a large step can leave fewer calls. |
-| `--next 5` | It sets how many boxes are suggested. |
-| `--resamples 10000` | It sets the number of resamplings, from 1,000 to 1,000,000. |
-| `--seed 0` | It picks other resamplings. |
+| `--next 10` | It sets how many boxes are suggested, which is 5 by default. |
+| `--resamples 50000` | It sets the number of resamplings, from 1,000 to 1,000,000. |
+| `--seed 7` | It picks other resamplings. |
 
 To try a count with estimated boxes, run:
 
@@ -136,8 +136,8 @@ command, and the rest are beside the code that they test.
   notes at least four fifths of its box. At least 93% of the ranges hold the true total, and at
   least 99% of calls are right, whether boxes are opened at random or an area at a time. With boxes
   opened at random, as many ranges hold if 1% of the ballots are spoiled, or 13% are and the sheets
-  note them. They also do with only electorates, once 90% of the boxes are tallied, if the turnout
-  that's given is right.
+  note them. They also do with only electorates, once a random 90% of the boxes are tallied, if the
+  turnout that's given is right. Fewer may hold if the boxes with the highest turnout come first.
 - Which boxes are best to tally next, and which sheets should be checked, are only tested.
 
 `slow/european.sh tmp/tally` times a large count, and checks that its reports haven't changed.

@@ -29,6 +29,11 @@ pub fn for_unopened(resampled: [Projection], counted: Tally) -> List<Projection>
   claim projection.are_possible(result, counted, tally.unseen_ballots(counted))
   claim allow_for_unopened(result, counted)
 
+  // No range is narrowed, and no likely total changes.
+  claim every at, each in resampled {
+    result[at].low <= each.low and result[at].likely == each.likely and each.high <= result[at].high
+  }
+
   // The widening stops as soon as it's enough for the numbers that it's given, so they're exact.
   claim before widen(_, all_unseen, in_unopened) {
     all_unseen == tally.unseen_ballots(counted)
